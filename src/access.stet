@@ -1,5 +1,40 @@
-// Who may do what. Handlers don't test the caller themselves.
+// Who may do what. Handlers don't test the caller themselves. The office's routes take an
+// `http.Staff`, and a route that principals share asks a `Viewer` about each school.
+import error
+import server/http
+import server/saved_state { Tx }
+import ./state { School, State }
 
 // A higher rank includes the lower ones. An account's role in the library is `Int(rank)`, which is
 // saved, so don't reorder these.
 pub type Rank = principal | office | admin
+
+pub fn rank_of(role: Int) -> Rank { Rank.all.get(role) else panic("each role is a rank") }
+
+pub fn check_admin(caller: http.Staff<Text>) {
+  if caller.role < Int(Rank.admin) { fail error.forbidden("only an admin manages accounts") }
+}
+
+// Who is asking.
+pub check Viewer { id: Text, role: Int }
+
+pub fn viewer_for(caller: http.SignedIn<Text>) -> Viewer {
+  Viewer { id: caller.id, role: caller.role }
+}
+
+// Who a change is for, which a handler can't set.
+pub fn writer_for(tx: Tx) -> Viewer { Viewer { id: tx.user_id, role: tx.role } }
+
+pub fn Viewer.is_office(self) -> Bool { @role >= Int(Rank.office) }
+
+// Whether they may see a school's staffing, and assign and convert its posts.
+pub fn Viewer.manages(self, school: School) -> Bool { @is_office() or school.principals.has(@id) }
+
+// Another principal's school gets 404, as if it didn't exist.
+pub fn Viewer.check_school(self, state: State, school: Str) {
+  if not @manages_code(state, school) { fail error.not_found("there's no such school") }
+}
+
+pub fn Viewer.manages_code(self, state: State, school: Str) -> Bool {
+  state.schools.get(school) is some(row) and @manages(row)
+}

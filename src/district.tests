@@ -1,5 +1,6 @@
 // Helpers for the tests that run the real server on a simulated network, disk and clock.
-import server/scenarios { TestClient, anonymous, as_user }
+import json
+import server/scenarios { Reply, TestClient, anonymous, as_user }
 import ./main
 
 pub fn with_server(scene: fn()) {
@@ -9,4 +10,17 @@ pub fn with_server(scene: fn()) {
 pub fn log_in(name: Str) -> TestClient {
   as_user(name)
     .with_login(anonymous().post("/login", "name={name}&password={name}+password", :form))
+}
+
+// Invites someone, who then chooses a password. Returns their account's id.
+pub fn add_account(admin: TestClient, name: Str, rank: Str) -> Text {
+  invited = admin.post("/accounts", json.object().put("name", name).put("rank", rank).finish())
+  form = json.object().put("code", invited.text_at("code")).put("password", "{name} password")
+  expect anonymous().post("/join", form.finish()).status() == 204
+  invited.text_at("id")
+}
+
+pub fn put_school(office: TestClient, school: Str, principals: List<Text>) -> Reply {
+  form = json.object().put("name", "{school} school").put("principals", principals)
+  office.put("/schools/{school}", form.finish())
 }

@@ -1,11 +1,24 @@
 // The stored data, and the rules that every change to it has to pass.
 import server/saved_state { Tx }
 import server/store
+import ./access
 import ./names { Code, Name }
 
-pub data School { name: Name }
+// `principals` has the ids of their accounts.
+pub data School { name: Name, principals: List<Text> }
 
-pub type State { pub schools: store.Table<Code, School> = store.Table() }
+pub data SchoolIndexes { principal: store.Index<Text> }
+
+pub SchoolIndexes is store.Indexes<Code, School> {
+  fn add_keys(edit self, _code: Code, school: School) {
+    for id in school.principals { @principal.add(id) }
+  }
+}
+
+pub type State {
+  pub schools: store.Table<Code, School, store.InMemory, SchoolIndexes> = store.Table(),
+}
+
 pub State is store.Tables
 
 pub const database = saved_state.Database<State>.new()
@@ -18,5 +31,9 @@ pub State is saved_state.Stored {
 
     schools_stay = schools.all_changes(before.schools, (_, _, school) => school is not none)
     tx.guard_rule("a school is never removed", schools_stay)
+
+    writer = access.writer_for(tx)
+    schools_are_same = schools.all_changes(before.schools, (_, _, _) => false)
+    tx.guard_rule("only the office changes a school", writer.is_office() or schools_are_same)
   }
 }
