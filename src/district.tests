@@ -24,3 +24,8 @@ pub fn put_school(office: TestClient, school: Str, principals: List<Text>) -> Re
   form = json.object().put("name", "{school} school").put("principals", principals)
   office.put("/schools/{school}", form.finish())
 }
+
+pub const policy_form = """
+  \{"first_day":"2027-08-16","last_day":"2028-06-09","class_sizes":\{"lower":20,"upper":25},
+  "minimum_posts":3,"protected_limit":1,"aide_ratios":\{"aide":2.5,"tutor":1.33}}
+  """

@@ -13,10 +13,12 @@ import ./access { Rank }
 import ./accounts
 import ./schools
 import ./state { database }
+import ./years
 
 fn add_routes(edit router: http.Router<Text>) {
   accounts.add_routes(edit router)
   schools.add_routes(edit router)
+  years.add_routes(edit router)
   router.health("/healthz", () => true)
 }
 
@@ -31,7 +33,7 @@ pub fn main() {
   http_config = http.Config {
     max_body: 65_536,
     staff_role: Int(Rank.office),
-    logged_params: ["school", "id"],
+    logged_params: ["year", "school", "id"],
   }
 
   // Check the settings first, since opening the data may upgrade it, and that can't be undone.

@@ -3,6 +3,7 @@ import server/saved_state { Tx }
 import server/store
 import ./access
 import ./names { Code, Name }
+import ./policy { Policy }
 
 // `principals` has the ids of their accounts.
 pub data School { name: Name, principals: List<Text> }
@@ -17,6 +18,7 @@ pub SchoolIndexes is store.Indexes<Code, School> {
 
 pub type State {
   pub schools: store.Table<Code, School, store.InMemory, SchoolIndexes> = store.Table(),
+  pub years: store.Table<Code, Policy> = store.Table(),
 }
 
 pub State is store.Tables
@@ -27,13 +29,17 @@ pub State is saved_state.Stored {
   keeps_members = true
 
   fn rules(before: State, after: State, edit tx: Tx) {
-    State { schools } = after  // A new table won't compile until it's listed here.
+    State { schools, years } = after  // A new table won't compile until it's listed here.
 
     schools_stay = schools.all_changes(before.schools, (_, _, school) => school is not none)
     tx.guard_rule("a school is never removed", schools_stay)
 
     writer = access.writer_for(tx)
-    schools_are_same = schools.all_changes(before.schools, (_, _, _) => false)
-    tx.guard_rule("only the office changes a school", writer.is_office() or schools_are_same)
+    records_are_same = schools.all_changes(before.schools, (_, _, _) => false)
+      and years.all_changes(before.years, (_, _, _) => false)
+    tx.guard_rule(
+      "only the office changes the district's records",
+      writer.is_office() or records_are_same,
+    )
   }
 }

@@ -1,0 +1,24 @@
+// Ranges of dates. The rules work on day numbers, and only requests and replies have dates.
+import error
+import time { Date }
+
+pub type Day = time.DayNumber
+
+// Both days are included.
+pub data Period { first: Day, last: Day } where first <= last
+
+pub fn between(first_day: Date, last_day: Date) -> Period {
+  (first, last) = (first_day.day_number(), last_day.day_number())
+  error.check(first <= last, "the last day can't be before the first", code: "bad_dates")
+  Period { first, last }
+}
+
+pub fn date_of(day: Day) -> Date { Date.from_day_number(day) }
+
+pub fn Period.first_day(self) -> Date { date_of(@first) }
+pub fn Period.last_day(self) -> Date { date_of(@last) }
+pub fn Period.day_count(self) -> Int { @last - @first + 1 }
+
+pub fn Period.overlaps(self, other: Period) -> Bool {
+  @first <= other.last and other.first <= @last
+}
