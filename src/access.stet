@@ -3,6 +3,7 @@
 import error
 import server/http
 import server/saved_state { Tx }
+import ./names { Code }
 import ./state { School, State }
 
 // A higher rank includes the lower ones. An account's role in the library is `Int(rank)`, which is
@@ -31,10 +32,10 @@ pub fn Viewer.is_office(self) -> Bool { @role >= Int(Rank.office) }
 pub fn Viewer.manages(self, school: School) -> Bool { @is_office() or school.principals.has(@id) }
 
 // Another principal's school gets 404, as if it didn't exist.
-pub fn Viewer.check_school(self, state: State, school: Str) {
+pub fn Viewer.check_school(self, state: State, school: Code) {
   if not @manages_code(state, school) { fail error.not_found("there's no such school") }
 }
 
-pub fn Viewer.manages_code(self, state: State, school: Str) -> Bool {
+pub fn Viewer.manages_code(self, state: State, school: Code) -> Bool {
   state.schools.get(school) is some(row) and @manages(row)
 }

@@ -29,3 +29,23 @@ pub const policy_form = """
   \{"first_day":"2027-08-16","last_day":"2028-06-09","class_sizes":\{"lower":20,"upper":25},
   "minimum_posts":3,"protected_limit":1,"aide_ratios":\{"aide":2.5,"tutor":1.33}}
   """
+
+pub const oak = "/years/2027/schools/oak"
+pub const elm = "/years/2027/schools/elm"
+
+pub data District { office: TestClient, pat: TestClient, eli: TestClient }
+
+// Pat leads Oak, which earns 5 posts, and Eli leads Elm, which gets the minimum of 3.
+pub fn with_district(scene: fn(District)) {
+  with_server(() => {
+    admin = log_in("admin")
+    _ = add_account(admin, "olga", "office")
+    office = log_in("olga")
+    _ = put_school(office, "oak", [add_account(admin, "pat", "principal")])
+    _ = put_school(office, "elm", [add_account(admin, "eli", "principal")])
+    expect office.put("/years/2027", policy_form).status() == 201
+    expect office.put(oak, `{"students":{"lower":55,"upper":50}}`).status() == 201
+    expect office.put(elm, `{"students":{"lower":12}}`).status() == 201
+    scene(District { office, pat: log_in("pat"), eli: log_in("eli") })
+  })
+}

@@ -14,11 +14,13 @@ import ./accounts
 import ./schools
 import ./state { database }
 import ./years
+import ./allotments
 
 fn add_routes(edit router: http.Router<Text>) {
   accounts.add_routes(edit router)
   schools.add_routes(edit router)
   years.add_routes(edit router)
+  allotments.add_routes(edit router)
   router.health("/healthz", () => true)
 }
 

@@ -74,6 +74,11 @@ fn save(caller: Staff<Text>, request: Request, year: Code, form: PolicyForm) -> 
       }
     }
 
+    // A new ratio or limit would change what schools have already been given.
+    if state.allotments.count_under(year) > 0 and state.years.get(year) != policy {
+      fail error.conflict("schools have allotments under this policy", code: "year_in_use")
+    }
+
     is_new = not state.years.has(year)
     state.years.put(year, policy)
     replies.saved(is_new, reply_for(year, policy))

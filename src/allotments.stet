@@ -1,0 +1,65 @@
+// The routes with which the office gives a school its positions for a year.
+import json { Json }
+import time { Date }
+import server/http { Request, Response, SignedIn, Staff }
+import server/verbs { Verbs }
+import ./access
+import ./allowance { Allowance }
+import ./formula { Enrollment, Posts, Students }
+import ./names { Code }
+import ./period
+import ./replies
+import ./state { Allotment, database }
+
+pub fn add_routes(edit router: http.Router<Text>) {
+  router.read("GET /years/:year/schools/:school", show)
+  router.write("PUT /years/:year/schools/:school", project)
+  router.write("DELETE /years/:year/schools/:school", withdraw)
+}
+
+data CountReply is Json { first_day: Date, students: Map<Code, Students>, posts: Posts }
+data AllotmentReply is Json { counts: List<CountReply> }
+
+fn reply_for(allotment: Allotment) -> AllotmentReply {
+  counts = allotment.allowance.counts.map(count => CountReply {
+    first_day: period.date_of(count.from),
+    students: Map.of(count.bands, band => (band.name, band.students)),
+    posts: count.posts,
+  })
+
+  AllotmentReply { counts }
+}
+
+fn show(caller: SignedIn<Text>, request: Request, year: Code, school: Code) -> AllotmentReply {
+  database.read(request, state => {
+    access.viewer_for(caller).check_school(state, school)
+    reply_for(state.allotment(year, school))
+  })
+}
+
+data Projection is Json { students: Enrollment }
+
+fn project(
+  caller: Staff<Text>,
+  request: Request,
+  year: Code,
+  school: Code,
+  form: Projection,
+) -> Response {
+  database.write(request, caller, (state, tx) => {
+    access.writer_for(tx).check_school(state, school)
+    terms = state.policy(year)
+    is_new = not state.allotments.has((year, school))
+    allotment = Allotment { allowance: Allowance(terms, formula.bands_for(form.students, terms)) }
+    state.allotments.put((year, school), allotment)
+    replies.saved(is_new, reply_for(allotment))
+  })
+}
+
+fn withdraw(caller: Staff<Text>, request: Request, year: Code, school: Code) -> Response {
+  database.write(request, caller, (state, _) => {
+    _ = state.allotment(year, school)
+    state.allotments.remove((year, school))
+    http.empty(204)
+  })
+}

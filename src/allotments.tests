@@ -1,0 +1,45 @@
+import server/scenarios
+import ./district { District, elm, oak, policy_form, with_district }
+
+with scenarios
+
+test "a principal sees the posts that their own school's enrollment earns" {
+  with_district((District { pat, eli, .. }) => {
+    expect pat.get(oak).json_at("counts")
+      == `[{"first_day":"2027-08-16","students":{"lower":55,"upper":50},"posts":5}]`
+    expect eli.get(elm).int_at("counts.0.posts") == 3
+    expect eli.get(oak).status() == 404
+  })
+}
+
+test "only the office corrects a projection" {
+  with_district((District { office, pat, .. }) => {
+    form = `{"students":{"lower":61,"upper":50}}`
+    expect pat.put(oak, form).status() == 403 and pat.delete(oak).status() == 403
+    expect office.put(oak, form).status() == 200
+    expect pat.get(oak).int_at("counts.0.posts") == 6
+  })
+}
+
+test "a projection needs a year, a school and that year's grade bands" {
+  with_district((District { office, .. }) => {
+    form = `{"students":{"lower":61}}`
+    expect office.put("/years/2026/schools/oak", form).status() == 404
+    expect office.put("/years/2027/schools/ash", form).status() == 404
+    expect office.put(oak, form.replace("lower", "middle")).text_at("error") == "unknown_band"
+    expect office.put(oak, form.replace("61", "-1")).status() == 400
+    expect office.put(oak, `{"students":{}}`).status() == 400
+  })
+}
+
+test "a policy can't change until its allotments are withdrawn" {
+  with_district((District { office, .. }) => {
+    changed = policy_form.replace("2.5", "3")
+    expect office.put("/years/2027", policy_form).status() == 200
+    expect office.put("/years/2027", changed).text_at("error") == "year_in_use"
+
+    expect office.delete(oak).status() == 204 and office.delete(elm).status() == 204
+    expect office.get(oak).status() == 404
+    expect office.put("/years/2027", changed).status() == 200
+  })
+}
