@@ -15,12 +15,14 @@ import ./schools
 import ./state { database }
 import ./years
 import ./allotments
+import ./employees
 
 fn add_routes(edit router: http.Router<Text>) {
   accounts.add_routes(edit router)
   schools.add_routes(edit router)
   years.add_routes(edit router)
   allotments.add_routes(edit router)
+  employees.add_routes(edit router)
   router.health("/healthz", () => true)
 }
 
@@ -35,7 +37,7 @@ pub fn main() {
   http_config = http.Config {
     max_body: 65_536,
     staff_role: Int(Rank.office),
-    logged_params: ["year", "school", "id"],
+    logged_params: ["year", "school", "employee", "id"],
   }
 
   // Check the settings first, since opening the data may upgrade it, and that can't be undone.

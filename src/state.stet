@@ -6,6 +6,7 @@ import ./access
 import ./allowance { Allowance }
 import ./names { Code, Name }
 import ./policy { Policy }
+import ./schedule { Schedule }
 
 // `principals` has the ids of their accounts.
 pub data School { name: Name, principals: List<Text> }
@@ -21,10 +22,14 @@ pub SchoolIndexes is store.Indexes<Code, School> {
 // All that one school has been given for one year.
 pub data Allotment { allowance: Allowance }
 
+// An assignment is stored only here, beside the others that it must not add up with.
+pub data Employee { name: Name, schedule: Schedule }
+
 pub type State {
   pub schools: store.Table<Code, School, store.InMemory, SchoolIndexes> = store.Table(),
   pub years: store.Table<Code, Policy> = store.Table(),
   pub allotments: store.Table<(Code, Code), Allotment> = store.Table(),  // by year and school
+  pub employees: store.Table<Code, Employee> = store.Table(),
 }
 
 pub State is store.Tables
@@ -45,7 +50,7 @@ pub State is saved_state.Stored {
 
   fn rules(before: State, after: State, edit tx: Tx) {
     // A new table won't compile until it's listed here.
-    State { schools, years, allotments } = after
+    State { schools, years, allotments, employees } = after
 
     schools_stay = schools.all_changes(before.schools, (_, _, school) => school is not none)
     tx.guard_rule("a school is never removed", schools_stay)
@@ -58,6 +63,7 @@ pub State is saved_state.Stored {
     records_are_same = schools.all_changes(before.schools, (_, _, _) => false)
       and years.all_changes(before.years, (_, _, _) => false)
       and allotments.all_changes(before.allotments, (_, _, _) => false)
+      and employees.all_changes(before.employees, (_, was, now) => was?.name == now?.name)
     tx.guard_rule(
       "only the office changes the district's records",
       writer.is_office() or records_are_same,

@@ -1,0 +1,20 @@
+// A fraction of a post that someone fills at a school for a range of dates.
+import ./names { Code }
+import ./period { Period }
+
+// Full-time equivalents, so 0.50 is half a post.
+pub type Fte = Decimal(2)
+pub type Share = Fte where 0 < it <= 1, "must be 0.01 to 1"
+
+pub data Assignment { id: Text, year: Code, school: Code, role: Code, fte: Share, period: Period }
+
+pub fn Assignment.fte_on(self, day: Int) -> Fte {
+  if @period.first <= day <= @period.last { @fte } else { 0 }
+}
+
+pub fn load_on(assignments: [Assignment], day: Int) -> Fte {
+  assignments.sum(assignment => assignment.fte_on(day))
+}
+
+// The first day on which a change doesn't fit, and how much is free on it.
+pub data Shortfall { day: period.Day, free: Fte }

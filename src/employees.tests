@@ -1,0 +1,13 @@
+import server/scenarios
+import ./district { District, with_district }
+
+with scenarios
+
+test "the office adds and renames employees, and principals look them up" {
+  with_district((District { office, pat, .. }) => {
+    expect pat.put("/employees/e1", `{"name":"Fay Ng"}`).status() == 403
+    expect office.put("/employees/e1", `{"name":"Fay Ng"}`).status() == 201
+    expect office.put("/employees/e1", `{"name":"Fay Park"}`).status() == 200
+    expect pat.get("/employees").json_at("items") == `[{"employee":"e1","name":"Fay Park"}]`
+  })
+}

@@ -1,0 +1,52 @@
+// All of one employee's assignments, in every school and year.
+import server/store
+import ./assignment { Assignment, Fte, Shortfall, load_on }
+import ./period { Day }
+
+pub const full_time: Fte = 1
+pub const max_assignments = 1_000
+
+pub type Assignments = List<Assignment> where it.size <= max_assignments
+
+// A load only rises on the first day of an assignment, so this covers every date, as
+// `never_over_full_time` shows. It names just those days because it's tested as a row is read.
+pub type Schedule { pub readonly assignments: Assignments = [] }
+  // allow(slow-guard): the list has at most 1,000 items, and usually a few for each year
+  claim every start in @assignments {
+    @assignments.sum(other => other.fte_on(start.period.first).units) <= 100
+  }
+
+pub Schedule is store.Row
+
+pub fn Schedule.new() -> Schedule { Schedule {} }
+
+pub proof fn never_over_full_time(schedule: Schedule, day: Day) {
+  claim schedule.assignments.sum(it => if it.period.first <= day <= it.period.last {
+    it.fte.units
+  } else {
+    0
+  }) <= 100
+
+  all = schedule.assignments
+  if all.filter(it => it.period.first <= day).max_by(it => it.period.first) is some(latest) {
+    sum_le(all, it => it.fte_on(day).units, it => it.fte_on(latest.period.first).units)
+  }
+}
+
+// Adds the assignment, unless it would take the employee over full time.
+pub fn Schedule.add(edit self, take new: Assignment) -> Shortfall? {
+  require @assignments.size < max_assignments
+  claim (result is none) == every day in new.period.first..=new.period.last {
+    load_on(old @assignments, day) + new.fte <= 1
+  }
+
+  claim @assignments == if result is none { old @assignments + [old new] } else { old @assignments }
+
+  for day in new.period.first..=new.period.last {
+    free = full_time - load_on(@assignments, day)
+    if new.fte > free { return Shortfall { day, free } }
+  }
+
+  @assignments.push(new)
+  none
+}
