@@ -1,15 +1,17 @@
 // The routes with which the office gives a school its positions for a year.
+import error
 import json { Json }
 import time { Date }
 import server/http { Request, Response, SignedIn, Staff }
 import server/verbs { Verbs }
 import ./access
+import ./allotment { Allotment }
 import ./allowance { Allowance }
 import ./formula { Enrollment, Posts, Students }
 import ./names { Code }
 import ./period
 import ./replies
-import ./state { Allotment, database }
+import ./state { database, State }
 
 pub fn add_routes(edit router: http.Router<Text>) {
   router.read("GET /years/:year/schools/:school", show)
@@ -50,6 +52,7 @@ fn project(
     access.writer_for(tx).check_school(state, school)
     terms = state.policy(year)
     is_new = not state.allotments.has((year, school))
+    if not is_new { check_unused(state, year, school) }
     allotment = Allotment { allowance: Allowance(terms, formula.bands_for(form.students, terms)) }
     state.allotments.put((year, school), allotment)
     replies.saved(is_new, reply_for(allotment))
@@ -58,8 +61,18 @@ fn project(
 
 fn withdraw(caller: Staff<Text>, request: Request, year: Code, school: Code) -> Response {
   database.write(request, caller, (state, _) => {
-    _ = state.allotment(year, school)
+    check_unused(state, year, school)
     state.allotments.remove((year, school))
     http.empty(204)
   })
+}
+
+// Otherwise a new projection would be a way around the protected limit.
+fn check_unused(state: State, year: Code, school: Code) {
+  if not state.staffing(year, school).is_unused() {
+    fail error.conflict(
+      "the allotment is in use, so only a recount can change it",
+      code: "allotment_in_use",
+    )
+  }
 }

@@ -29,3 +29,7 @@ pub fn Allowance.new(terms: Policy, projected: Bands) -> Allowance {
     counts: [Count { from: terms.period.first, bands: projected, posts }],
   }
 }
+
+pub fn Allowance.posts_on(self, day: Day) -> Posts {
+  @counts.last_where(count => count.from <= day)?.posts else @counts[0].posts
+}

@@ -35,7 +35,8 @@ pub const elm = "/years/2027/schools/elm"
 
 pub data District { office: TestClient, pat: TestClient, eli: TestClient }
 
-// Pat leads Oak, which earns 5 posts, and Eli leads Elm, which gets the minimum of 3.
+// Pat leads Oak, which earns 5 posts, and Eli leads Elm, which gets the minimum of 3. The
+// employees e1 to e8 have no assignments yet.
 pub fn with_district(scene: fn(District)) {
   with_server(() => {
     admin = log_in("admin")
@@ -46,6 +47,30 @@ pub fn with_district(scene: fn(District)) {
     expect office.put("/years/2027", policy_form).status() == 201
     expect office.put(oak, `{"students":{"lower":55,"upper":50}}`).status() == 201
     expect office.put(elm, `{"students":{"lower":12}}`).status() == 201
+    for n in 1..=8 { _ = office.put("/employees/e{n}", `{"name":"Sam"}`) }
     scene(District { office, pat: log_in("pat"), eli: log_in("eli") })
   })
+}
+
+// One part of a hire, as JSON. `more` has any other fields, each after a comma.
+pub fn part(school: Str, role: Str, fte: Str, more: Str = "") -> Text {
+  "\{\"school\":\"{school}\",\"role\":\"{role}\",\"fte\":{fte}{more}}"
+}
+
+pub fn dates(first_day: Str, last_day: Str) -> Text {
+  ",\"first_day\":\"{first_day}\",\"last_day\":\"{last_day}\""
+}
+
+pub fn hire(client: TestClient, employee: Str, parts: List<Text>) -> Reply {
+  client.post(
+    "/employees/{employee}/assignments",
+    "\{\"year\":\"2027\",\"parts\":[{parts.join(",")}]}",
+  )
+}
+
+// Hires e1, e2 and so on as full-time teachers at Oak for the whole year.
+pub fn fill_oak(client: TestClient, teachers: Int) {
+  for n in 1..=teachers {
+    expect hire(client, "e{n}", [part("oak", "teacher", "1")]).status() == 201
+  }
 }

@@ -5,9 +5,9 @@ with scenarios
 
 test "the office adds and renames employees, and principals look them up" {
   with_district((District { office, pat, .. }) => {
-    expect pat.put("/employees/e1", `{"name":"Fay Ng"}`).status() == 403
-    expect office.put("/employees/e1", `{"name":"Fay Ng"}`).status() == 201
-    expect office.put("/employees/e1", `{"name":"Fay Park"}`).status() == 200
-    expect pat.get("/employees").json_at("items") == `[{"employee":"e1","name":"Fay Park"}]`
+    expect pat.put("/employees/a1", `{"name":"Fay Ng"}`).status() == 403
+    expect office.put("/employees/a1", `{"name":"Fay Ng"}`).status() == 201
+    expect office.put("/employees/a1", `{"name":"Fay Park"}`).status() == 200
+    expect pat.get("/employees").json_at("items.0") == `{"employee":"a1","name":"Fay Park"}`
   })
 }

@@ -16,6 +16,7 @@ import ./state { database }
 import ./years
 import ./allotments
 import ./employees
+import ./hiring
 
 fn add_routes(edit router: http.Router<Text>) {
   accounts.add_routes(edit router)
@@ -23,6 +24,7 @@ fn add_routes(edit router: http.Router<Text>) {
   years.add_routes(edit router)
   allotments.add_routes(edit router)
   employees.add_routes(edit router)
+  hiring.add_routes(edit router)
   router.health("/healthz", () => true)
 }
 

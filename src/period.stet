@@ -22,3 +22,13 @@ pub fn Period.day_count(self) -> Int { @last - @first + 1 }
 pub fn Period.overlaps(self, other: Period) -> Bool {
   @first <= other.last and other.first <= @last
 }
+
+// The part of a year that a request names. A date that it leaves out is the year's own.
+pub fn Period.part(self, first_day: Date?, last_day: Date?) -> Period {
+  claim if succeeds { @first <= result.first and result.last <= @last }
+
+  dates = between(first_day else @first_day(), last_day else @last_day())
+  is_inside = @first <= dates.first and dates.last <= @last
+  error.check(is_inside, "the dates have to be within the school year", code: "bad_dates")
+  dates
+}

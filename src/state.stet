@@ -1,12 +1,14 @@
-// The stored data, and the rules that every change to it has to pass.
+// The stored data.
 import error
 import server/saved_state { Tx }
 import server/store
-import ./access
-import ./allowance { Allowance }
+import ./allotment { Allotment }
+import ./assignment { Assignment }
 import ./names { Code, Name }
 import ./policy { Policy }
+import ./safeguards
 import ./schedule { Schedule }
+import ./staffing { Staffing }
 
 // `principals` has the ids of their accounts.
 pub data School { name: Name, principals: List<Text> }
@@ -19,22 +21,33 @@ pub SchoolIndexes is store.Indexes<Code, School> {
   }
 }
 
-// All that one school has been given for one year.
-pub data Allotment { allowance: Allowance }
-
-// An assignment is stored only here, beside the others that it must not add up with.
+// An assignment is stored only here, beside the others that count toward the employee's full time.
 pub data Employee { name: Name, schedule: Schedule }
+
+pub data EmployeeIndexes { year_and_school: store.Index<(Code, Code)> }
+
+pub EmployeeIndexes is store.Indexes<Code, Employee> {
+  fn add_keys(edit self, _code: Code, employee: Employee) {
+    for held in employee.schedule.assignments { @year_and_school.add((held.year, held.school)) }
+  }
+}
 
 pub type State {
   pub schools: store.Table<Code, School, store.InMemory, SchoolIndexes> = store.Table(),
   pub years: store.Table<Code, Policy> = store.Table(),
   pub allotments: store.Table<(Code, Code), Allotment> = store.Table(),  // by year and school
-  pub employees: store.Table<Code, Employee> = store.Table(),
+  pub employees: store.Table<Code, Employee, store.InMemory, EmployeeIndexes> = store.Table(),
 }
 
 pub State is store.Tables
 
 pub const database = saved_state.Database<State>.new()
+
+pub State is saved_state.Stored {
+  keeps_members = true
+
+  fn rules(before: State, after: State, edit tx: Tx) { safeguards.check(before, after, edit tx) }
+}
 
 pub fn State.policy(self, year: Code) -> Policy {
   @years.get(year) else fail error.not_found("there's no such year")
@@ -45,28 +58,26 @@ pub fn State.allotment(self, year: Code, school: Code) -> Allotment {
     else fail error.not_found("the school has no allotment for that year")
 }
 
-pub State is saved_state.Stored {
-  keeps_members = true
+pub fn State.employee(self, employee: Code) -> Employee {
+  @employees.get(employee) else fail error.not_found("there's no such employee")
+}
 
-  fn rules(before: State, after: State, edit tx: Tx) {
-    // A new table won't compile until it's listed here.
-    State { schools, years, allotments, employees } = after
+// A school's assignments for a year, each with its employee.
+pub fn State.roster(self, year: Code, school: Code) -> List<(Code, Assignment)> {
+  var roster = List<(Code, Assignment)>()
+  for row in @employees.all_with_key(it => it.year_and_school, (year, school)) {
+    for held in row.value().schedule.assignments {
+      if held.year == year and held.school == school { roster.push((row.key(), held)) }
+    }
+  }
 
-    schools_stay = schools.all_changes(before.schools, (_, _, school) => school is not none)
-    tx.guard_rule("a school is never removed", schools_stay)
+  roster
+}
 
-    policy_stays =
-      years.all_changes(before.years, (year, _, _) => allotments.count_under(year) == 0)
-    tx.guard_rule("a year's policy is fixed while a school has an allotment", policy_stays)
-
-    writer = access.writer_for(tx)
-    records_are_same = schools.all_changes(before.schools, (_, _, _) => false)
-      and years.all_changes(before.years, (_, _, _) => false)
-      and allotments.all_changes(before.allotments, (_, _, _) => false)
-      and employees.all_changes(before.employees, (_, was, now) => was?.name == now?.name)
-    tx.guard_rule(
-      "only the office changes the district's records",
-      writer.is_office() or records_are_same,
-    )
+pub fn State.staffing(self, year: Code, school: Code) -> Staffing {
+  Staffing {
+    terms: @policy(year),
+    allotment: @allotment(year, school),
+    assignments: @roster(year, school).map(((_, held)) => held),
   }
 }

@@ -1,0 +1,119 @@
+// The routes with which principals assign staff.
+import error
+import json { Json }
+import time { Date }
+import server/http { Request, Response, SignedIn }
+import server/verbs { Verbs }
+import ./access
+import ./assignment { Assignment, Share }
+import ./names { Code }
+import ./refusals
+import ./schedule
+import ./state { database, State }
+import ./policy
+
+pub fn add_routes(edit router: http.Router<Text>) {
+  router.read("GET /employees/:employee/assignments", list_for_employee)
+  router.read("GET /years/:year/schools/:school/assignments", list_for_school)
+  router.write("POST /employees/:employee/assignments", hire)
+}
+
+const max_school_assignments = 5_000
+
+data AssignmentReply is Json {
+  id: Text,
+  employee: Code,
+  year: Code,
+  school: Code,
+  role: Code,
+  fte: Share,
+  first_day: Date,
+  last_day: Date,
+}
+
+data AssignmentsReply is Json { assignments: List<AssignmentReply> }
+
+fn reply_for(employee: Code, held: Assignment) -> AssignmentReply {
+  AssignmentReply {
+    id: held.id,
+    employee,
+    year: held.year,
+    school: held.school,
+    role: held.role,
+    fte: held.fte,
+    first_day: held.period.first_day(),
+    last_day: held.period.last_day(),
+  }
+}
+
+fn list_for_employee(caller: SignedIn<Text>, request: Request, employee: Code) -> AssignmentsReply {
+  database.read(request, state => {
+    viewer = access.viewer_for(caller)
+    all = state.employee(employee).schedule.assignments
+    visible = all.filter(held => viewer.manages_code(state, held.school))
+    AssignmentsReply { assignments: visible.map(held => reply_for(employee, held)) }
+  })
+}
+
+fn list_for_school(
+  caller: SignedIn<Text>,
+  request: Request,
+  year: Code,
+  school: Code,
+) -> AssignmentsReply {
+  database.read(request, state => {
+    access.viewer_for(caller).check_school(state, school)
+    _ = state.allotment(year, school)
+    roster = state.roster(year, school)
+    AssignmentsReply { assignments: roster.map(((employee, held)) => reply_for(employee, held)) }
+  })
+}
+
+// A date that's left out is the year's.
+data Part is Json { school: Code, role: Code, fte: Share, first_day: Date?, last_day: Date? }
+
+type Parts = List<Part> where 1 <= it.size <= 10, "must have 1 to 10 parts"
+data HireForm is Json { year: Code, parts: Parts }
+
+// A hire with several parts is a split assignment. They're saved together or not at all, and each
+// is checked with those before it in place.
+fn hire(caller: SignedIn<Text>, request: Request, employee: Code, form: HireForm) -> Response {
+  database.write(request, caller, (state, tx) => {
+    for part in form.parts { access.writer_for(tx).check_school(state, part.school) }
+
+    terms = state.policy(form.year)
+    var assignments = List<AssignmentReply>()
+    for part in form.parts {
+      new = Assignment {
+        id: tx.new_id(),
+        year: form.year,
+        school: part.school,
+        role: part.role,
+        fte: part.fte,
+        period: terms.period.part(part.first_day, part.last_day),
+      }
+
+      assign(edit state, employee, new)
+      assignments.push(reply_for(employee, new))
+    }
+
+    http.json_of(201, AssignmentsReply { assignments })
+  })
+}
+
+fn assign(edit state: State, employee: Code, new: Assignment) {
+  var row = state.employee(employee)
+  staffing = state.staffing(new.year, new.school)
+  if staffing.assignments.size >= max_school_assignments
+      or row.schedule.assignments.size >= schedule.max_assignments {
+    fail error.conflict("the school or the employee has too many assignments", code: "too_many")
+  }
+
+  if new.role != policy.teacher {
+    fail error.conflict("those funds don't pay for that role", code: "ineligible_role")
+  }
+
+  if staffing.shortfall(new.period, new.fte) is some(short) { fail refusals.over_allowance(short) }
+  if row.schedule.add(new) is some(short) { fail refusals.over_full_time(short) }
+  state.employees.put(employee, row)
+}

@@ -1,0 +1,88 @@
+import tasks
+import server/scenarios
+import ./district { District, dates, fill_oak, oak, part, with_district }
+
+with scenarios
+
+test "a school hires up to its allowance, and no further" {
+  with_district((District { pat, .. }) => {
+    fill_oak(pat, 4)
+    expect district.hire(pat, "e5", [part("oak", "teacher", "0.6")]).status() == 201
+    refused = district.hire(pat, "e6", [part("oak", "teacher", "0.41")])
+    expect refused.status() == 409 and refused.text_at("error") == "over_allowance"
+    expect refused.text_at("message") == "the school has only 0.40 free on 2027-08-16"
+    expect district.hire(pat, "e6", [part("oak", "teacher", "0.4")]).status() == 201
+    expect pat.get("{oak}/assignments").int_at("assignments.size") == 6
+  })
+}
+
+test "two schools share an employee up to full time, and each sees only its part" {
+  with_district((District { office, pat, eli }) => {
+    fall = dates("2027-08-16", "2027-12-17")
+    expect district.hire(pat, "e1", [part("oak", "teacher", "0.6", fall)]).status() == 201
+    refused =
+      district.hire(eli, "e1", [part("elm", "teacher", "0.5", dates("2027-12-17", "2028-06-09"))])
+    expect refused.text_at("message") == "the employee has only 0.40 free on 2027-12-17"
+    expect district.hire(eli, "e1", [
+      part("elm", "teacher", "1", dates("2027-12-18", "2028-06-09")),
+    ]).status() == 201
+
+    expect office.get("/employees/e1/assignments").int_at("assignments.size") == 2
+    seen = eli.get("/employees/e1/assignments")
+    expect seen.int_at("assignments.size") == 1 and not seen.contains("oak")
+    expect eli.get("{oak}/assignments").status() == 404
+  })
+}
+
+test "a split assignment is saved whole or not at all" {
+  with_district((District { office, pat, .. }) => {
+    split = [part("oak", "teacher", "0.5"), part("elm", "teacher", "0.5")]
+    expect district.hire(pat, "e1", split).status() == 404
+    too_much = district.hire(office, "e1", split + [part("oak", "teacher", "0.01")])
+    expect too_much.text_at("error") == "over_full_time"
+    expect office.get("/employees/e1/assignments").int_at("assignments.size") == 0
+    expect district.hire(office, "e1", split).int_at("assignments.size") == 2
+
+    // Renaming someone doesn't free their time.
+    _ = office.put("/employees/e1", `{"name":"Fay"}`)
+    expect pat.get("{oak}/assignments").int_at("assignments.size") == 1
+  })
+}
+
+test "a hire needs a known employee, a fraction of a post and dates within the year" {
+  with_district((District { pat, .. }) => {
+    expect district.hire(pat, "e9", [part("oak", "teacher", "1")]).status() == 404
+    expect district.hire(pat, "e1", []).status() == 400
+    for fte in ["0", "-0.5", "1.01", "0.005"] {
+      expect district.hire(pat, "e1", [part("oak", "teacher", fte)]).status() == 400
+    }
+
+    for bad in [
+      dates("2027-08-15", "2028-01-01"),
+      dates("2028-01-01", "2028-06-10"),
+      dates("2028-01-02", "2028-01-01"),
+    ] {
+      expect district.hire(pat, "e1", [part("oak", "teacher", "1", bad)]).text_at("error")
+        == "bad_dates"
+    }
+  })
+}
+
+test "an allotment that has staff can't be replaced or withdrawn" {
+  with_district((District { office, pat, .. }) => {
+    fill_oak(pat, 1)
+    expect office.put(oak, `{"students":{"lower":1}}`).text_at("error") == "allotment_in_use"
+    expect office.delete(oak).text_at("error") == "allotment_in_use"
+  })
+}
+
+test "when two principals race for one employee, only one gets them" {
+  with_district((District { pat, eli, .. }) => {
+    rivals = [(pat, "oak"), (eli, "elm")]
+    statuses = simulate(only: [], () => tasks.map_index(2, i => {
+      district.hire(rivals[i].0, "e1", [part(rivals[i].1, "teacher", "0.6")]).status()
+    }))
+
+    expect statuses.sorted() == [201, 409]
+  })
+}

@@ -1,0 +1,24 @@
+// The errors for changes that don't fit. Each says from which date, and how much is free on it.
+import error { Sentence }
+import ./assignment { Shortfall }
+import ./period { Day }
+
+pub fn over_full_time(shortfall: Shortfall) -> error.Error {
+  date = in_words(shortfall.day)
+  error.conflict("the employee has only {shortfall.free} free on {date}", code: "over_full_time")
+}
+
+pub fn over_allowance(shortfall: Shortfall) -> error.Error {
+  date = in_words(shortfall.day)
+  error.conflict("the school has only {shortfall.free} free on {date}", code: "over_allowance")
+}
+
+// A Sentence can hold numbers, but not a Date.
+fn in_words(day: Day) -> Sentence {
+  date = period.date_of(day)
+  "{date.year}-{two_digits(date.month)}-{two_digits(date.day)}"
+}
+
+fn two_digits(n: Int) -> Sentence {
+  if n < 10 { "0{n}" } else { "{n}" }
+}

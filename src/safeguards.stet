@@ -1,0 +1,55 @@
+// The rules that every change to the stored data has to pass, whichever route makes it. Routes
+// refuse a bad request themselves, so a change that breaks one of these is a bug, and gets 500.
+import server/saved_state { Tx }
+import ./access { Viewer }
+import ./assignment { Assignment }
+import ./state { Employee, State }
+
+pub fn check(before: State, after: State, edit tx: Tx) {
+  State { schools, years, allotments, employees } = after  // A new table has to be listed here.
+
+  schools_stay = schools.all_changes(before.schools, (_, _, school) => school is not none)
+  tx.guard_rule("a school is never removed", schools_stay)
+
+  policy_stays = years.all_changes(before.years, (year, _, _) => allotments.count_under(year) == 0)
+  tx.guard_rule("a year's policy is fixed while a school has an allotment", policy_stays)
+
+  hires_fit = employees.all_changes(before.employees, (_, was, now) => {
+    added(was, now).all(new => fits(after, new))
+  })
+
+  tx.guard_rule("no hire takes a school over its allowance", hires_fit)
+
+  writer = access.writer_for(tx)
+  if not writer.is_office() {
+    tx.guard_rule(
+      "a principal changes only their own schools' staffing",
+      is_own_staffing(before, after, writer),
+    )
+  }
+}
+
+fn assignments_of(employee: Employee?) -> List<Assignment> {
+  employee?.schedule.assignments else []
+}
+
+// The assignments that `now` has and `was` doesn't.
+fn added(was: Employee?, now: Employee?) -> List<Assignment> {
+  earlier = assignments_of(was)
+  assignments_of(now).filter(held => not earlier.has(held))
+}
+
+fn fits(state: State, held: Assignment) -> Bool {
+  staffing = state.staffing(held.year, held.school) catch _ { return false }
+  staffing.shortfall(held.period, 0) is none
+}
+
+fn is_own_staffing(before: State, after: State, writer: Viewer) -> Bool {
+  after.schools.all_changes(before.schools, (_, _, _) => false)
+    and after.years.all_changes(before.years, (_, _, _) => false)
+    and after.allotments.all_changes(before.allotments, (_, _, _) => false)
+    and after.employees.all_changes(before.employees, (_, was, now) => {
+      changed = added(was, now) + added(now, was)
+      was?.name == now?.name and changed.all(held => writer.manages_code(before, held.school))
+    })
+}
