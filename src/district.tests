@@ -74,3 +74,9 @@ pub fn fill_oak(client: TestClient, teachers: Int) {
     expect hire(client, "e{n}", [part("oak", "teacher", "1")]).status() == 201
   }
 }
+
+// The path of an employee's first assignment.
+pub fn first_assignment(client: TestClient, employee: Str) -> Text {
+  path = "/employees/{employee}/assignments"
+  "{path}/{client.get(path).text_at("assignments.0.id")}"
+}

@@ -4,11 +4,11 @@ import json { Json }
 import time { Date }
 import server/http { Request, Response, SignedIn }
 import server/verbs { Verbs }
-import ./access
+import ./access { Viewer }
 import ./assignment { Assignment, Share }
 import ./names { Code }
 import ./refusals
-import ./schedule
+import ./schedule { Schedule }
 import ./state { database, State }
 import ./policy
 
@@ -16,6 +16,8 @@ pub fn add_routes(edit router: http.Router<Text>) {
   router.read("GET /employees/:employee/assignments", list_for_employee)
   router.read("GET /years/:year/schools/:school/assignments", list_for_school)
   router.write("POST /employees/:employee/assignments", hire)
+  router.write("POST /employees/:employee/assignments/:id/end", end)
+  router.write("DELETE /employees/:employee/assignments/:id", cancel)
 }
 
 const max_school_assignments = 5_000
@@ -116,4 +118,43 @@ fn assign(edit state: State, employee: Code, new: Assignment) {
   if staffing.shortfall(new.period, new.fte) is some(short) { fail refusals.over_allowance(short) }
   if row.schedule.add(new) is some(short) { fail refusals.over_full_time(short) }
   state.employees.put(employee, row)
+}
+
+data EndForm is Json { last_day: Date }
+
+// The post is vacant from the day after `last_day`.
+fn end(
+  caller: SignedIn<Text>,
+  request: Request,
+  employee: Code,
+  id: Str,
+  form: EndForm,
+) -> Response {
+  database.write(request, caller, (state, tx) => {
+    var row = state.employee(employee)
+    at = find_assignment(state, access.writer_for(tx), row.schedule, id)
+    (dates, last) = (row.schedule.assignments[at].period, form.last_day.day_number())
+    if not (dates.first <= last <= dates.last) {
+      fail error.bad_request("the last day has to be one of the assignment's", code: "bad_dates")
+    }
+
+    row.schedule.end(at, last)
+    state.employees.put(employee, row)
+    http.json_of(200, reply_for(employee, row.schedule.assignments[at]))
+  })
+}
+
+fn cancel(caller: SignedIn<Text>, request: Request, employee: Code, id: Str) -> Response {
+  database.write(request, caller, (state, tx) => {
+    var row = state.employee(employee)
+    at = find_assignment(state, access.writer_for(tx), row.schedule, id)
+    row.schedule.cancel(at)
+    state.employees.put(employee, row)
+    http.empty(204)
+  })
+}
+
+fn find_assignment(state: State, viewer: Viewer, within: Schedule, id: Str) -> Size {
+  within.assignments.find_where(held => held.id == id and viewer.manages_code(state, held.school))
+    else fail error.not_found("there's no such assignment")
 }

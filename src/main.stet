@@ -17,6 +17,7 @@ import ./years
 import ./allotments
 import ./employees
 import ./hiring
+import ./balances
 
 fn add_routes(edit router: http.Router<Text>) {
   accounts.add_routes(edit router)
@@ -25,6 +26,7 @@ fn add_routes(edit router: http.Router<Text>) {
   allotments.add_routes(edit router)
   employees.add_routes(edit router)
   hiring.add_routes(edit router)
+  balances.add_routes(edit router)
   router.health("/healthz", () => true)
 }
 

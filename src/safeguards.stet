@@ -15,7 +15,7 @@ pub fn check(before: State, after: State, edit tx: Tx) {
   tx.guard_rule("a year's policy is fixed while a school has an allotment", policy_stays)
 
   hires_fit = employees.all_changes(before.employees, (_, was, now) => {
-    added(was, now).all(new => fits(after, new))
+    added(was, now).all(new => is_shortened(was, new) or fits(after, new))
   })
 
   tx.guard_rule("no hire takes a school over its allowance", hires_fit)
@@ -37,6 +37,14 @@ fn assignments_of(employee: Employee?) -> List<Assignment> {
 fn added(was: Employee?, now: Employee?) -> List<Assignment> {
   earlier = assignments_of(was)
   assignments_of(now).filter(held => not earlier.has(held))
+}
+
+fn is_shortened(was: Employee?, held: Assignment) -> Bool {
+  assignments_of(was).any(earlier => {
+    earlier.period.first <= held.period.first
+      and held.period.last <= earlier.period.last
+      and Assignment { ..earlier, period: held.period } == held
+  })
 }
 
 fn fits(state: State, held: Assignment) -> Bool {

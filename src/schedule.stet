@@ -50,3 +50,17 @@ pub fn Schedule.add(edit self, take new: Assignment) -> Shortfall? {
   @assignments.push(new)
   none
 }
+
+// Ends an assignment early. `last` is the last day that's worked.
+pub fn Schedule.end(edit self, at: Size, last: Day) {
+  require at < @assignments.size
+  require @assignments[at].period.first <= last <= @assignments[at].period.last
+
+  @assignments[at].period.last = last
+}
+
+pub fn Schedule.cancel(edit self, at: Size) {
+  require at < @assignments.size
+
+  _ = @assignments.remove(at)
+}

@@ -1,0 +1,51 @@
+// The route that shows a school's positions through the year, and which of them are vacant.
+import json { Json }
+import time { Date }
+import server/http { Request, SignedIn }
+import server/verbs { Verbs }
+import ./access
+import ./assignment { Fte, load_on }
+import ./names { Code }
+import ./period
+import ./staffing { Staffing }
+import ./state { database }
+
+pub fn add_routes(edit router: http.Router<Text>) {
+  router.read("GET /years/:year/schools/:school/balance", show)
+}
+
+// A run of days on which nothing changes. Only a recount can leave a school `over`.
+data Stretch is Json {
+  first_day: Date,
+  last_day: Date,
+  allowed: Fte,
+  assigned: Fte,
+  vacant: Fte,
+  over: Fte,
+}
+
+data BalanceReply is Json { teaching: List<Stretch> }
+
+fn show(caller: SignedIn<Text>, request: Request, year: Code, school: Code) -> BalanceReply {
+  database.read(request, state => {
+    access.viewer_for(caller).check_school(state, school)
+    BalanceReply { teaching: stretches(state.staffing(year, school)) }
+  })
+}
+
+fn stretches(school: Staffing) -> List<Stretch> {
+  var found = List<Stretch>()
+  for day in school.terms.period.first..=school.terms.period.last {
+    date = period.date_of(day)
+    (allowed, assigned) = (school.allowed_on(day), load_on(school.assignments, day))
+    if edit found.last() is some(last) and last.allowed == allowed and last.assigned == assigned {
+      last.last_day = date
+      continue
+    }
+
+    (vacant, over) = (max(allowed - assigned, 0), max(assigned - allowed, 0))
+    found.push(Stretch { first_day: date, last_day: date, allowed, assigned, vacant, over })
+  }
+
+  found
+}
