@@ -5,7 +5,7 @@ import time { Date }
 import server/http { Request, Response, SignedIn, Staff }
 import server/verbs { Verbs }
 import ./access
-import ./allotment { Allotment }
+import ./allotment { Allotment, Granted }
 import ./allowance { Allowance }
 import ./formula { Enrollment, Posts, Students }
 import ./names { Code }
@@ -20,7 +20,7 @@ pub fn add_routes(edit router: http.Router<Text>) {
 }
 
 data CountReply is Json { first_day: Date, students: Map<Code, Students>, posts: Posts }
-data AllotmentReply is Json { counts: List<CountReply> }
+data AllotmentReply is Json { counts: List<CountReply>, grants: Map<Code, Granted> }
 
 fn reply_for(allotment: Allotment) -> AllotmentReply {
   counts = allotment.allowance.counts.map(count => CountReply {
@@ -29,7 +29,7 @@ fn reply_for(allotment: Allotment) -> AllotmentReply {
     posts: count.posts,
   })
 
-  AllotmentReply { counts }
+  AllotmentReply { counts, grants: allotment.grants }
 }
 
 fn show(caller: SignedIn<Text>, request: Request, year: Code, school: Code) -> AllotmentReply {
@@ -51,11 +51,15 @@ fn project(
   database.write(request, caller, (state, tx) => {
     access.writer_for(tx).check_school(state, school)
     terms = state.policy(year)
-    is_new = not state.allotments.has((year, school))
-    if not is_new { check_unused(state, year, school) }
-    allotment = Allotment { allowance: Allowance(terms, formula.bands_for(form.students, terms)) }
+    former = state.allotments.get((year, school))
+    if former is not none { check_unused(state, year, school) }
+    allotment = Allotment {
+      allowance: Allowance(terms, formula.bands_for(form.students, terms)),
+      grants: former?.grants else Map(),
+    }
+
     state.allotments.put((year, school), allotment)
-    replies.saved(is_new, reply_for(allotment))
+    replies.saved(former is none, reply_for(allotment))
   })
 }
 

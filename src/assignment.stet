@@ -6,7 +6,23 @@ import ./period { Period }
 pub type Fte = Decimal(2)
 pub type Share = Fte where 0 < it <= 1, "must be 0.01 to 1"
 
-pub data Assignment { id: Text, year: Code, school: Code, role: Code, fte: Share, period: Period }
+// `fund` is the restricted fund that pays for it, if one does.
+pub data Assignment {
+  id: Text,
+  year: Code,
+  school: Code,
+  role: Code,
+  fund: Code?,
+  fte: Share,
+  period: Period,
+}
+
+// The positions that an assignment uses up. One pool never pays for another's.
+pub type Pool = teaching | restricted(Code)
+
+pub fn Assignment.pool(self) -> Pool {
+  if @fund is some(fund) { :restricted(fund) } else { :teaching }
+}
 
 pub fn Assignment.fte_on(self, day: Int) -> Fte {
   if @period.first <= day <= @period.last { @fte } else { 0 }

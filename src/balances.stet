@@ -4,7 +4,7 @@ import time { Date }
 import server/http { Request, SignedIn }
 import server/verbs { Verbs }
 import ./access
-import ./assignment { Fte, load_on }
+import ./assignment { Fte, Pool, load_on }
 import ./names { Code }
 import ./period
 import ./staffing { Staffing }
@@ -24,20 +24,26 @@ data Stretch is Json {
   over: Fte,
 }
 
-data BalanceReply is Json { teaching: List<Stretch> }
+data BalanceReply is Json { teaching: List<Stretch>, funds: Map<Code, List<Stretch>> }
 
 fn show(caller: SignedIn<Text>, request: Request, year: Code, school: Code) -> BalanceReply {
   database.read(request, state => {
     access.viewer_for(caller).check_school(state, school)
-    BalanceReply { teaching: stretches(state.staffing(year, school)) }
+    staffing = state.staffing(year, school)
+    funds = staffing.allotment.grants.keys()
+    BalanceReply {
+      teaching: stretches(staffing, :teaching),
+      funds: Map.of(funds, fund => (fund, stretches(staffing, :restricted(fund)))),
+    }
   })
 }
 
-fn stretches(school: Staffing) -> List<Stretch> {
+fn stretches(school: Staffing, pool: Pool) -> List<Stretch> {
+  paid = school.paid_from(pool)
   var found = List<Stretch>()
   for day in school.terms.period.first..=school.terms.period.last {
     date = period.date_of(day)
-    (allowed, assigned) = (school.allowed_on(day), load_on(school.assignments, day))
+    (allowed, assigned) = (school.allowed_on(pool, day), load_on(paid, day))
     if edit found.last() is some(last) and last.allowed == allowed and last.assigned == assigned {
       last.last_day = date
       continue

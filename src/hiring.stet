@@ -10,7 +10,6 @@ import ./names { Code }
 import ./refusals
 import ./schedule { Schedule }
 import ./state { database, State }
-import ./policy
 
 pub fn add_routes(edit router: http.Router<Text>) {
   router.read("GET /employees/:employee/assignments", list_for_employee)
@@ -28,6 +27,7 @@ data AssignmentReply is Json {
   year: Code,
   school: Code,
   role: Code,
+  fund: Code?,
   fte: Share,
   first_day: Date,
   last_day: Date,
@@ -42,6 +42,7 @@ fn reply_for(employee: Code, held: Assignment) -> AssignmentReply {
     year: held.year,
     school: held.school,
     role: held.role,
+    fund: held.fund,
     fte: held.fte,
     first_day: held.period.first_day(),
     last_day: held.period.last_day(),
@@ -71,8 +72,15 @@ fn list_for_school(
   })
 }
 
-// A date that's left out is the year's.
-data Part is Json { school: Code, role: Code, fte: Share, first_day: Date?, last_day: Date? }
+// A date that's left out is the year's. Without a `fund`, the school's own allowance pays.
+data Part is Json {
+  school: Code,
+  role: Code,
+  fund: Code?,
+  fte: Share,
+  first_day: Date?,
+  last_day: Date?,
+}
 
 type Parts = List<Part> where 1 <= it.size <= 10, "must have 1 to 10 parts"
 data HireForm is Json { year: Code, parts: Parts }
@@ -91,6 +99,7 @@ fn hire(caller: SignedIn<Text>, request: Request, employee: Code, form: HireForm
         year: form.year,
         school: part.school,
         role: part.role,
+        fund: part.fund,
         fte: part.fte,
         period: terms.period.part(part.first_day, part.last_day),
       }
@@ -111,11 +120,14 @@ fn assign(edit state: State, employee: Code, new: Assignment) {
     fail error.conflict("the school or the employee has too many assignments", code: "too_many")
   }
 
-  if new.role != policy.teacher {
+  if not state.is_eligible(new) {
     fail error.conflict("those funds don't pay for that role", code: "ineligible_role")
   }
 
-  if staffing.shortfall(new.period, new.fte) is some(short) { fail refusals.over_allowance(short) }
+  if staffing.shortfall(new.pool(), new.period, new.fte) is some(short) {
+    fail refusals.over_allowance(short)
+  }
+
   if row.schedule.add(new) is some(short) { fail refusals.over_full_time(short) }
   state.employees.put(employee, row)
 }

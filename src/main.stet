@@ -18,6 +18,7 @@ import ./allotments
 import ./employees
 import ./hiring
 import ./balances
+import ./funds
 
 fn add_routes(edit router: http.Router<Text>) {
   accounts.add_routes(edit router)
@@ -27,6 +28,7 @@ fn add_routes(edit router: http.Router<Text>) {
   employees.add_routes(edit router)
   hiring.add_routes(edit router)
   balances.add_routes(edit router)
+  funds.add_routes(edit router)
   router.health("/healthz", () => true)
 }
 
@@ -41,7 +43,7 @@ pub fn main() {
   http_config = http.Config {
     max_body: 65_536,
     staff_role: Int(Rank.office),
-    logged_params: ["year", "school", "employee", "id"],
+    logged_params: ["year", "school", "fund", "employee", "id"],
   }
 
   // Check the settings first, since opening the data may upgrade it, and that can't be undone.

@@ -6,7 +6,8 @@ import ./assignment { Assignment }
 import ./state { Employee, State }
 
 pub fn check(before: State, after: State, edit tx: Tx) {
-  State { schools, years, allotments, employees } = after  // A new table has to be listed here.
+  // A new table has to be listed here.
+  State { schools, years, funds, allotments, employees } = after
 
   schools_stay = schools.all_changes(before.schools, (_, _, school) => school is not none)
   tx.guard_rule("a school is never removed", schools_stay)
@@ -19,6 +20,14 @@ pub fn check(before: State, after: State, edit tx: Tx) {
   })
 
   tx.guard_rule("no hire takes a school over its allowance", hires_fit)
+
+  roles_are_eligible = employees.all_changes(before.employees, (_, was, now) => {
+    added(was, now).all(new => after.is_eligible(new))
+  })
+
+  funds_cover_staff =
+    funds.all_changes(before.funds, (_, _, _) => false) or is_everyone_eligible(after)
+  tx.guard_rule("positions pay only for eligible roles", roles_are_eligible and funds_cover_staff)
 
   writer = access.writer_for(tx)
   if not writer.is_office() {
@@ -49,12 +58,21 @@ fn is_shortened(was: Employee?, held: Assignment) -> Bool {
 
 fn fits(state: State, held: Assignment) -> Bool {
   staffing = state.staffing(held.year, held.school) catch _ { return false }
-  staffing.shortfall(held.period, 0) is none
+  staffing.shortfall(held.pool(), held.period, 0) is none
+}
+
+fn is_everyone_eligible(state: State) -> Bool {
+  for row in state.employees.all() {
+    if not row.value().schedule.assignments.all(held => state.is_eligible(held)) { return false }
+  }
+
+  true
 }
 
 fn is_own_staffing(before: State, after: State, writer: Viewer) -> Bool {
   after.schools.all_changes(before.schools, (_, _, _) => false)
     and after.years.all_changes(before.years, (_, _, _) => false)
+    and after.funds.all_changes(before.funds, (_, _, _) => false)
     and after.allotments.all_changes(before.allotments, (_, _, _) => false)
     and after.employees.all_changes(before.employees, (_, was, now) => {
       changed = added(was, now) + added(now, was)

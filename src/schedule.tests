@@ -9,6 +9,7 @@ fn teaching(fte: Share, first: SmallDay, last: SmallDay) -> Assignment {
     year: "y",
     school: "oak",
     role: "teacher",
+    fund: none,
     fte,
     period: Period { first, last },
   }

@@ -21,6 +21,11 @@ pub SchoolIndexes is store.Indexes<Code, School> {
   }
 }
 
+pub type Roles = List<Code> where 1 <= it.size <= 100, "must have 1 to 100 roles"
+
+// A restricted funding source.
+pub data Fund { eligible_roles: Roles }
+
 // An assignment is stored only here, beside the others that count toward the employee's full time.
 pub data Employee { name: Name, schedule: Schedule }
 
@@ -35,6 +40,7 @@ pub EmployeeIndexes is store.Indexes<Code, Employee> {
 pub type State {
   pub schools: store.Table<Code, School, store.InMemory, SchoolIndexes> = store.Table(),
   pub years: store.Table<Code, Policy> = store.Table(),
+  pub funds: store.Table<(Code, Code), Fund> = store.Table(),            // by year and fund
   pub allotments: store.Table<(Code, Code), Allotment> = store.Table(),  // by year and school
   pub employees: store.Table<Code, Employee, store.InMemory, EmployeeIndexes> = store.Table(),
 }
@@ -60,6 +66,15 @@ pub fn State.allotment(self, year: Code, school: Code) -> Allotment {
 
 pub fn State.employee(self, employee: Code) -> Employee {
   @employees.get(employee) else fail error.not_found("there's no such employee")
+}
+
+// Whether the assignment's funding may pay for its role.
+pub fn State.is_eligible(self, held: Assignment) -> Bool {
+  match held.pool() {
+    :teaching => held.role == policy.teacher
+    :restricted(fund) =>
+      @funds.get((held.year, fund)) is some(row) and row.eligible_roles.has(held.role)
+  }
 }
 
 // A school's assignments for a year, each with its employee.

@@ -1,0 +1,87 @@
+// The routes for restricted funds: which roles each pays for, and how many positions it gives a
+// school.
+import error
+import json { Json }
+import server/http { Request, Response, SignedIn, Staff }
+import server/verbs { Verbs }
+import ./allotment { Granted, max_grants }
+import ./assignment { Pool }
+import ./names { Code }
+import ./replies { Page, Wanted }
+import ./state { database, Fund, Roles, State }
+
+pub fn add_routes(edit router: http.Router<Text>) {
+  router.read("GET /years/:year/funds", list)
+  router.write("PUT /years/:year/funds/:fund", save)
+  router.write("PUT /years/:year/schools/:school/grants/:fund", grant)
+}
+
+data FundReply is Json { fund: Code, eligible_roles: Roles }
+
+fn list(_: SignedIn<Text>, request: Request, year: Code, wanted: Wanted) -> Page<FundReply> {
+  database.read(request, state => {
+    _ = state.policy(year)
+    page = state.funds.all().under(year).page(wanted.from, wanted.limit, ((_, fund), row) => {
+      FundReply { fund, eligible_roles: row.eligible_roles }
+    })
+
+    Page { items: page.items, next: page.next }
+  })
+}
+
+data FundForm is Json { eligible_roles: Roles }
+
+fn save(caller: Staff<Text>, request: Request, year: Code, fund: Code, form: FundForm) -> Response {
+  database.write(request, caller, (state, _) => {
+    _ = state.policy(year)
+    if not covers_its_staff(state, year, fund, form.eligible_roles) {
+      fail error.conflict("the fund pays for a role that isn't listed", code: "role_in_use")
+    }
+
+    is_new = not state.funds.has((year, fund))
+    state.funds.put((year, fund), Fund { eligible_roles: form.eligible_roles })
+    replies.saved(is_new, FundReply { fund, eligible_roles: form.eligible_roles })
+  })
+}
+
+// Funds seldom change, so this reads every employee and needs no index.
+fn covers_its_staff(state: State, year: Code, fund: Code, roles: Roles) -> Bool {
+  for row in state.employees.all() {
+    for held in row.value().schedule.assignments {
+      if held.year == year and held.fund == fund and not roles.has(held.role) { return false }
+    }
+  }
+
+  true
+}
+
+data Grant is Json { fte: Granted }
+
+// Sets the school's positions from a fund, for the whole year. A grant of 0 removes it.
+fn grant(
+  caller: Staff<Text>,
+  request: Request,
+  year: Code,
+  school: Code,
+  fund: Code,
+  form: Grant,
+) -> Response {
+  database.write(request, caller, (state, _) => {
+    var staffing = state.staffing(year, school)
+    if not state.funds.has((year, fund)) { fail error.not_found("there's no such fund") }
+
+    edit grants = staffing.allotment.grants
+    grants[fund] = form.fte
+    grants.retain((_, fte) => fte > 0)
+    if grants.size > max_grants {
+      fail error.conflict("a school has at most {max_grants} grants", code: "too_many")
+    }
+
+    if staffing.shortfall(Pool.restricted(fund), staffing.terms.period, 0) is not none {
+      fail error.conflict("the school has assigned more than that", code: "grant_in_use")
+    }
+
+    state.allotments.put((year, school), staffing.allotment)
+    http.json_of(200, form)
+  })
+}
