@@ -1,6 +1,7 @@
 // A fraction of a post that someone fills at a school for a range of dates.
 import ./names { Code }
 import ./period { Period }
+import ./policy
 
 // Full-time equivalents, so 0.50 is half a post.
 pub type Fte = Decimal(2)
@@ -18,10 +19,11 @@ pub data Assignment {
 }
 
 // The positions that an assignment uses up. One pool never pays for another's.
-pub type Pool = teaching | restricted(Code)
+pub type Pool = teaching | aide(Code) | restricted(Code)
 
 pub fn Assignment.pool(self) -> Pool {
-  if @fund is some(fund) { :restricted(fund) } else { :teaching }
+  if @fund is some(fund) { return :restricted(fund) }
+  if @role == policy.teacher { :teaching } else { :aide(@role) }
 }
 
 pub fn Assignment.fte_on(self, day: Int) -> Fte {

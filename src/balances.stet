@@ -15,7 +15,7 @@ pub fn add_routes(edit router: http.Router<Text>) {
 }
 
 // A run of days on which nothing changes. Only a recount can leave a school `over`.
-data Stretch is Json {
+pub data Stretch is Json {
   first_day: Date,
   last_day: Date,
   allowed: Fte,
@@ -24,18 +24,27 @@ data Stretch is Json {
   over: Fte,
 }
 
-data BalanceReply is Json { teaching: List<Stretch>, funds: Map<Code, List<Stretch>> }
+// `aides` is by role.
+pub data BalanceReply is Json {
+  teaching: List<Stretch>,
+  aides: Map<Code, List<Stretch>>,
+  funds: Map<Code, List<Stretch>>,
+}
 
 fn show(caller: SignedIn<Text>, request: Request, year: Code, school: Code) -> BalanceReply {
   database.read(request, state => {
     access.viewer_for(caller).check_school(state, school)
-    staffing = state.staffing(year, school)
-    funds = staffing.allotment.grants.keys()
-    BalanceReply {
-      teaching: stretches(staffing, :teaching),
-      funds: Map.of(funds, fund => (fund, stretches(staffing, :restricted(fund)))),
-    }
+    reply_for(state.staffing(year, school))
   })
+}
+
+pub fn reply_for(school: Staffing) -> BalanceReply {
+  (roles, funds) = (school.terms.aide_ratios.keys(), school.allotment.grants.keys())
+  BalanceReply {
+    teaching: stretches(school, :teaching),
+    aides: Map.of(roles, role => (role, stretches(school, :aide(role)))),
+    funds: Map.of(funds, fund => (fund, stretches(school, :restricted(fund)))),
+  }
 }
 
 fn stretches(school: Staffing, pool: Pool) -> List<Stretch> {

@@ -80,3 +80,9 @@ pub fn first_assignment(client: TestClient, employee: Str) -> Text {
   path = "/employees/{employee}/assignments"
   "{path}/{client.get(path).text_at("assignments.0.id")}"
 }
+
+// Converts posts at Oak. `more` is as for `part`.
+pub fn convert(client: TestClient, direction: Str, role: Str, posts: Str, more: Str = "") -> Reply {
+  form = "\{\"direction\":\"{direction}\",\"role\":\"{role}\",\"posts\":{posts}{more}}"
+  client.post("{oak}/conversions", form)
+}

@@ -19,6 +19,7 @@ import ./employees
 import ./hiring
 import ./balances
 import ./funds
+import ./converting
 
 fn add_routes(edit router: http.Router<Text>) {
   accounts.add_routes(edit router)
@@ -29,6 +30,7 @@ fn add_routes(edit router: http.Router<Text>) {
   hiring.add_routes(edit router)
   balances.add_routes(edit router)
   funds.add_routes(edit router)
+  converting.add_routes(edit router)
   router.health("/healthz", () => true)
 }
 

@@ -13,6 +13,11 @@ pub fn over_allowance(shortfall: Shortfall) -> error.Error {
   error.conflict("the school has only {shortfall.free} free on {date}", code: "over_allowance")
 }
 
+pub fn not_returnable(shortfall: Shortfall) -> error.Error {
+  date = in_words(shortfall.day)
+  error.conflict("only {shortfall.free} can be converted back on {date}", code: "not_returnable")
+}
+
 // A Sentence can hold numbers, but not a Date.
 fn in_words(day: Day) -> Sentence {
   date = period.date_of(day)

@@ -2,7 +2,8 @@
 // refuse a bad request themselves, so a change that breaks one of these is a bug, and gets 500.
 import server/saved_state { Tx }
 import ./access { Viewer }
-import ./assignment { Assignment }
+import ./assignment { Assignment, load_on }
+import ./names { Code }
 import ./state { Employee, State }
 
 pub fn check(before: State, after: State, edit tx: Tx) {
@@ -20,6 +21,13 @@ pub fn check(before: State, after: State, edit tx: Tx) {
   })
 
   tx.guard_rule("no hire takes a school over its allowance", hires_fit)
+
+  // A new allowance is left out, since a recount may cut posts that are filled.
+  staff_stay_paid = allotments.all_changes(before.allotments, ((year, school), was, now) => {
+    was?.allowance != now?.allowance or is_no_further_over(before, after, year, school)
+  })
+
+  tx.guard_rule("no conversion or grant takes a school over its allowance", staff_stay_paid)
 
   roles_are_eligible = employees.all_changes(before.employees, (_, was, now) => {
     added(was, now).all(new => after.is_eligible(new))
@@ -61,6 +69,24 @@ fn fits(state: State, held: Assignment) -> Bool {
   staffing.shortfall(held.pool(), held.period, 0) is none
 }
 
+fn is_no_further_over(before: State, after: State, year: Code, school: Code) -> Bool {
+  (was, now) = (before.staffing(year, school), after.staffing(year, school)) catch _ {
+    return false
+  }
+
+  var pools = Set.of(now.assignments.map(held => held.pool()))
+  pools.add(:teaching)
+  pools.all(pool => {
+    paid = now.paid_from(pool)
+    for day in now.terms.period.first..=now.terms.period.last {
+      allowed = now.allowed_on(pool, day)
+      if allowed < was.allowed_on(pool, day) and allowed < load_on(paid, day) { return false }
+    }
+
+    true
+  })
+}
+
 fn is_everyone_eligible(state: State) -> Bool {
   for row in state.employees.all() {
     if not row.value().schedule.assignments.all(held => state.is_eligible(held)) { return false }
@@ -73,7 +99,11 @@ fn is_own_staffing(before: State, after: State, writer: Viewer) -> Bool {
   after.schools.all_changes(before.schools, (_, _, _) => false)
     and after.years.all_changes(before.years, (_, _, _) => false)
     and after.funds.all_changes(before.funds, (_, _, _) => false)
-    and after.allotments.all_changes(before.allotments, (_, _, _) => false)
+    and after.allotments.all_changes(before.allotments, ((_, school), was, now) => {
+      writer.manages_code(before, school)
+        and was?.allowance == now?.allowance
+        and was?.grants == now?.grants
+    })
     and after.employees.all_changes(before.employees, (_, was, now) => {
       changed = added(was, now) + added(now, was)
       was?.name == now?.name and changed.all(held => writer.manages_code(before, held.school))

@@ -1,14 +1,28 @@
 // A school's positions for one year, set against the staff who fill them.
 import ./allotment { Allotment }
 import ./assignment { Assignment, Fte, Pool, Shortfall, load_on }
+import ./conversions { Converted }
+import ./names { Code }
 import ./period { Day, Period }
 import ./policy { Policy }
 
 pub data Staffing { terms: Policy, allotment: Allotment, assignments: List<Assignment> }
 
+fn Staffing.converted_on(self, role: Code, day: Day) -> Converted {
+  @allotment.conversions.on(role, day)
+}
+
+// After a recount, this can be negative for the teaching pool, if more was converted than is left.
 pub fn Staffing.allowed_on(self, pool: Pool, day: Day) -> Fte {
   match pool {
-    :teaching => Fte(@allotment.allowance.posts_on(day))
+    :teaching => {
+      converted = @terms.aide_ratios.keys().sum(role => @converted_on(role, day).units)
+      Fte(@allotment.allowance.posts_on(day)) - Fte.units(converted)
+    }
+    :aide(role) => {
+      ratio = @terms.aide_ratios.get(role) else return 0
+      conversions.aide_time(@converted_on(role, day), ratio)
+    }
     :restricted(fund) => @allotment.grants.get(fund) else 0
   }
 }
@@ -32,5 +46,33 @@ pub fn Staffing.shortfall(self, pool: Pool, dates: Period, needed: Fte) -> Short
   none
 }
 
+// Teaching time to convert.
+pub type Amount = Fte where 0 < it <= 10_000, "must be 0.01 to 10000"
+
+// Converts teaching time, if that much is vacant on each of the dates.
+pub fn Staffing.convert_to_aide(edit self, role: Code, dates: Period, posts: Amount) -> Shortfall? {
+  require @terms.aide_ratios.has(role)
+
+  if @shortfall(:teaching, dates, posts) is some(short) { return short }
+  @allotment.conversions.shift(role, dates, posts)
+  none
+}
+
+// Takes back teaching time, if that much was converted and no aide is paid from it.
+pub fn Staffing.convert_back(edit self, role: Code, dates: Period, posts: Amount) -> Shortfall? {
+  require @terms.aide_ratios.has(role)
+
+  (aides, ratio) = (@paid_from(:aide(role)), @terms.aide_ratios[role])
+  for day in dates.first..=dates.last {
+    free = @converted_on(role, day) - conversions.cost_of(load_on(aides, day), ratio)
+    if free < posts { return Shortfall { day, free } }
+  }
+
+  @allotment.conversions.shift(role, dates, -posts)
+  none
+}
+
 // Whether the office may still replace or withdraw the allotment.
-pub fn Staffing.is_unused(self) -> Bool { @assignments.is_empty() }
+pub fn Staffing.is_unused(self) -> Bool {
+  @assignments.is_empty() and @allotment.conversions.is_empty()
+}

@@ -71,7 +71,8 @@ pub fn State.employee(self, employee: Code) -> Employee {
 // Whether the assignment's funding may pay for its role.
 pub fn State.is_eligible(self, held: Assignment) -> Bool {
   match held.pool() {
-    :teaching => held.role == policy.teacher
+    :teaching => true
+    :aide(role) => @years.get(held.year) is some(terms) and terms.aide_ratios.has(role)
     :restricted(fund) =>
       @funds.get((held.year, fund)) is some(row) and row.eligible_roles.has(held.role)
   }
