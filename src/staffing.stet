@@ -52,6 +52,15 @@ pub type Amount = Fte where 0 < it <= 10_000, "must be 0.01 to 10000"
 // Converts teaching time, if that much is vacant on each of the dates.
 pub fn Staffing.convert_to_aide(edit self, role: Code, dates: Period, posts: Amount) -> Shortfall? {
   require @terms.aide_ratios.has(role)
+  claim (result is none) == every day in dates.first..=dates.last {
+    load_on((old self).paid_from(:teaching), day) + posts <= (old self).allowed_on(:teaching, day)
+  }
+
+  claim if result is none {
+    is_shifted(old self, self, role, dates, posts.units)
+  } else {
+    identical(self, old self)
+  }
 
   if @shortfall(:teaching, dates, posts) is some(short) { return short }
   @allotment.conversions.shift(role, dates, posts)
@@ -61,6 +70,17 @@ pub fn Staffing.convert_to_aide(edit self, role: Code, dates: Period, posts: Amo
 // Takes back teaching time, if that much was converted and no aide is paid from it.
 pub fn Staffing.convert_back(edit self, role: Code, dates: Period, posts: Amount) -> Shortfall? {
   require @terms.aide_ratios.has(role)
+  claim (result is none) == every day in dates.first..=dates.last {
+    left = (old self).converted_on(role, day).units - posts.units
+    load_on((old self).paid_from(:aide(role)), day).units * 100
+      <= left * (old @terms).aide_ratios[role].units
+  }
+
+  claim if result is none {
+    is_shifted(old self, self, role, dates, -posts.units)
+  } else {
+    identical(self, old self)
+  }
 
   (aides, ratio) = (@paid_from(:aide(role)), @terms.aide_ratios[role])
   for day in dates.first..=dates.last {
@@ -70,6 +90,33 @@ pub fn Staffing.convert_back(edit self, role: Code, dates: Period, posts: Amount
 
   @allotment.conversions.shift(role, dates, -posts)
   none
+}
+
+// Only one role's converted time has changed, by `change` hundredths on each of the dates.
+spec fn is_shifted(was: Staffing, now: Staffing, role: Code, dates: Period, change: Int) -> Bool {
+  identical(now, Staffing {
+    ..was,
+    allotment: Allotment { ..was.allotment, conversions: now.allotment.conversions },
+  })
+    and every other: Code, day: Day {
+      is_changed = other == role and dates.first <= day <= dates.last
+      now.converted_on(other, day).units
+        == was.converted_on(other, day).units + if is_changed { change } else { 0 }
+    }
+}
+
+// Whatever has been converted, each role's aide time is covered by teaching time that the school
+// has given up, and what's left for teachers is never more than the allowance.
+pub proof fn conversions_create_nothing(school: Staffing, day: Day) {
+  spec posts = school.allotment.allowance.posts_on(day) * 100
+  spec teaching = school.allowed_on(:teaching, day).units
+  spec ratios = school.terms.aide_ratios
+  claim teaching <= posts
+  claim teaching + ratios.keys().sum(role => school.converted_on(role, day).units) == posts
+  claim every role, ratio in ratios {
+    school.allowed_on(:aide(role), day).units * 100
+      <= school.converted_on(role, day).units * ratio.units
+  }
 }
 
 // Whether the office may still replace or withdraw the allotment.
