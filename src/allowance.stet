@@ -7,13 +7,22 @@ import ./policy { Policy, PolicyPosts }
 // The school holds `posts` from the day `from`.
 pub data Count { from: Day, bands: Bands, posts: Posts }
 
-// The first count is the enrollment that was projected.
+pub const max_counts = 100
+pub type Counts = List<Count> where 1 <= it.size <= max_counts
+
+// The first count is the enrollment that was projected, and the rest are recounts.
 pub type Allowance {
   pub readonly minimum_posts: PolicyPosts,
   pub readonly protected_limit: PolicyPosts,
-  pub readonly counts: List<Count>,
+  pub readonly counts: Counts,
 }
-  claim @counts.size >= 1
+  // allow(slow-guard): there are at most 100 counts
+  claim every later in 0..@counts.size {
+    every earlier in 0..later {
+      @counts[earlier].from <= @counts[later].from
+        and @counts[earlier].posts - @counts[later].posts <= @protected_limit
+    }
+  }
 
 pub Allowance is store.Row
 
@@ -32,4 +41,37 @@ pub fn Allowance.new(terms: Policy, projected: Bands) -> Allowance {
 
 pub fn Allowance.posts_on(self, day: Day) -> Posts {
   @counts.last_where(count => count.from <= day)?.posts else @counts[0].posts
+}
+
+pub fn Allowance.latest(self) -> Count { @counts[@counts.size - 1] }
+
+// What the students earn, unless that's more than the protected limit below the most that the
+// school has held. Measuring from the most keeps several recounts from adding up to a larger cut.
+pub fn Allowance.posts_for(self, bands: Bands) -> Posts {
+  spec earned = formula.earned_posts(bands, @minimum_posts)
+  claim result >= earned and every count in @counts { count.posts - result <= @protected_limit }
+  claim result == earned or any count in @counts { count.posts - result == @protected_limit }
+
+  highest = @counts.max_by(count => count.posts) else panic("there's always a projection")
+  max(formula.earned_posts(bands, @minimum_posts), highest.posts - @protected_limit)
+}
+
+pub fn Allowance.recount(edit self, from: Day, bands: Bands) {
+  require @counts.size < max_counts and from >= @latest().from
+  claim every day: Day {
+    @posts_on(day) >= (old self).posts_on(day) - old @protected_limit
+  }
+
+  claim every day: Day {
+    @posts_on(day)
+      == if day < from { (old self).posts_on(day) } else { (old self).posts_for(bands) }
+  }
+
+  @counts.push(Count { from, bands, posts: @posts_for(bands) })
+}
+
+// However many recounts there have been, no date is cut by more than the limit from an earlier one.
+pub proof fn cuts_stay_within_limit(allowance: Allowance, earlier: Day, later: Day) {
+  require earlier <= later
+  claim allowance.posts_on(earlier) - allowance.posts_on(later) <= allowance.protected_limit
 }

@@ -86,3 +86,8 @@ pub fn convert(client: TestClient, direction: Str, role: Str, posts: Str, more: 
   form = "\{\"direction\":\"{direction}\",\"role\":\"{role}\",\"posts\":{posts}{more}}"
   client.post("{oak}/conversions", form)
 }
+
+// A recount for Oak, whose upper band keeps its two classes.
+pub fn recount_form(first_day: Str, lower: Int) -> Text {
+  "\{\"first_day\":\"{first_day}\",\"students\":\{\"lower\":{lower},\"upper\":50}}"
+}

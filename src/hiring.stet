@@ -124,9 +124,7 @@ fn assign(edit state: State, employee: Code, new: Assignment) {
     fail error.conflict("those funds don't pay for that role", code: "ineligible_role")
   }
 
-  if staffing.shortfall(new.pool(), new.period, new.fte) is some(short) {
-    fail refusals.over_allowance(short)
-  }
+  if staffing.hiring_shortfall(new) is some(short) { fail refusals.over_allowance(short) }
 
   if row.schedule.add(new) is some(short) { fail refusals.over_full_time(short) }
   state.employees.put(employee, row)

@@ -20,6 +20,7 @@ import ./hiring
 import ./balances
 import ./funds
 import ./converting
+import ./recounts
 
 fn add_routes(edit router: http.Router<Text>) {
   accounts.add_routes(edit router)
@@ -31,6 +32,7 @@ fn add_routes(edit router: http.Router<Text>) {
   balances.add_routes(edit router)
   funds.add_routes(edit router)
   converting.add_routes(edit router)
+  recounts.add_routes(edit router)
   router.health("/healthz", () => true)
 }
 

@@ -10,7 +10,13 @@ pub fn over_full_time(shortfall: Shortfall) -> error.Error {
 
 pub fn over_allowance(shortfall: Shortfall) -> error.Error {
   date = in_words(shortfall.day)
-  error.conflict("the school has only {shortfall.free} free on {date}", code: "over_allowance")
+  reason: Sentence = if shortfall.free < 0 {
+    "the school is already {-shortfall.free} over its allowance on {date}"
+  } else {
+    "the school has only {shortfall.free} free on {date}"
+  }
+
+  error.conflict(reason, code: "over_allowance")
 }
 
 pub fn not_returnable(shortfall: Shortfall) -> error.Error {

@@ -2,6 +2,7 @@
 // refuse a bad request themselves, so a change that breaks one of these is a bug, and gets 500.
 import server/saved_state { Tx }
 import ./access { Viewer }
+import ./allowance { Allowance }
 import ./assignment { Assignment, load_on }
 import ./names { Code }
 import ./state { Employee, State }
@@ -15,6 +16,14 @@ pub fn check(before: State, after: State, edit tx: Tx) {
 
   policy_stays = years.all_changes(before.years, (year, _, _) => allotments.count_under(year) == 0)
   tx.guard_rule("a year's policy is fixed while a school has an allotment", policy_stays)
+
+  // An Allowance limits its own cuts, so what's left is to keep it from being replaced.
+  counts_are_kept = allotments.all_changes(before.allotments, ((year, school), was, now) => {
+    earlier = was?.allowance else return true
+    (now?.allowance is some(later) and continues(earlier, later)) or is_unused(before, year, school)
+  })
+
+  tx.guard_rule("only a recount changes an allowance that's in use", counts_are_kept)
 
   hires_fit = employees.all_changes(before.employees, (_, was, now) => {
     added(was, now).all(new => is_shortened(was, new) or fits(after, new))
@@ -44,6 +53,15 @@ pub fn check(before: State, after: State, edit tx: Tx) {
       is_own_staffing(before, after, writer),
     )
   }
+}
+
+fn continues(earlier: Allowance, later: Allowance) -> Bool {
+  later.protected_limit == earlier.protected_limit
+    and later.counts.first_items(earlier.counts.size) == earlier.counts
+}
+
+fn is_unused(state: State, year: Code, school: Code) -> Bool {
+  state.staffing(year, school).is_unused() catch _ { false }
 }
 
 fn assignments_of(employee: Employee?) -> List<Assignment> {

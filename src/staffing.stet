@@ -46,6 +46,13 @@ pub fn Staffing.shortfall(self, pool: Pool, dates: Period, needed: Fte) -> Short
   none
 }
 
+// Aide time comes out of the teaching posts. So on a day when a recount has left too few of those,
+// aide time that's still vacant can't be filled.
+pub fn Staffing.hiring_shortfall(self, new: Assignment) -> Shortfall? {
+  if new.pool() is :aide(_) and @shortfall(:teaching, new.period, 0) is some(short) { return short }
+  @shortfall(new.pool(), new.period, new.fte)
+}
+
 // Teaching time to convert.
 pub type Amount = Fte where 0 < it <= 10_000, "must be 0.01 to 10000"
 
@@ -121,5 +128,7 @@ pub proof fn conversions_create_nothing(school: Staffing, day: Day) {
 
 // Whether the office may still replace or withdraw the allotment.
 pub fn Staffing.is_unused(self) -> Bool {
-  @assignments.is_empty() and @allotment.conversions.is_empty()
+  @assignments.is_empty()
+    and @allotment.conversions.is_empty()
+    and @allotment.allowance.counts.size == 1
 }

@@ -1,0 +1,100 @@
+// The routes for the fall head count, and any recount after it.
+import error
+import json { Json }
+import time { Date }
+import server/http { Request, Response, Staff }
+import server/verbs { Verbs }
+import ./allotment { Allotment }
+import ./allowance { Allowance, max_counts }
+import ./formula { Enrollment, Posts }
+import ./names { Code }
+import ./period
+import ./state { database, State }
+
+pub fn add_routes(edit router: http.Router<Text>) {
+  router.write("POST /years/:year/schools/:school/recounts", record)
+  router.read("POST /years/:year/schools/:school/recounts/preview", preview)
+}
+
+// The new allowance applies from `first_day`.
+data RecountForm is Json { first_day: Date, students: Enrollment }
+
+// `gain` and `cut` are against the projection. `protected` is how many posts the school keeps
+// beyond what its students earn.
+data Report is Json {
+  school: Code,
+  first_day: Date,
+  projected_posts: Posts,
+  earned_posts: Posts,
+  posts: Posts,
+  gain: Int,
+  cut: Int,
+  protected: Int,
+}
+
+fn report_for(school: Code, allowance: Allowance) -> Report {
+  (projected, latest) = (allowance.counts[0], allowance.latest())
+  earned_posts = formula.earned_posts(latest.bands, allowance.minimum_posts)
+  Report {
+    school,
+    first_day: period.date_of(latest.from),
+    projected_posts: projected.posts,
+    earned_posts,
+    posts: latest.posts,
+    gain: max(latest.posts - projected.posts, 0),
+    cut: max(projected.posts - latest.posts, 0),
+    protected: latest.posts - earned_posts,
+  }
+}
+
+fn record(
+  caller: Staff<Text>,
+  request: Request,
+  year: Code,
+  school: Code,
+  form: RecountForm,
+) -> Response {
+  database.write(request, caller, (state, _) => {
+    allotment = recounted(state, year, school, form)
+    state.allotments.put((year, school), allotment)
+    http.json_of(201, report_for(school, allotment.allowance))
+  })
+}
+
+// A recount can't be undone, so the office can see its report first.
+fn preview(
+  _: Staff<Text>,
+  request: Request,
+  year: Code,
+  school: Code,
+  form: RecountForm,
+) -> Report {
+  database.read(
+    request,
+    state => report_for(school, recounted(state, year, school, form).allowance),
+  )
+}
+
+fn recounted(state: State, year: Code, school: Code, form: RecountForm) -> Allotment {
+  terms = state.policy(year)
+  var allotment = state.allotment(year, school)
+  latest = allotment.allowance.latest()
+  from = terms.period.part(form.first_day, none).first
+  bands = formula.bands_for(form.students, terms)
+
+  // A band that was forgotten would otherwise count as having lost all of its students.
+  if latest.bands.any(band => not form.students.has(band.name)) {
+    fail error.bad_request("a recount needs each of the school's grade bands", code: "missing_band")
+  }
+
+  if from < latest.from {
+    fail error.conflict("a recount can't start before the last one", code: "out_of_order")
+  }
+
+  if allotment.allowance.counts.size >= max_counts {
+    fail error.conflict("a school has at most {max_counts} counts a year", code: "too_many")
+  }
+
+  allotment.allowance.recount(from, bands)
+  allotment
+}
