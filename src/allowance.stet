@@ -16,6 +16,10 @@ pub type Allowance {
   pub readonly protected_limit: PolicyPosts,
   pub readonly counts: Counts,
 }
+  // allow(slow-guard): there are at most 100 counts, of at most 50 bands
+  claim every count in @counts {
+    count.posts >= @minimum_posts and count.posts >= count.bands.sum(band => band.classes())
+  }
   // allow(slow-guard): there are at most 100 counts
   claim every later in 0..@counts.size {
     every earlier in 0..later {

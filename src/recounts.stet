@@ -2,16 +2,21 @@
 import error
 import json { Json }
 import time { Date }
-import server/http { Request, Response, Staff }
+import server/http { Request, Response, SignedIn, Staff }
 import server/verbs { Verbs }
 import ./allotment { Allotment }
 import ./allowance { Allowance, max_counts }
-import ./formula { Enrollment, Posts }
+import ./formula { Enrollment, Posts, Students }
 import ./names { Code }
 import ./period
+import ./replies { Page, Wanted }
 import ./state { database, State }
+import ./next_post
+import ./access
 
 pub fn add_routes(edit router: http.Router<Text>) {
+  router.read("GET /years/:year/head-counts", list)
+  router.read("GET /years/:year/schools/:school/head-count", show)
   router.write("POST /years/:year/schools/:school/recounts", record)
   router.read("POST /years/:year/schools/:school/recounts/preview", preview)
 }
@@ -23,6 +28,7 @@ data RecountForm is Json { first_day: Date, students: Enrollment }
 // beyond what its students earn.
 data Report is Json {
   school: Code,
+  is_recounted: Bool,
   first_day: Date,
   projected_posts: Posts,
   earned_posts: Posts,
@@ -30,6 +36,15 @@ data Report is Json {
   gain: Int,
   cut: Int,
   protected: Int,
+  students_for_next_post: Int,
+  bands: List<BandReport>,
+}
+
+data BandReport is Json {
+  band: Code,
+  students: Students,
+  classes: Int,
+  students_for_next_post: Int,
 }
 
 fn report_for(school: Code, allowance: Allowance) -> Report {
@@ -37,6 +52,7 @@ fn report_for(school: Code, allowance: Allowance) -> Report {
   earned_posts = formula.earned_posts(latest.bands, allowance.minimum_posts)
   Report {
     school,
+    is_recounted: allowance.counts.size > 1,
     first_day: period.date_of(latest.from),
     projected_posts: projected.posts,
     earned_posts,
@@ -44,7 +60,35 @@ fn report_for(school: Code, allowance: Allowance) -> Report {
     gain: max(latest.posts - projected.posts, 0),
     cut: max(projected.posts - latest.posts, 0),
     protected: latest.posts - earned_posts,
+    students_for_next_post: next_post.fewest(allowance),
+    bands: List.filled_by(latest.bands.size, at => BandReport {
+      band: latest.bands[at].name,
+      students: latest.bands[at].students,
+      classes: latest.bands[at].classes(),
+      students_for_next_post: next_post.in_band(allowance, at),
+    }),
   }
+}
+
+fn list(caller: SignedIn<Text>, request: Request, year: Code, wanted: Wanted) -> Page<Report> {
+  database.read(request, state => {
+    _ = state.policy(year)
+    viewer = access.viewer_for(caller)
+    page = state.allotments.all()
+      .under(year)
+      .page(wanted.from, wanted.limit, ((_, school), row) => {
+        if viewer.manages_code(state, school) { report_for(school, row.allowance) } else { none }
+      })
+
+    Page { items: page.items, next: page.next }
+  })
+}
+
+fn show(caller: SignedIn<Text>, request: Request, year: Code, school: Code) -> Report {
+  database.read(request, state => {
+    access.viewer_for(caller).check_school(state, school)
+    report_for(school, state.allotment(year, school).allowance)
+  })
 }
 
 fn record(

@@ -88,3 +88,27 @@ test "a recount is the office's, has every band, and is in the year and in order
     expect recount(office, "2027-10-01", 55).text_at("error") == "too_many"
   })
 }
+
+test "the report says how many more students would earn another post" {
+  with_district((District { office, pat, eli }) => {
+    report = pat.get("{oak}/head-count")
+    expect report.json_at("is_recounted") == "false"
+      and report.int_at("students_for_next_post") == 1
+    expect report.json_at("bands.0")
+      == `{"band":"lower","students":55,"classes":3,"students_for_next_post":6}`
+
+    // Oak keeps 4 posts for its 3 classes, so it needs two more classes.
+    _ = recount(office, "2027-10-01", 18)
+    protected = pat.get("{oak}/head-count")
+    expect outcome(protected) == [3, 4, 0, 1, 1]
+    expect protected.int_at("bands.0.students_for_next_post") == 23
+    expect protected.int_at("bands.1.students_for_next_post") == 26
+    expect protected.int_at("students_for_next_post") == 4
+
+    // Elm's 12 students have the minimum of 3 posts, and the 61st would earn a fourth.
+    own = eli.get("/years/2027/head-counts")
+    expect own.int_at("items.size") == 1 and own.int_at("items.0.students_for_next_post") == 49
+    expect eli.get("{oak}/head-count").status() == 404
+    expect office.get("/years/2027/head-counts").int_at("items.size") == 2
+  })
+}
