@@ -18,6 +18,16 @@ test "an invitation works once" {
   })
 }
 
+test "removing an account withdraws its invitation" {
+  with_server(() => {
+    admin = district.log_in("admin")
+    invited = admin.post("/accounts", `{"name":"olga","rank":"office"}`)
+    expect admin.delete("/accounts/{invited.text_at("id")}").status() == 204
+    form = json.object().put("code", invited.text_at("code")).put("password", "olga password")
+    expect anonymous().post("/join", form.finish()).status() == 403
+  })
+}
+
 test "only the admin manages accounts, and can't be removed" {
   with_server(() => {
     admin = district.log_in("admin")

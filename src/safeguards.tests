@@ -1,0 +1,114 @@
+// These break each rule on purpose. The routes never do, so nothing else would notice if one were
+// weakened.
+import ./access { Rank }
+import ./allotment { Allotment }
+import ./assignment { Share }
+import ./formula { Band, Students }
+import ./period { Period }
+import ./policy { Policy }
+import ./schedule { Schedule }
+import ./state { Fund, School }
+
+const whole_year = Period { first: 0, last: 9 }
+
+fn terms() -> Policy {
+  Policy {
+    period: whole_year,
+    class_sizes: Map.of_pairs([("all", 20)]),
+    minimum_posts: 0,
+    protected_limit: 1,
+    aide_ratios: Map.of_pairs([("aide", 2)]),
+  }
+}
+
+fn allowance_for(students: Students) -> Allowance {
+  Allowance(terms(), [Band { name: "all", class_size: 20, students }])
+}
+
+fn assign(edit state: State, role: Code, fund: Code?, fte: Share) {
+  var schedule = Schedule()
+  _ = schedule.add(Assignment {
+    id: "a",
+    year: "y",
+    school: "oak",
+    role,
+    fund,
+    fte,
+    period: whole_year,
+  })
+
+  state.employees.put("e{state.employees.size()}", Employee { name: "Sam", schedule })
+}
+
+fn change_oak(edit state: State, change: fn(edit Allotment)) {
+  _ = state.allotments.update(("y", "oak"), row => change(edit row))
+}
+
+// Returns the rule that the edit breaks, or "". Pat leads Oak, which has half of its one teaching
+// post and half of its one restricted post filled.
+fn broken_by(user: Str, rank: Rank, make_edit: fn(edit State)) -> Text {
+  var before = State {}
+  before.schools.put("oak", School { name: "Oak", principals: ["pat"] })
+  before.years.put("y", terms())
+  before.funds.put(("y", "title-1"), Fund { eligible_roles: ["coach"] })
+  grants = Map.of_pairs([(Code("title-1"), allotment.Granted(1))])
+  before.allotments.put(("y", "oak"), Allotment { allowance: allowance_for(20), grants })
+  assign(edit before, "teacher", none, 0.5)
+  assign(edit before, "coach", "title-1", 0.5)
+
+  var after = copy before, tx = saved_state.fake_tx(user, Moment.epoch(), Int(rank))
+  make_edit(edit after)
+  saved_state.run_rules(before, after, edit tx)
+  tx.broken_rule.map(rule => "{rule.text()}") else ""
+}
+
+fn by_office(make_edit: fn(edit State)) -> Text { broken_by("olga", :office, make_edit) }
+
+test "hires, conversions and grants stay within the allowance" {
+  expect by_office(state => assign(edit state, "teacher", none, 0.5)) == ""
+  expect by_office(state => assign(edit state, "teacher", none, 0.51)).contains("no hire")
+  expect by_office(
+    state => change_oak(edit state, row => row.conversions.shift("aide", whole_year, 0.5))
+  ) == ""
+  expect by_office(
+    state => change_oak(edit state, row => row.conversions.shift("aide", whole_year, 0.51))
+  ).contains("no conversion")
+  expect by_office(state => change_oak(edit state, row => row.grants.clear())).contains("or grant")
+}
+
+test "restricted positions pay only for eligible roles" {
+  expect by_office(state => assign(edit state, "coach", "title-1", 0.5)) == ""
+  expect by_office(state => assign(edit state, "nurse", "title-1", 0.5)).contains("eligible")
+  expect by_office(state => state.funds.remove(("y", "title-1"))).contains("eligible")
+}
+
+test "what a school has been given isn't replaced" {
+  expect by_office(state => change_oak(edit state, row => row.allowance = allowance_for(0)))
+    .contains("only a recount")
+  expect by_office(state => state.allotments.remove(("y", "oak"))).contains("only a recount")
+  expect by_office(state => state.years.put("y", Policy { ..terms(), protected_limit: 2 }))
+    .contains("policy")
+  expect by_office(state => state.schools.remove("oak")).contains("never removed")
+}
+
+test "a principal changes only their own schools' staffing" {
+  expect broken_by("pat", :principal, state => end_first(edit state)) == ""
+  expect broken_by("eli", :principal, state => end_first(edit state)).contains("their own")
+  expect broken_by("pat", :principal, state => convert_some(edit state)) == ""
+  expect broken_by("eli", :principal, state => convert_some(edit state)).contains("their own")
+
+  expect broken_by("pat", :principal, state => match each(0..4) {
+    0 => change_oak(edit state, row => row.grants["title-1"] = 9)
+    1 => change_oak(edit state, row => row.allowance.recount(5, allowance_for(99).latest().bands))
+    2 => state.funds.put(("y", "title-2"), Fund { eligible_roles: ["nurse"] })
+    else => assign(edit state, "teacher", none, 0.5)  // This adds an employee.
+  }).contains("their own")
+}
+
+fn end_first(edit state: State) {
+  _ = state.employees.update("e0", row => row.schedule.end(0, 5))
+}
+
+fn convert_some(edit state: State) {
+  change_oak(edit state, row => row.conversions.shift("aide", whole_year, 0.5))
+}
