@@ -92,9 +92,9 @@ fn hire(caller: SignedIn<Text>, request: Request, employee: Code, form: HireForm
     for part in form.parts { access.writer_for(tx).check_school(state, part.school) }
 
     terms = state.policy(form.year)
-    var assignments = List<AssignmentReply>()
+    var parts = List<Assignment>()
     for part in form.parts {
-      new = Assignment {
+      parts.push(Assignment {
         id: tx.new_id(),
         year: form.year,
         school: part.school,
@@ -102,32 +102,36 @@ fn hire(caller: SignedIn<Text>, request: Request, employee: Code, form: HireForm
         fund: part.fund,
         fte: part.fte,
         period: terms.period.part(part.first_day, part.last_day),
-      }
-
-      assign(edit state, employee, new)
-      assignments.push(reply_for(employee, new))
+      })
     }
 
-    http.json_of(201, AssignmentsReply { assignments })
+    var row = state.employee(employee)
+    assign(state, edit row.schedule, parts)
+    state.employees.put(employee, row)
+    http.json_of(201, AssignmentsReply { assignments: parts.map(new => reply_for(employee, new)) })
   })
 }
 
-fn assign(edit state: State, employee: Code, new: Assignment) {
-  var row = state.employee(employee)
-  staffing = state.staffing(new.year, new.school)
-  if staffing.assignments.size >= max_school_assignments
-      or row.schedule.assignments.size >= schedule.max_assignments {
-    fail error.conflict("the school or the employee has too many assignments", code: "too_many")
+// The parts are all for one year.
+fn assign(state: State, edit to: Schedule, parts: [Assignment]) {
+  claim if succeeds { to.assignments == old to.assignments + parts }
+  claim if succeeds { parts.all(new => state.is_eligible(new)) }
+
+  for at, new in parts {
+    var staffing = state.staffing(new.year, new.school)
+    staffing.assignments.append(parts[..at].filter(earlier => earlier.school == new.school))
+    if staffing.assignments.size >= max_school_assignments
+        or to.assignments.size >= schedule.max_assignments {
+      fail error.conflict("the school or the employee has too many assignments", code: "too_many")
+    }
+
+    if not state.is_eligible(new) {
+      fail error.conflict("those funds don't pay for that role", code: "ineligible_role")
+    }
+
+    if staffing.hiring_shortfall(new) is some(short) { fail refusals.over_allowance(short) }
+    if to.add(new) is some(short) { fail refusals.over_full_time(short) }
   }
-
-  if not state.is_eligible(new) {
-    fail error.conflict("those funds don't pay for that role", code: "ineligible_role")
-  }
-
-  if staffing.hiring_shortfall(new) is some(short) { fail refusals.over_allowance(short) }
-
-  if row.schedule.add(new) is some(short) { fail refusals.over_full_time(short) }
-  state.employees.put(employee, row)
 }
 
 data EndForm is Json { last_day: Date }

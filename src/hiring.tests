@@ -49,6 +49,15 @@ test "a split assignment is saved whole or not at all" {
   })
 }
 
+test "the parts of a split at one school count together" {
+  with_district((District { pat, .. }) => {
+    fill_oak(pat, 4)
+    half = part("oak", "teacher", "0.5")
+    _ = district.hire(pat, "e5", [half])
+    expect district.hire(pat, "e6", [half, half]).text_at("error") == "over_allowance"
+  })
+}
+
 test "a hire needs a known employee, a fraction of a post and dates within the year" {
   with_district((District { pat, .. }) => {
     expect district.hire(pat, "e9", [part("oak", "teacher", "1")]).status() == 404

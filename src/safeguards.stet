@@ -1,57 +1,64 @@
 // The rules that every change to the stored data has to pass, whichever route makes it. Routes
 // refuse a bad request themselves, so a change that breaks one of these is a bug, and gets 500.
-import server/saved_state { Tx }
-import ./access { Viewer }
-import ./allowance { Allowance }
-import ./assignment { Assignment, load_on }
-import ./names { Code }
-import ./state { Employee, State }
+part of state
 
-pub fn check(before: State, after: State, edit tx: Tx) {
-  // A new table has to be listed here.
-  State { schools, years, funds, allotments, employees } = after
+pub State is saved_state.Stored {
+  keeps_members = true
 
-  schools_stay = schools.all_changes(before.schools, (_, _, school) => school is not none)
-  tx.guard_rule("a school is never removed", schools_stay)
+  fn rules(before: State, after: State, edit tx: Tx) {
+    // A new table has to be listed here.
+    State { schools, years, funds, allotments, employees } = after
 
-  policy_stays = years.all_changes(before.years, (year, _, _) => allotments.count_under(year) == 0)
-  tx.guard_rule("a year's policy is fixed while a school has an allotment", policy_stays)
+    schools_stay = schools.all_changes(before.schools, (_, _, school) => school is not none)
+    tx.guard_rule("a school is never removed", schools_stay)
 
-  // An Allowance limits its own cuts, so what's left is to keep it from being replaced.
-  counts_are_kept = allotments.all_changes(before.allotments, ((year, school), was, now) => {
-    earlier = was?.allowance else return true
-    (now?.allowance is some(later) and continues(earlier, later)) or is_unused(before, year, school)
-  })
+    policy_stays =
+      years.all_changes(before.years, (year, _, _) => allotments.count_under(year) == 0)
+    tx.guard_rule("a year's policy is fixed while a school has an allotment", policy_stays)
 
-  tx.guard_rule("only a recount changes an allowance that's in use", counts_are_kept)
+    // An Allowance limits its own cuts, so what's left is to keep it from being replaced.
+    counts_are_kept = allotments.all_changes(before.allotments, ((year, school), was, now) => {
+      earlier = was?.allowance else return true
+      (now?.allowance is some(later) and continues(earlier, later))
+        or is_unused(before, year, school)
+    })
 
-  hires_fit = employees.all_changes(before.employees, (_, was, now) => {
-    added(was, now).all(new => is_shortened(was, new) or fits(after, new))
-  })
+    tx.guard_rule("only a recount changes an allowance that's in use", counts_are_kept)
 
-  tx.guard_rule("no hire takes a school over its allowance", hires_fit)
+    hires_fit = employees.all_changes(before.employees, (_, was, now) => {
+      added(was, now).all(new => was_held(was, new) or fits(after, new))
+    })
 
-  // A new allowance is left out, since a recount may cut posts that are filled.
-  staff_stay_paid = allotments.all_changes(before.allotments, ((year, school), was, now) => {
-    was?.allowance != now?.allowance or is_no_further_over(before, after, year, school)
-  })
+    tx.guard_rule("no hire takes a school over its allowance", hires_fit)
 
-  tx.guard_rule("no conversion or grant takes a school over its allowance", staff_stay_paid)
+    // A new allowance is left out, since a recount may cut posts that are filled.
+    staff_stay_paid = allotments.all_changes(before.allotments, ((year, school), was, now) => {
+      was?.allowance != now?.allowance or is_no_further_over(before, after, year, school)
+    })
 
-  roles_are_eligible = employees.all_changes(before.employees, (_, was, now) => {
-    added(was, now).all(new => after.is_eligible(new))
-  })
+    tx.guard_rule("no conversion or grant takes a school over its allowance", staff_stay_paid)
 
-  funds_cover_staff =
-    funds.all_changes(before.funds, (_, _, _) => false) or is_everyone_eligible(after)
-  tx.guard_rule("positions pay only for eligible roles", roles_are_eligible and funds_cover_staff)
+    roles_are_eligible = employees.all_changes(before.employees, (_, was, now) => {
+      assignments_of(now).all(held => after.is_eligible(held) or was_held(was, held))
+    })
 
-  writer = access.writer_for(tx)
-  if not writer.is_office() {
-    tx.guard_rule(
-      "a principal changes only their own schools' staffing",
-      is_own_staffing(before, after, writer),
+    kept_roles = tx.keeps_rule(
+      "nobody is assigned to funds that their role isn't eligible for",
+      roles_are_eligible,
     )
+    proved require kept_roles
+
+    funds_cover_staff =
+      funds.all_changes(before.funds, (_, _, _) => false) or is_everyone_eligible(after)
+    tx.guard_rule("a role stays eligible for the fund that pays it", funds_cover_staff)
+
+    writer = access.writer_for(tx)
+    if not writer.is_office() {
+      tx.guard_rule(
+        "a principal changes only their own schools' staffing",
+        is_own_staffing(before, after, writer),
+      )
+    }
   }
 }
 
@@ -74,7 +81,8 @@ fn added(was: Employee?, now: Employee?) -> List<Assignment> {
   assignments_of(now).filter(held => not earlier.has(held))
 }
 
-fn is_shortened(was: Employee?, held: Assignment) -> Bool {
+// Whether the employee already had this assignment, for these dates or more.
+fn was_held(was: Employee?, held: Assignment) -> Bool {
   assignments_of(was).any(earlier => {
     earlier.period.first <= held.period.first
       and held.period.last <= earlier.period.last

@@ -1,12 +1,15 @@
-// The stored data.
+// The stored data. safeguards.stet has the rules that every change to it has to pass.
+part safeguards
+
 import error
 import server/saved_state { Tx }
 import server/store
+import ./access { Viewer }
 import ./allotment { Allotment }
-import ./assignment { Assignment }
+import ./allowance { Allowance }
+import ./assignment { Assignment, load_on }
 import ./names { Code, Name }
 import ./policy { Policy }
-import ./safeguards
 import ./schedule { Schedule }
 import ./staffing { Staffing }
 
@@ -49,12 +52,6 @@ pub State is store.Tables
 
 pub const database = saved_state.Database<State>.new()
 
-pub State is saved_state.Stored {
-  keeps_members = true
-
-  fn rules(before: State, after: State, edit tx: Tx) { safeguards.check(before, after, edit tx) }
-}
-
 pub fn State.policy(self, year: Code) -> Policy {
   @years.get(year) else fail error.not_found("there's no such year")
 }
@@ -70,6 +67,12 @@ pub fn State.employee(self, employee: Code) -> Employee {
 
 // Whether the assignment's funding may pay for its role.
 pub fn State.is_eligible(self, held: Assignment) -> Bool {
+  claim if held.fund is some(fund) {
+    result
+      == (@funds.row((held.year, fund)) is some(row)
+        and any role in row.eligible_roles { role == held.role })
+  }
+
   match held.pool() {
     :teaching => true
     :aide(role) => @years.get(held.year) is some(terms) and terms.aide_ratios.has(role)
