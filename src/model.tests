@@ -39,6 +39,7 @@ data Model {
   to_aide: [Int; 6] = [0; 6],
   to_tutor: [Int; 6] = [0; 6],
   most_posts: Int = 500,
+  counts: Int = 1,
   last_count: Day = 1,
 }
 
@@ -113,13 +114,15 @@ fn Model.convert(
 
 fn Model.recount(edit self, office: TestClient, from: Day, lower: Lower) {
   reply = office.post("{oak}/recounts", district.recount_form(date(from), lower))
-  expect reply.status() == if from >= @last_count { 201 } else { 409 }
-  if from < @last_count { return }
+  fits = from >= @last_count and @counts < 100
+  expect reply.status() == if fits { 201 } else { 409 }
+  if not fits { return }
 
   posts = max(max((lower + 19) / 20 + 2, 3) * 100, @most_posts - 100)
   for day in from..=5 { @posts[day] = posts }
   @most_posts = max(@most_posts, posts)
   @last_count = from
+  @counts += 1
 }
 
 // What's vacant, less what's over, by the server's balance.
@@ -133,7 +136,7 @@ fn shown_free(balance: Reply, job: Job, day: Day) -> Int {
   vacant - over
 }
 
-test "the server agrees with the model" (steps: [Step; 40]) with scenarios {
+test "the server agrees with the model" (steps: [Step; 120]) with scenarios {
   set_time_limit(5m)
   with_district((District { office, .. }) => {
     _ = office.put("/years/2027/funds/title-1", `{"eligible_roles":["coach"]}`)
@@ -142,6 +145,10 @@ test "the server agrees with the model" (steps: [Step; 40]) with scenarios {
     for worker in 4..=6 {
       model.hire(office, Held { id: "", worker, job: :teacher, units: 100, first: 1, last: 5 })
     }
+
+    // Generated steps seldom get as far as a hired aide by themselves.
+    model.convert(office, :aide, false, :whole, 1, 5)
+    model.hire(office, Held { id: "", worker: 3, job: :aide, units: 100, first: 2, last: 4 })
 
     for step in steps {
       match step {
