@@ -36,3 +36,18 @@ pub fn load_on(assignments: [Assignment], day: Int) -> Fte {
 
 // The first day on which a change doesn't fit, and how much is free on it.
 pub data Shortfall { day: period.Day, free: Fte }
+
+// `load_on` for each of the dates, in one pass over the assignments.
+pub fn daily_loads(assignments: [Assignment], dates: Period) -> List<Fte> {
+  claim result.size == dates.day_count()
+  claim every at in 0..result.size { result[at] == load_on(assignments, dates.first + at) }
+
+  var loads = List.filled(dates.day_count(), Fte(0))
+  for held in assignments {
+    start = max(held.period.first, dates.first) - dates.first
+    end = min(held.period.last, dates.last) - dates.first + 1
+    for at in start..end { loads[at] += held.fte }
+  }
+
+  loads
+}

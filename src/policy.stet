@@ -19,7 +19,7 @@ pub type ClassSizes = Map<Code, ClassSize>
 
 // By the aide's role.
 pub type AideRatios = Map<Code, Ratio>
-  where it.size <= 50 and not it.has(teacher), "can have up to 50 roles, and teacher isn't one"
+  where it.size <= 10 and not it.has(teacher), "can have up to 10 roles, and teacher isn't one"
 
 pub data Policy {
   period: Period,

@@ -1,6 +1,6 @@
 // A school's positions for one year, set against the staff who fill them.
 import ./allotment { Allotment }
-import ./assignment { Assignment, Fte, Pool, Shortfall, load_on }
+import ./assignment { Assignment, Fte, Pool, Shortfall, daily_loads, load_on }
 import ./conversions { Converted }
 import ./names { Code }
 import ./period { Day, Period }
@@ -37,9 +37,9 @@ pub fn Staffing.shortfall(self, pool: Pool, dates: Period, needed: Fte) -> Short
     load_on(@paid_from(pool), day) + needed <= @allowed_on(pool, day)
   }
 
-  paid = @paid_from(pool)
+  loads = daily_loads(@paid_from(pool), dates)
   for day in dates.first..=dates.last {
-    free = @allowed_on(pool, day) - load_on(paid, day)
+    free = @allowed_on(pool, day) - loads[day - dates.first]
     if free < needed { return Shortfall { day, free } }
   }
 
