@@ -34,6 +34,7 @@ pub fn Allowance.new(terms: Policy, projected: Bands) -> Allowance {
   claim result.counts.size == 1
   claim result.counts[0].posts == formula.earned_posts(projected, terms.minimum_posts)
   claim result.protected_limit == terms.protected_limit
+    and result.minimum_posts == terms.minimum_posts
 
   posts = formula.earned_posts(projected, terms.minimum_posts)
   Allowance {
