@@ -11,16 +11,16 @@ import server/members
 import server/saved_state
 import ./access { Rank }
 import ./accounts
+import ./allotments
+import ./balances
+import ./converting
+import ./employees
+import ./funds
+import ./hiring
+import ./recounts
 import ./schools
 import ./state { database }
 import ./years
-import ./allotments
-import ./employees
-import ./hiring
-import ./balances
-import ./funds
-import ./converting
-import ./recounts
 
 fn add_routes(edit router: http.Router<Text>) {
   accounts.add_routes(edit router)
