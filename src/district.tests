@@ -61,10 +61,10 @@ pub fn dates(first_day: Str, last_day: Str) -> Text {
   ",\"first_day\":\"{first_day}\",\"last_day\":\"{last_day}\""
 }
 
-pub fn hire(client: TestClient, employee: Str, parts: List<Text>) -> Reply {
+pub fn hire(client: TestClient, employee: Str, parts: List<Text>, year: Str = "2027") -> Reply {
   client.post(
     "/employees/{employee}/assignments",
-    "\{\"year\":\"2027\",\"parts\":[{parts.join(",")}]}",
+    "\{\"year\":\"{year}\",\"parts\":[{parts.join(",")}]}",
   )
 }
 
