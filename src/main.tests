@@ -42,11 +42,13 @@ test "a principal who has been replaced can't replay an earlier reply" {
   })
 }
 
-// What the schools share.
+// What the schools share. Each will have a grade band that's named for it, since a name is how the
+// access test knows whose counts a reply shows.
 fn with_year(scene: fn()) {
   with_server(() => {
     admin = log_in("admin")
-    _ = admin.put("/years/2027", district.policy_form)
+    bands = access_test.names.map(name => "\"{name}-band\":20,").join("")
+    _ = admin.put("/years/2027", district.policy_form.replace(`"lower"`, "{bands}\"lower\""))
     _ = admin.put("/years/2027/funds/title-1", `{"eligible_roles":["coach"]}`)
     scene()
   })
@@ -72,8 +74,9 @@ fn set_up_school(name: Str) -> Customer {
   parts = [part(name, "teacher", "0.1"), part(name, "coach", "0.1", `,"fund":"title-1"`)]
   id = hire(principal, employee, parts).text_at("assignments.0.id")
   _ = principal.post("/employees/{employee}/assignments/{id}/end", `{"last_day":"2028-01-14"}`)
-  _ = admin.post("{path}/recounts/preview", district.recount_form("2027-10-01", 0))
-  _ = admin.post("{path}/recounts", district.recount_form("2027-10-01", 0))
+  recount = district.recount_form("2027-10-01", 0).replace(`"lower"`, "\"{name}-band\":0,\"lower\"")
+  _ = admin.post("{path}/recounts/preview", recount)
+  expect admin.post("{path}/recounts", recount).status() == 201
 
   Customer {
     people: [principal],
@@ -95,6 +98,8 @@ test "each route keeps schools apart" {
   access_test.run(with_year, set_up_school, [
     :shared_input("/employees/*", "employee"),
     :shared_reply("GET /employees"),
+    // So is the policy, which names every band.
+    :shared_reply("GET /years"),
     // An invitation works for whoever holds it. accounts.tests shows that removal withdraws one.
     :shared_input("POST /join", "code"),
   ])

@@ -1,0 +1,124 @@
+// Each scene is played twice, and only the other schools differ. Eli, who leads Elm, has to be sent
+// the same bytes both times.
+import server/scenarios { Reply, TestClient, anonymous }
+import server/two_worlds
+import ./district { dates, elm, hire, log_in, oak, part, put_school, recount_form, with_district }
+
+with scenarios
+
+const paid_by_title_one = `,"fund":"title-1"`
+
+const hire_route = "POST /employees/:employee/assignments"
+
+// Each write that's tried takes two more runs, so these are left out. They read no school, or else
+// refuse a principal before their handler runs, as the access test in main.tests shows.
+const skipped_writes = [
+  "POST /login",
+  "POST /logout",
+  "POST /join",
+  "POST /password",
+  "POST /accounts",
+  "DELETE /accounts/:id",
+  "PUT /schools/:school",
+  "PUT /employees/:employee",
+  "PUT /years/:year",
+  "PUT /years/:year/funds/:fund",
+  "PUT /years/:year/schools/:school",
+  "DELETE /years/:year/schools/:school",
+  "PUT /years/:year/schools/:school/grants/:fund",
+  "POST /years/:year/schools/:school/recounts",
+]
+
+fn with_fund(scene: fn()) {
+  with_district(people => {
+    _ = people.office.put("/years/2027/funds/title-1", `{"eligible_roles":["coach"]}`)
+    _ = people.office.put("{elm}/grants/title-1", `{"fte":0.2}`)
+    scene()
+  })
+}
+
+// Takes Oak through each kind of change. It leaves e1 half free, and e2 not at all.
+fn staff_oak(office: TestClient) -> Reply {
+  expect office.put(oak, `{"students":{"lower":99,"upper":50}}`).status() == 200
+  expect office.put("{oak}/grants/title-1", `{"fte":1}`).status() == 200
+  expect district.convert(office, "to_aide", "aide", "1").status() == 200
+  expect hire(office, "e2", [part("oak", "coach", "1", paid_by_title_one)]).status() == 201
+  hired = hire(office, "e1", [part("oak", "teacher", "0.3"), part("oak", "aide", "0.2")])
+  path = "/employees/e1/assignments/{hired.text_at("assignments.0.id")}"
+  expect office.post("{path}/end", `{"last_day":"2028-01-14"}`).status() == 200
+  expect office.post("{oak}/recounts", recount_form("2027-10-01", 0)).status() == 201
+  hired
+}
+
+// Each of a principal's writes, accepted and refused, within the time that e1 has free.
+fn staff_elm(eli: TestClient) {
+  to_aide = `{"direction":"to_aide","role":"aide","posts":2}`
+  expect eli.post("{elm}/conversions", to_aide).status() == 200
+  expect eli.post("{elm}/conversions", to_aide).status() == 409
+
+  coach = part("elm", "coach", "0.2", paid_by_title_one)
+  hired = hire(eli, "e1", [part("elm", "teacher", "0.2"), part("elm", "aide", "0.1"), coach])
+  expect hire(eli, "e1", [coach]).text_at("error") == "over_allowance"
+  expect hire(eli, "e1", [part("elm", "nurse", "0.1")]).text_at("error") == "ineligible_role"
+  expect eli.post("{elm}/conversions", to_aide.replace("to_aide", "to_teaching")).status() == 409
+
+  path = "/employees/e1/assignments/{hired.text_at("assignments.0.id")}"
+  expect eli.post("{path}/end", `{"last_day":"2028-02-01"}`).status() == 200
+  expect eli.delete(path).status() == 204
+}
+
+// In the lists, one comes just before Elm and one just after.
+fn add_neighbors(office: TestClient) {
+  for school in ["ash", "fir"] {
+    expect put_school(office, school, []).status() == 201
+    expect office.put("/years/2027/schools/{school}", `{"students":{"lower":5}}`).status() == 201
+  }
+}
+
+test "a principal's replies don't depend on other schools, or on whether they exist" {
+  set_time_limit(10m)
+
+  // Made-up hires would find how much of e1's time is free, as they may. The next test tries them.
+  two_worlds.run(with_fund, except: skipped_writes + [hire_route], worlds => {
+    (office, pat, eli) = (log_in("olga"), log_in("pat"), log_in("eli"))
+    hired = worlds.secretly(owner: pat, outsiders: [eli], () => {
+      add_neighbors(office)
+      staff_oak(office)
+    })
+
+    staff_elm(eli)
+    hidden = "/employees/e1/assignments/{hired.text_at("assignments.0.id")}"
+    expect eli.post("{hidden}/end", `{"last_day":"2028-02-01"}`).status() == 404
+    expect eli.delete(hidden).status() == 404
+    expect district.convert(eli, "to_teaching", "aide", "1").status() == 404
+    for school in ["oak", "ash"] {
+      expect hire(eli, "e3", [part(school, "aide", "1")]).status() == 404
+    }
+
+    worlds.also_get(["/schools?limit=1", "/years/2027/head-counts?limit=1"])
+  })
+}
+
+test "a hire tells how much of an employee's time is free, and not what fills the rest" {
+  set_time_limit(10m)
+  tried_above = [
+    "POST /years/:year/schools/:school/conversions",
+    "POST /employees/:employee/assignments/:id/end",
+    "DELETE /employees/:employee/assignments/:id",
+  ]
+
+  two_worlds.run(with_fund, except: skipped_writes[..] + tried_above, worlds => {
+    (office, pat, eli) = (log_in("olga"), log_in("pat"), log_in("eli"))
+    _ = office.put("{oak}/grants/title-1", `{"fte":1}`)
+    coach = part("oak", "coach", "0.4", paid_by_title_one)
+    _ = worlds.secretly_either(
+      owner: pat,
+      outsiders: [eli],
+      () => hire(pat, "e1", [part("oak", "teacher", "0.6")]),
+      () => hire(pat, "e1", [coach, part("oak", "teacher", "0.2")]),
+    )
+
+    expect hire(eli, "e1", [part("elm", "teacher", "0.41")]).text_at("error") == "over_full_time"
+    expect hire(eli, "e1", [part("elm", "teacher", "0.1")]).status() == 201
+  })
+}
