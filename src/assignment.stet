@@ -26,11 +26,20 @@ pub fn Assignment.pool(self) -> Pool {
   if @role == policy.teacher { :teaching } else { :aide(@role) }
 }
 
+// The hundredths of a post that it fills on the day.
+pub spec fn Assignment.time_on(self, day: Int) -> Int {
+  if day < @period.first or day > @period.last { 0 } else { @fte.units }
+}
+
 pub fn Assignment.fte_on(self, day: Int) -> Fte {
+  claim result.units == @time_on(day)
+
   if @period.first <= day <= @period.last { @fte } else { 0 }
 }
 
 pub fn load_on(assignments: [Assignment], day: Int) -> Fte {
+  claim result.units == assignments.sum(held => held.time_on(day))
+
   assignments.sum(assignment => assignment.fte_on(day))
 }
 

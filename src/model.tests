@@ -27,6 +27,7 @@ table Job | school: Str | role: Str | pool: Str {
 type Step =
   | hire(Worker, Job, Portion, Day, Day)
   | end(u8, Day)
+  | cancel(u8)
   | convert(is_tutor: Bool, is_back: Bool, portion: Portion, a: Day, b: Day)
   | recount(Day, Lower)
 
@@ -86,6 +87,11 @@ fn Model.end(edit self, office: TestClient, at: Int, day: Day) {
   if held.first <= day { held.last = min(held.last, day) }
 }
 
+fn Model.cancel(edit self, office: TestClient, at: Int) {
+  held = @held.remove(at)
+  expect office.delete("/employees/e{held.worker}/assignments/{held.id}").status() == 204
+}
+
 fn Model.convert(
   edit self,
   office: TestClient,
@@ -136,7 +142,7 @@ fn shown_free(balance: Reply, job: Job, day: Day) -> Int {
   vacant - over
 }
 
-test "the server agrees with the model" (steps: [Step; 120]) with scenarios {
+test "the server agrees with the model" (steps: [Step; 150]) with scenarios {
   set_time_limit(5m)
   with_district((District { office, .. }) => {
     _ = office.put("/years/2027/funds/title-1", `{"eligible_roles":["coach"]}`)
@@ -163,6 +169,8 @@ test "the server agrees with the model" (steps: [Step; 120]) with scenarios {
           })
         }
         :end(n, day) => model.end(office, Int(n) % model.held.size, day)
+        // Most steps would meet an empty school if every cancellation were made.
+        :cancel(n) => if model.held.size > 6 { model.cancel(office, Int(n) % model.held.size) }
         :convert(is_tutor, is_back, portion, a, b) => {
           model.convert(
             office,

@@ -1,7 +1,7 @@
 // All of one employee's assignments, in every school and year.
 import server/store
 import ./assignment { Assignment, Fte, Shortfall, load_on }
-import ./period { Day }
+import ./period { Day, Period }
 
 pub const full_time: Fte = 1
 pub const max_assignments = 1_000
@@ -51,16 +51,34 @@ pub fn Schedule.add(edit self, take new: Assignment) -> Shortfall? {
   none
 }
 
+// The hundredths of full time that are assigned on the day.
+spec fn Schedule.time_on(self, day: Day) -> Int { @assignments.sum(held => held.time_on(day)) }
+
 // Ends an assignment early. `last` is the last day that's worked.
 pub fn Schedule.end(edit self, at: Size, last: Day) {
   require at < @assignments.size
   require @assignments[at].period.first <= last <= @assignments[at].period.last
+  spec ended = (old @assignments)[at]
+  claim @assignments == (old @assignments).with_item_at(at, Assignment {
+    ..ended,
+    period: Period { first: ended.period.first, last },
+  })
+
+  // Just that assignment's time is freed, from the next day to what was its last.
+  claim every day: Day {
+    @time_on(day)
+      == (old self).time_on(day) - if last < day <= ended.period.last { ended.fte.units } else { 0 }
+  }
 
   @assignments[at].period.last = last
 }
 
 pub fn Schedule.cancel(edit self, at: Size) {
   require at < @assignments.size
+  claim @assignments == (old @assignments).without(at)
+  claim every day: Day {
+    @time_on(day) == (old self).time_on(day) - (old @assignments)[at].time_on(day)
+  }
 
   _ = @assignments.remove(at)
 }
