@@ -1,8 +1,10 @@
 // All that one school has been given for one year.
 import ./allowance { Allowance }
-import ./assignment { Fte }
+import ./assignment { Fte, Pool }
 import ./conversions { Conversions }
 import ./names { Code }
+import ./period { Day }
+import ./policy { Policy }
 
 pub const max_grants = 100
 
@@ -13,4 +15,16 @@ pub data Allotment {
   allowance: Allowance,
   grants: Map<Code, Granted>,
   conversions: Conversions = Conversions {},
+}
+
+// The hundredths of a post that the pool may pay for on the day. Claims judge the routes by this,
+// so don't merge it with `Staffing.allowed_on`, which the routes use.
+pub spec fn Allotment.room(self, terms: Policy, pool: Pool, day: Day) -> Int {
+  match pool {
+    :teaching => @allowance.posts_on(day) * 100
+      - terms.aide_ratios.keys().sum(role => @conversions.on(role, day).units)
+    :aide(role) =>
+      @conversions.on(role, day).units * (terms.aide_ratios.get(role)?.units else 0) / 100
+    :restricted(fund) => @grants.get(fund)?.units else 0
+  }
 }

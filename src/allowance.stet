@@ -45,6 +45,13 @@ pub fn Allowance.new(terms: Policy, projected: Bands) -> Allowance {
 }
 
 pub fn Allowance.posts_on(self, day: Day) -> Posts {
+  // Each count applies from its own first day until the next count's.
+  claim every at, count in @counts {
+    if count.from <= day and (at == @counts.size - 1 or day < @counts[at + 1].from) {
+      result == count.posts
+    }
+  }
+
   @counts.last_where(count => count.from <= day)?.posts else @counts[0].posts
 }
 

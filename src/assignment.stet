@@ -21,7 +21,20 @@ pub data Assignment {
 // The positions that an assignment uses up. One pool never pays for another's.
 pub type Pool = teaching | aide(Code) | restricted(Code)
 
+pub spec fn Assignment.is_paid_from(self, pool: Pool) -> Bool {
+  match pool {
+    :teaching => @fund is none and @role == "teacher"
+    :aide(role) => @fund is none and @role != "teacher" and @role == role
+    :restricted(fund) => @fund == fund
+  }
+}
+
 pub fn Assignment.pool(self) -> Pool {
+  claim @is_paid_from(result)
+  claim every pool: Pool {
+    if @is_paid_from(pool) { pool == result }
+  }
+
   if @fund is some(fund) { return :restricted(fund) }
   if @role == policy.teacher { :teaching } else { :aide(@role) }
 }
@@ -29,6 +42,11 @@ pub fn Assignment.pool(self) -> Pool {
 // The hundredths of a post that it fills on the day.
 pub spec fn Assignment.time_on(self, day: Int) -> Int {
   if day < @period.first or day > @period.last { 0 } else { @fte.units }
+}
+
+// The same, counting only what the pool pays for.
+pub spec fn Assignment.time_from(self, pool: Pool, day: Int) -> Int {
+  if @is_paid_from(pool) { @time_on(day) } else { 0 }
 }
 
 pub fn Assignment.fte_on(self, day: Int) -> Fte {

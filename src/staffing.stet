@@ -8,12 +8,24 @@ import ./policy { Policy }
 
 pub data Staffing { terms: Policy, allotment: Allotment, assignments: List<Assignment> }
 
+// The hundredths of a post that the pool pays for on the day.
+pub spec fn Staffing.filled(self, pool: Pool, day: Day) -> Int {
+  @assignments.sum(held => held.time_from(pool, day))
+}
+
+// This is negative if the school is over its allowance.
+pub spec fn Staffing.vacant(self, pool: Pool, day: Day) -> Int {
+  @allotment.room(@terms, pool, day) - @filled(pool, day)
+}
+
 fn Staffing.converted_on(self, role: Code, day: Day) -> Converted {
   @allotment.conversions.on(role, day)
 }
 
 // After a recount, this can be negative for the teaching pool, if more was converted than is left.
 pub fn Staffing.allowed_on(self, pool: Pool, day: Day) -> Fte {
+  claim result.units == @allotment.room(@terms, pool, day)
+
   match pool {
     :teaching => {
       converted = @terms.aide_ratios.keys().sum(role => @converted_on(role, day).units)
@@ -28,14 +40,17 @@ pub fn Staffing.allowed_on(self, pool: Pool, day: Day) -> Fte {
 }
 
 pub fn Staffing.paid_from(self, pool: Pool) -> List<Assignment> {
+  claim every day: Day { result.sum(held => held.time_on(day)) == @filled(pool, day) }
+
   @assignments.filter(held => held.pool() == pool)
 }
 
 // Returns the first day of `dates` on which less than `needed` is free in the pool.
 pub fn Staffing.shortfall(self, pool: Pool, dates: Period, needed: Fte) -> Shortfall? {
-  claim (result is none) == every day in dates.first..=dates.last {
-    load_on(@paid_from(pool), day) + needed <= @allowed_on(pool, day)
-  }
+  claim (result is none)
+    == every day in dates.first..=dates.last { needed.units <= @vacant(pool, day) }
+
+  claim if result is some(short) { short.free.units == @vacant(pool, short.day) }
 
   loads = daily_loads(@paid_from(pool), dates)
   for day in dates.first..=dates.last {
@@ -49,6 +64,11 @@ pub fn Staffing.shortfall(self, pool: Pool, dates: Period, needed: Fte) -> Short
 // Aide time comes out of the teaching posts. So on a day when a recount has left too few of those,
 // aide time that's still vacant can't be filled.
 pub fn Staffing.hiring_shortfall(self, new: Assignment) -> Shortfall? {
+  claim (result is none) == every day in new.period.first..=new.period.last {
+    is_aide = new.fund is none and new.role != "teacher"
+    new.fte.units <= @vacant(new.pool(), day) and not (is_aide and @vacant(:teaching, day) < 0)
+  }
+
   if new.pool() is :aide(_) and @shortfall(:teaching, new.period, 0) is some(short) { return short }
   @shortfall(new.pool(), new.period, new.fte)
 }
@@ -59,9 +79,8 @@ pub type Amount = Fte where 0 < it <= 10_000, "must be 0.01 to 10000"
 // Converts teaching time, if that much is vacant on each of the dates.
 pub fn Staffing.convert_to_aide(edit self, role: Code, dates: Period, posts: Amount) -> Shortfall? {
   require @terms.aide_ratios.has(role)
-  claim (result is none) == every day in dates.first..=dates.last {
-    load_on((old self).paid_from(:teaching), day) + posts <= (old self).allowed_on(:teaching, day)
-  }
+  claim (result is none)
+    == every day in dates.first..=dates.last { posts.units <= (old self).vacant(:teaching, day) }
 
   claim if result is none {
     is_shifted(old self, self, role, dates, posts.units)
@@ -79,8 +98,7 @@ pub fn Staffing.convert_back(edit self, role: Code, dates: Period, posts: Amount
   require @terms.aide_ratios.has(role)
   claim (result is none) == every day in dates.first..=dates.last {
     left = (old self).converted_on(role, day).units - posts.units
-    load_on((old self).paid_from(:aide(role)), day).units * 100
-      <= left * (old @terms).aide_ratios[role].units
+    (old self).filled(:aide(role), day) * 100 <= left * (old @terms).aide_ratios[role].units
   }
 
   claim if result is none {
