@@ -1,5 +1,5 @@
 // The stored data. safeguards.stet has the rules that every change to it has to pass.
-part safeguards
+part rosters, safeguards
 
 import error
 import server/saved_state { Tx }
@@ -7,8 +7,9 @@ import server/store
 import ./access { Viewer }
 import ./allotment { Allotment }
 import ./allowance { Allowance }
-import ./assignment { Assignment, load_on }
+import ./assignment { Assignment, Pool, load_on }
 import ./names { Code, Name }
+import ./period { Day }
 import ./policy { Policy }
 import ./schedule { Schedule }
 import ./staffing { Staffing }
@@ -36,6 +37,12 @@ pub data EmployeeIndexes { year_and_school: store.Index<(Code, Code)> }
 
 pub EmployeeIndexes is store.Indexes<Code, Employee> {
   fn add_keys(edit self, _code: Code, employee: Employee) {
+    claim every key: (Code, Code) {
+      @year_and_school.has(key)
+        == ((old @year_and_school).has(key)
+          or any held in employee.schedule.assignments { (held.year, held.school) == key })
+    }
+
     for held in employee.schedule.assignments { @year_and_school.add((held.year, held.school)) }
   }
 }
@@ -78,25 +85,5 @@ pub fn State.is_eligible(self, held: Assignment) -> Bool {
     :aide(role) => @years.get(held.year) is some(terms) and terms.aide_ratios.has(role)
     :restricted(fund) =>
       @funds.get((held.year, fund)) is some(row) and row.eligible_roles.has(held.role)
-  }
-}
-
-// A school's assignments for a year, each with its employee.
-pub fn State.roster(self, year: Code, school: Code) -> List<(Code, Assignment)> {
-  var roster = List<(Code, Assignment)>()
-  for row in @employees.all_with_key(it => it.year_and_school, (year, school)) {
-    for held in row.value().schedule.assignments {
-      if held.year == year and held.school == school { roster.push((row.key(), held)) }
-    }
-  }
-
-  roster
-}
-
-pub fn State.staffing(self, year: Code, school: Code) -> Staffing {
-  Staffing {
-    terms: @policy(year),
-    allotment: @allotment(year, school),
-    assignments: @roster(year, school).map(((_, held)) => held),
   }
 }

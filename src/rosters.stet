@@ -1,0 +1,94 @@
+// Finds a school's assignments for a year. The code uses an index, and is proved to find just what
+// a scan of every employee would.
+part of state
+
+// Each of these employees' assignments at the school that year.
+spec fn scan(rows: [(Code, Employee)], year: Code, school: Code) -> [(Code, Assignment)] {
+  rows.flat_map(((code, employee)) => employee.held_at(year, school).map(held => (code, held)))
+}
+
+spec fn Employee.held_at(self, year: Code, school: Code) -> [Assignment] {
+  @schedule.assignments.filter(held => held.year == year and held.school == school)
+}
+
+spec fn staff_in(rows: [(Code, Employee)], year: Code, school: Code) -> [(Code, Employee)] {
+  rows.filter(((_, employee)) => employee.held_at(year, school).size > 0)
+}
+
+proof fn others_add_nothing(rows: [(Code, Employee)], year: Code, school: Code) {
+  claim scan(staff_in(rows, year, school), year, school) == scan(rows, year, school)
+
+  if rows.size > 0 { others_add_nothing(rows[..rows.size - 1], year, school) }
+}
+
+fn State.staff_of(self, year: Code, school: Code) -> List<(Code, Employee)> {
+  claim result == staff_in(@employees.entries(), year, school)
+
+  found = @employees.all_with_key(it => it.year_and_school, (year, school)).to_list()
+  prove found.strictly_sorted((a, b) => a.0 < b.0)
+  proof same_members_sorted(
+    found,
+    staff_in(@employees.entries(), year, school),
+    (a, b) => a.0 < b.0,
+  )
+  found
+}
+
+// A school's assignments for a year, each with its employee.
+pub fn State.roster(self, year: Code, school: Code) -> List<(Code, Assignment)> {
+  claim result == scan(@employees.entries(), year, school)
+
+  proof others_add_nothing(@employees.entries(), year, school)
+  @staff_of(year, school).flat_map(((code, employee)) => {
+    employee.schedule.assignments
+      .filter(held => held.year == year and held.school == school)
+      .map(held => (code, held))
+  })
+}
+
+// One of a school's pools, on one day.
+pub data Slot { year: Code, school: Code, pool: Pool, day: Day }
+
+pub spec fn Slot.taken_by(self, assignments: [Assignment]) -> Int {
+  assignments.sum(held => if held.year == @year and held.school == @school {
+    held.time_from(@pool, @day)
+  } else {
+    0
+  })
+}
+
+// The hundredths of a post that all of the district's employees take from the slot.
+pub spec fn State.filled(self, slot: Slot) -> Int {
+  @employees.entries().sum(((_, employee)) => slot.taken_by(employee.schedule.assignments))
+}
+
+proof fn scan_adds_up(rows: [(Code, Employee)], slot: Slot) {
+  claim scan(rows, slot.year, slot.school).sum(((_, held)) => held.time_from(slot.pool, slot.day))
+    == rows.sum(((_, employee)) => slot.taken_by(employee.schedule.assignments))
+
+  if rows.size > 0 { scan_adds_up(rows[..rows.size - 1], slot) }
+}
+
+pub fn State.staffing(self, year: Code, school: Code) -> Staffing {
+  claim succeeds == (@years.row(year) is not none and @allotments.row((year, school)) is not none)
+  claim if succeeds {
+    identical(@years.row(year), some(result.terms))
+      and identical(@allotments.row((year, school)), some(result.allotment))
+  }
+
+  claim if succeeds {
+    every pool: Pool, day: Day {
+      result.filled(pool, day) == @filled(Slot { year, school, pool, day })
+    }
+  }
+
+  (terms, allotment) = (@policy(year), @allotment(year, school))
+  found = Staffing { terms, allotment, assignments: @roster(year, school).map(((_, held)) => held) }
+  prove every pool: Pool, day: Day {
+    found.filled(pool, day) == @filled(Slot { year, school, pool, day })
+  } by {
+    scan_adds_up(@employees.entries(), Slot { year, school, pool, day })
+  }
+
+  found
+}
