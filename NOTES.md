@@ -24,7 +24,7 @@
 - A recount applies from its `first_day`, which can't be before the last recount's. It has to name each band that the last count did.
 - `students_for_next_post` is for a post beyond those that the school holds, so it first has to outgrow its minimum and earn back its protected posts.
 - A projection can be replaced or withdrawn, with no protected limit, only while the school has no assignment, conversion or recount for that year. Withdrawing it removes the school's grants too.
-- A year's policy can't change while any school has an allotment for it. Years can't overlap, and an assignment lies within one.
+- A year's policy can't change while any school has an allotment for it. Sending the same policy again is accepted, and keeps the saved order of its bands and roles. Years can't overlap, and an assignment lies within one.
 - A grant can't be lowered below what's assigned from it.
 - Today's date plays no part, so past dates can be entered, ended and canceled like any others.
 - Any principal can list the district's employees and hire any of them. They see only their own schools' assignments, though a refusal says how much of the employee's time is free.

@@ -43,3 +43,13 @@ test "a policy can't change until its allotments are withdrawn" {
     expect office.put("/years/2027", changed).status() == 200
   })
 }
+
+test "a policy that's in use can be sent again with its bands or roles in another order" {
+  with_district((District { office, .. }) => {
+    (first, second) = each((`"lower":20`, `"upper":25`), (`"aide":2.5`, `"tutor":1.33`))
+    saved = office.get("/years").json_at("items.0")
+    reply = office.put("/years/2027", policy_form.replace("{first},{second}", "{second},{first}"))
+    expect reply.status() == 200 and reply.body == saved
+    expect office.get("/years").json_at("items.0") == saved
+  })
+}

@@ -75,8 +75,14 @@ fn save(caller: Staff<Text>, request: Request, year: Code, form: PolicyForm) -> 
     }
 
     // A new ratio or limit would change what schools have already been given.
-    if state.allotments.count_under(year) > 0 and state.years.get(year) != policy {
-      fail error.conflict("schools have allotments under this policy", code: "year_in_use")
+    if state.allotments.count_under(year) > 0 {
+      current = state.policy(year)
+      if current != policy {
+        fail error.conflict("schools have allotments under this policy", code: "year_in_use")
+      }
+
+      // An equal policy may have its bands or roles in another order, so it isn't saved either.
+      return replies.saved(false, reply_for(year, current))
     }
 
     is_new = not state.years.has(year)
