@@ -31,9 +31,17 @@ pub State is saved_state.Stored {
 
     tx.guard_rule("no hire takes a school over its allowance", hires_fit)
 
-    // A new allowance is left out, since a recount may cut posts that are filled.
     staff_stay_paid = allotments.all_changes(before.allotments, ((year, school), was, now) => {
-      was?.allowance != now?.allowance or is_no_further_over(before, after, year, school)
+      changed = now else return true  // One that's withdrawn is unused, by the rule on counts.
+
+      // A recount may cut posts that are filled, so the rest of the change is judged after it.
+      recounted = Allotment {
+        allowance: changed.allowance,
+        grants: was?.grants else Map(),
+        conversions: was?.conversions else Conversions {},
+      }
+
+      changed == recounted or is_no_further_over(recounted, after, year, school)
     })
 
     tx.guard_rule("no conversion or grant takes a school over its allowance", staff_stay_paid)
@@ -95,10 +103,9 @@ fn fits(state: State, held: Assignment) -> Bool {
   staffing.shortfall(held.pool(), held.period, 0) is none
 }
 
-fn is_no_further_over(before: State, after: State, year: Code, school: Code) -> Bool {
-  (was, now) = (before.staffing(year, school), after.staffing(year, school)) catch _ {
-    return false
-  }
+fn is_no_further_over(earlier: Allotment, after: State, year: Code, school: Code) -> Bool {
+  now = after.staffing(year, school) catch _ { return false }
+  was = Staffing { terms: now.terms, allotment: earlier, assignments: [] }
 
   var pools = Set.of(now.assignments.map(held => held.pool()))
   pools.add(:teaching)

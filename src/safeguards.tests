@@ -2,7 +2,7 @@
 // weakened.
 import ./access { Rank }
 import ./allotment { Allotment }
-import ./assignment { Share }
+import ./assignment { Fte, Share }
 import ./formula { Band, Students }
 import ./period { Period }
 import ./policy { Policy }
@@ -74,6 +74,36 @@ test "hires, conversions and grants stay within the allowance" {
     state => change_oak(edit state, row => row.conversions.shift("aide", whole_year, 0.51))
   ).contains("no conversion")
   expect by_office(state => change_oak(edit state, row => row.grants.clear())).contains("or grant")
+}
+
+test "a recount in the same change doesn't excuse a conversion or a grant" {
+  // Oak's 40 students earn 2 posts, and its 0 earn none.
+  expect with_recount(40, row => row.conversions.shift("aide", whole_year, 1.5)) == ""
+  expect with_recount(40, row => row.conversions.shift("aide", whole_year, 1.51))
+    .contains("no conversion")
+  expect with_recount(0, _ => {}) == ""
+  expect with_recount(0, row => row.conversions.shift("aide", whole_year, 0.01))
+    .contains("no conversion")
+  expect with_recount(0, row => row.grants["title-1"] = 0.5) == ""
+  expect with_recount(0, row => row.grants["title-1"] = 0.49).contains("or grant")
+}
+
+fn with_recount(students: Students, change: fn(edit Allotment)) -> Text {
+  by_office(state => change_oak(edit state, row => {
+    row.allowance.recount(0, allowance_for(students).latest().bands)
+    change(edit row)
+  }))
+}
+
+test "a new allotment can't have more converted than it holds" {
+  expect with_new_allotment(1) == ""
+  expect with_new_allotment(1.01).contains("no conversion")
+}
+
+fn with_new_allotment(converted: Fte) -> Text {
+  var row = Allotment { allowance: allowance_for(20), grants: Map() }
+  row.conversions.shift("aide", whole_year, converted)
+  by_office(state => state.allotments.put(("y", "elm"), row))
 }
 
 test "restricted positions pay only for eligible roles" {

@@ -8,6 +8,7 @@ import ./access { Viewer }
 import ./allotment { Allotment }
 import ./allowance { Allowance }
 import ./assignment { Assignment, Pool, load_on }
+import ./conversions { Conversions }
 import ./names { Code, Name }
 import ./period { Day }
 import ./policy { Policy }
