@@ -30,6 +30,11 @@ pub const policy_form = """
   "minimum_posts":3,"protected_limit":1,"aide_ratios":\{"aide":2.5,"tutor":1.33}}
   """
 
+pub const next_policy = """
+  \{"first_day":"2028-06-10","last_day":"2029-06-08","class_sizes":\{"lower":11,"upper":25},
+  "minimum_posts":2,"protected_limit":3,"aide_ratios":\{"aide":2}}
+  """
+
 pub const oak = "/years/2027/schools/oak"
 pub const elm = "/years/2027/schools/elm"
 

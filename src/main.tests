@@ -109,6 +109,8 @@ test "each route keeps schools apart" {
 test "no sequence of requests breaks a rule" (seed: request_search.Seed) {
   set_time_limit(5m)
   request_search.run(with_year, seed, name => {
+    // Next year has no allotments yet, so its policy can still be saved.
+    _ = log_in("admin").put("/years/2028", district.next_policy)
     school = set_up_school(name)
     Customer { ..school, people: school.staff + school.people }
   })

@@ -1,14 +1,11 @@
 // Each spring, a district staffs next year while this year is still running. The two years here
 // share their schools, their employees and the codes of their funds, roles and bands.
 import server/scenarios { Reply, TestClient, kill, start }
-import ./district { District, dates, fill_oak, hire, oak, part, recount_form, with_district }
+import ./district {
+  District, dates, fill_oak, hire, next_policy, oak, part, recount_form, with_district,
+}
 
 with scenarios
-
-const next_policy = """
-  \{"first_day":"2028-06-10","last_day":"2029-06-08","class_sizes":\{"lower":11,"upper":25},
-  "minimum_posts":2,"protected_limit":3,"aide_ratios":\{"aide":2}}
-  """
 
 const next_oak = "/years/2028/schools/oak"
 const paid_by_title_one = `,"fund":"title-1"`
