@@ -112,14 +112,18 @@ fn hire(caller: SignedIn<Text>, request: Request, employee: Code, form: HireForm
   })
 }
 
-// The parts are all for one year.
 fn assign(state: State, edit to: Schedule, parts: [Assignment]) {
+  proved require every new in parts { state.is_in_its_year(new) }
   claim if succeeds { to.assignments == old to.assignments + parts }
   claim if succeeds { parts.all(new => state.is_eligible(new)) }
+  claim if succeeds { state.has_room_for(parts) }
 
   for at, new in parts {
+    invariant state.has_room_for(parts[..at])
+
     var staffing = state.staffing(new.year, new.school)
-    staffing.assignments.append(parts[..at].filter(earlier => earlier.school == new.school))
+    earlier = parts[..at].filter(part => part.year == new.year and part.school == new.school)
+    staffing.assignments.append(earlier)
     if staffing.assignments.size >= max_school_assignments
         or to.assignments.size >= schedule.max_assignments {
       fail error.conflict("the school or the employee has too many assignments", code: "too_many")

@@ -46,6 +46,12 @@ pub State is saved_state.Stored {
 
     tx.guard_rule("no conversion or grant takes a school over its allowance", staff_stay_paid)
 
+    // The two checks above use the routes' own helpers, so both rules are also proved without them.
+    if not tx.skips_proof {
+      proved require hires_stay_within(before, after)
+      proved require only_recounts_cut_staff(before, after)
+    }
+
     roles_are_eligible = employees.all_changes(before.employees, (_, was, now) => {
       assignments_of(now).all(held => after.is_eligible(held) or was_held(was, held))
     })

@@ -88,6 +88,8 @@ pub fn Staffing.convert_to_aide(edit self, role: Code, dates: Period, posts: Amo
     identical(self, old self)
   }
 
+  claim is_no_further_over(old self, self)
+
   if @shortfall(:teaching, dates, posts) is some(short) { return short }
   @allotment.conversions.shift(role, dates, posts)
   none
@@ -107,6 +109,8 @@ pub fn Staffing.convert_back(edit self, role: Code, dates: Period, posts: Amount
     identical(self, old self)
   }
 
+  claim is_no_further_over(old self, self)
+
   (aides, ratio) = (@paid_from(:aide(role)), @terms.aide_ratios[role])
   for day in dates.first..=dates.last {
     free = @converted_on(role, day) - conversions.cost_of(load_on(aides, day), ratio)
@@ -115,6 +119,10 @@ pub fn Staffing.convert_back(edit self, role: Code, dates: Period, posts: Amount
 
   @allotment.conversions.shift(role, dates, -posts)
   none
+}
+
+spec fn is_no_further_over(was: Staffing, now: Staffing) -> Bool {
+  every pool: Pool, day: Day { now.vacant(pool, day) >= min(was.vacant(pool, day), 0) }
 }
 
 // Only one role's converted time has changed, by `change` hundredths on each of the dates.

@@ -1,5 +1,5 @@
 // The stored data. safeguards.stet has the rules that every change to it has to pass.
-part rosters, safeguards
+part rosters, safeguards, within_allowance
 
 import error
 import server/saved_state { Tx }
