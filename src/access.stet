@@ -37,5 +37,10 @@ pub fn Viewer.check_school(self, state: State, school: Code) {
 }
 
 pub fn Viewer.manages_code(self, state: State, school: Code) -> Bool {
+  // A rule in safeguards.stet calls this too, so it has a claim of its own. A principal is role 0.
+  claim result
+    == (state.schools.row(school) is some(row)
+      and (@role > 0 or any id in row.principals { id == @id }))
+
   state.schools.get(school) is some(row) and @manages(row)
 }

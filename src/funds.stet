@@ -46,6 +46,14 @@ fn save(caller: Staff<Text>, request: Request, year: Code, fund: Code, form: Fun
 
 // Funds seldom change, so this reads every employee and needs no index.
 fn covers_its_staff(state: State, year: Code, fund: Code, roles: Roles) -> Bool {
+  claim result == every code: Code {
+    if state.employees.row(code) is some(employee) {
+      every held in employee.schedule.assignments {
+        if held.year == year and held.fund == fund { roles.has(held.role) }
+      }
+    }
+  }
+
   for row in state.employees.all() {
     for held in row.value().schedule.assignments {
       if held.year == year and held.fund == fund and not roles.has(held.role) { return false }

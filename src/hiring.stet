@@ -89,11 +89,15 @@ data HireForm is Json { year: Code, parts: Parts }
 // is checked with those before it in place.
 fn hire(caller: SignedIn<Text>, request: Request, employee: Code, form: HireForm) -> Response {
   database.write(request, caller, (state, tx) => {
-    for part in form.parts { access.writer_for(tx).check_school(state, part.school) }
+    writer = access.writer_for(tx)
+    for part in form.parts { writer.check_school(state, part.school) }
+    prove every part in form.parts { writer.manages_code(state, part.school) }
 
     terms = state.policy(form.year)
     var parts = List<Assignment>()
     for part in form.parts {
+      invariant every new in parts { writer.manages_code(state, new.school) }
+
       parts.push(Assignment {
         id: tx.new_id(),
         year: form.year,

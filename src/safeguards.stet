@@ -14,7 +14,9 @@ pub State is saved_state.Stored {
 
     policy_stays =
       years.all_changes(before.years, (year, _, _) => allotments.count_under(year) == 0)
-    tx.guard_rule("a year's policy is fixed while a school has an allotment", policy_stays)
+    kept_policy =
+      tx.keeps_rule("a year's policy is fixed while a school has an allotment", policy_stays)
+    proved require kept_policy
 
     // An Allowance limits its own cuts, so what's left is to keep it from being replaced.
     counts_are_kept = allotments.all_changes(before.allotments, ((year, school), was, now) => {
@@ -23,7 +25,9 @@ pub State is saved_state.Stored {
         or is_unused(before, year, school)
     })
 
-    tx.guard_rule("only a recount changes an allowance that's in use", counts_are_kept)
+    kept_counts =
+      tx.keeps_rule("only a recount changes an allowance that's in use", counts_are_kept)
+    proved require kept_counts
 
     hires_fit = employees.all_changes(before.employees, (_, was, now) => {
       added(was, now).all(new => was_held(was, new) or fits(after, new))
@@ -65,16 +69,34 @@ pub State is saved_state.Stored {
     funds_cover_staff =
       funds.all_changes(before.funds, (_, _, _) => false) or is_everyone_eligible(after)
     tx.guard_rule("a role stays eligible for the fund that pays it", funds_cover_staff)
+    if not tx.skips_proof {
+      proved require if funds_pay_only_listed_roles(before) { funds_pay_only_listed_roles(after) }
+    }
 
     writer = access.writer_for(tx)
     if not writer.is_office() {
-      tx.guard_rule(
+      kept_to_own_schools = tx.keeps_rule(
         "a principal changes only their own schools' staffing",
         is_own_staffing(before, after, writer),
       )
+      proved require kept_to_own_schools
     }
   }
 }
+
+spec fn funds_pay_only_listed_roles(state: State) -> Bool {
+  every code: Code {
+    if state.employees.row(code) is some(employee) {
+      every held in employee.schedule.assignments {
+        if held.fund is some(fund) {
+          state.funds.row((held.year, fund)) is some(row) and row.eligible_roles.has(held.role)
+        }
+      }
+    }
+  }
+}
+
+pub proof fn new_district_pays_only_listed_roles() { claim funds_pay_only_listed_roles(State {}) }
 
 fn continues(earlier: Allowance, later: Allowance) -> Bool {
   later.protected_limit == earlier.protected_limit

@@ -154,6 +154,14 @@ pub proof fn conversions_create_nothing(school: Staffing, day: Day) {
 
 // Whether the office may still replace or withdraw the allotment.
 pub fn Staffing.is_unused(self) -> Bool {
+  claim if result {
+    @assignments.size == 0 and @allotment.allowance.counts.size == 1
+  }
+
+  claim if result {
+    every role: Code, day: Day { @converted_on(role, day) == 0 }
+  }
+
   @assignments.is_empty()
     and @allotment.conversions.is_empty()
     and @allotment.allowance.counts.size == 1
