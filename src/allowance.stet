@@ -32,6 +32,7 @@ pub Allowance is store.Row
 
 pub fn Allowance.new(terms: Policy, projected: Bands) -> Allowance {
   claim result.counts.size == 1
+  claim result.counts[0].from == terms.period.first and result.counts[0].bands == projected
   claim result.counts[0].posts == formula.earned_posts(projected, terms.minimum_posts)
   claim result.protected_limit == terms.protected_limit
     and result.minimum_posts == terms.minimum_posts

@@ -14,7 +14,18 @@ pub type Bands = List<Band> where 1 <= it.size <= policy.max_bands
 // Whole teaching posts. The limit is the most that `Bands` can earn.
 pub type Posts = Int where 0 <= it <= 5_000_000
 
+// Each band that was counted is there once, with its students and the year's class size for it.
+pub spec fn are_bands_of(bands: [Band], enrollment: Enrollment, terms: Policy) -> Bool {
+  bands.all(
+    band => enrollment.get(band.name) == band.students
+      and terms.class_sizes.get(band.name) == band.class_size
+  ) and every name, _ in enrollment { bands.count(band => band.name == name) == 1 }
+}
+
 pub fn bands_for(enrollment: Enrollment, terms: Policy) -> Bands {
+  claim succeeds == every name, _ in enrollment { terms.class_sizes.has(name) }
+  claim if succeeds { are_bands_of(result, enrollment, terms) }
+
   if enrollment.any((name, _) => not terms.class_sizes.has(name)) {
     fail error.bad_request("the year has no such grade band", code: "unknown_band")
   }

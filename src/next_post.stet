@@ -27,6 +27,13 @@ pub fn in_band(allowance: Allowance, at: Size) -> Int {
     (allowance.posts_for(grown) > latest.posts) == (students >= band.students + result)
   }
 
+  // The same, where the number would take the band past the most students that it may have.
+  spec others = latest.bands.sum(other => other.classes()) - band.classes()
+  claim every joining: Size {
+    (others + (band.students + joining).ceil_div(band.class_size) > latest.posts)
+      == (joining >= result)
+  }
+
   students_to_open(allowance.latest().bands[at], classes_needed(allowance))
 }
 

@@ -26,6 +26,10 @@ pub fn Period.overlaps(self, other: Period) -> Bool {
 // The part of a year that a request names. A date that it leaves out is the year's own.
 pub fn Period.part(self, first_day: Date?, last_day: Date?) -> Period {
   claim if succeeds { @first <= result.first and result.last <= @last }
+  spec first = first_day?.day_number() else @first
+  spec last = last_day?.day_number() else @last
+  claim succeeds == (@first <= first <= last <= @last)
+  claim if succeeds { result.first == first and result.last == last }
 
   dates = between(first_day else @first_day(), last_day else @last_day())
   is_inside = @first <= dates.first and dates.last <= @last

@@ -8,7 +8,7 @@ import ./allotment { Allotment }
 import ./allowance { Allowance, max_counts }
 import ./formula { Enrollment, Posts, Students }
 import ./names { Code }
-import ./period
+import ./period { Day }
 import ./replies { Page, Wanted }
 import ./state { database, State }
 import ./next_post
@@ -48,6 +48,29 @@ data BandReport is Json {
 }
 
 fn report_for(school: Code, allowance: Allowance) -> Report {
+  spec counted = allowance.counts[allowance.counts.size - 1]
+  claim result.projected_posts == allowance.counts[0].posts
+  claim result.earned_posts
+    == max(allowance.minimum_posts, counted.bands.sum(band => band.classes()))
+
+  // `posts` is what hires are checked against, from the date that's shown.
+  claim every day: Day {
+    if day >= result.first_day.day_number() { allowance.posts_on(day) == result.posts }
+  }
+
+  claim result.posts == result.projected_posts + result.gain - result.cut
+    and min(result.gain, result.cut) == 0
+  claim result.posts == result.earned_posts + result.protected
+  claim result.cut <= allowance.protected_limit and result.protected >= 0
+  claim next_post.is_fewest(allowance, result.students_for_next_post)
+  claim result.bands.size == counted.bands.size and every at, shown in result.bands {
+    band = counted.bands[at]
+    shown.band == band.name
+      and shown.students == band.students
+      and shown.classes == band.classes()
+      and shown.students_for_next_post == next_post.in_band(allowance, at)
+  }
+
   (projected, latest) = (allowance.counts[0], allowance.latest())
   earned_posts = formula.earned_posts(latest.bands, allowance.minimum_posts)
   Report {
@@ -120,6 +143,18 @@ fn preview(
 }
 
 fn recounted(state: State, year: Code, school: Code, form: RecountForm) -> Allotment {
+  // It adds the count that was sent, and changes nothing else.
+  claim if succeeds {
+    count = result.allowance.latest()
+    state.allotments.row((year, school)) is some(was)
+      and state.years.row(year) is some(policy)
+      and count.from == form.first_day.day_number()
+      and formula.are_bands_of(count.bands, form.students, policy)
+      and count.posts == was.allowance.posts_for(count.bands)
+      and result.allowance.counts == was.allowance.counts + [count]
+      and identical(result, Allotment { ..was, allowance: result.allowance })
+  }
+
   terms = state.policy(year)
   var allotment = state.allotment(year, school)
   latest = allotment.allowance.latest()
