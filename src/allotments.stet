@@ -4,7 +4,7 @@ import json { Json }
 import time { Date }
 import server/http { Request, Response, SignedIn, Staff }
 import server/verbs { Verbs }
-import ./access
+import ./access { Viewer }
 import ./allotment { Allotment, Granted }
 import ./allowance { Allowance }
 import ./formula { Enrollment, Posts, Students }
@@ -19,8 +19,8 @@ pub fn add_routes(edit router: http.Router<Text>) {
   router.write("DELETE /years/:year/schools/:school", withdraw)
 }
 
-data CountReply is Json { first_day: Date, students: Map<Code, Students>, posts: Posts }
-data AllotmentReply is Json { counts: List<CountReply>, grants: Map<Code, Granted> }
+pub data CountReply is Json { first_day: Date, students: Map<Code, Students>, posts: Posts }
+pub data AllotmentReply is Json { counts: List<CountReply>, grants: Map<Code, Granted> }
 
 fn reply_for(allotment: Allotment) -> AllotmentReply {
   counts = allotment.allowance.counts.map(count => CountReply {
@@ -33,10 +33,12 @@ fn reply_for(allotment: Allotment) -> AllotmentReply {
 }
 
 fn show(caller: SignedIn<Text>, request: Request, year: Code, school: Code) -> AllotmentReply {
-  database.read(request, state => {
-    access.viewer_for(caller).check_school(state, school)
-    reply_for(state.allotment(year, school))
-  })
+  database.read(request, state => view(state, access.viewer_for(caller), year, school))
+}
+
+pub fn view(state: State, viewer: Viewer, year: Code, school: Code) -> AllotmentReply {
+  viewer.check_school(state, school)
+  reply_for(state.allotment(year, school))
 }
 
 data Projection is Json { students: Enrollment }

@@ -3,12 +3,12 @@ import json { Json }
 import time { Date }
 import server/http { Request, SignedIn }
 import server/verbs { Verbs }
-import ./access
+import ./access { Viewer }
 import ./assignment { Fte, Pool, load_on }
 import ./names { Code }
 import ./period
 import ./staffing { Staffing }
-import ./state { database }
+import ./state { database, State }
 
 pub fn add_routes(edit router: http.Router<Text>) {
   router.read("GET /years/:year/schools/:school/balance", show)
@@ -32,10 +32,12 @@ pub data BalanceReply is Json {
 }
 
 fn show(caller: SignedIn<Text>, request: Request, year: Code, school: Code) -> BalanceReply {
-  database.read(request, state => {
-    access.viewer_for(caller).check_school(state, school)
-    reply_for(state.staffing(year, school))
-  })
+  database.read(request, state => view(state, access.viewer_for(caller), year, school))
+}
+
+pub fn view(state: State, viewer: Viewer, year: Code, school: Code) -> BalanceReply {
+  viewer.check_school(state, school)
+  reply_for(state.staffing(year, school))
 }
 
 pub fn reply_for(school: Staffing) -> BalanceReply {

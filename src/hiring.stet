@@ -21,7 +21,7 @@ pub fn add_routes(edit router: http.Router<Text>) {
 
 const max_school_assignments = 5_000
 
-data AssignmentReply is Json {
+pub data AssignmentReply is Json {
   id: Text,
   employee: Code,
   year: Code,
@@ -33,7 +33,7 @@ data AssignmentReply is Json {
   last_day: Date,
 }
 
-data AssignmentsReply is Json { assignments: List<AssignmentReply> }
+pub data AssignmentsReply is Json { assignments: List<AssignmentReply> }
 
 fn reply_for(employee: Code, held: Assignment) -> AssignmentReply {
   AssignmentReply {
@@ -50,12 +50,13 @@ fn reply_for(employee: Code, held: Assignment) -> AssignmentReply {
 }
 
 fn list_for_employee(caller: SignedIn<Text>, request: Request, employee: Code) -> AssignmentsReply {
-  database.read(request, state => {
-    viewer = access.viewer_for(caller)
-    all = state.employee(employee).schedule.assignments
-    visible = all.filter(held => viewer.manages_code(state, held.school))
-    AssignmentsReply { assignments: visible.map(held => reply_for(employee, held)) }
-  })
+  database.read(request, state => view_employee(state, access.viewer_for(caller), employee))
+}
+
+pub fn view_employee(state: State, viewer: Viewer, employee: Code) -> AssignmentsReply {
+  all = state.employee(employee).schedule.assignments
+  visible = all.filter(held => viewer.manages_code(state, held.school))
+  AssignmentsReply { assignments: visible.map(held => reply_for(employee, held)) }
 }
 
 fn list_for_school(
@@ -64,12 +65,14 @@ fn list_for_school(
   year: Code,
   school: Code,
 ) -> AssignmentsReply {
-  database.read(request, state => {
-    access.viewer_for(caller).check_school(state, school)
-    _ = state.allotment(year, school)
-    roster = state.roster(year, school)
-    AssignmentsReply { assignments: roster.map(((employee, held)) => reply_for(employee, held)) }
-  })
+  database.read(request, state => view_school(state, access.viewer_for(caller), year, school))
+}
+
+pub fn view_school(state: State, viewer: Viewer, year: Code, school: Code) -> AssignmentsReply {
+  viewer.check_school(state, school)
+  _ = state.allotment(year, school)
+  roster = state.roster(year, school)
+  AssignmentsReply { assignments: roster.map(((employee, held)) => reply_for(employee, held)) }
 }
 
 // A date that's left out is the year's. Without a `fund`, the school's own allowance pays.

@@ -17,6 +17,7 @@ import ./converting
 import ./employees
 import ./funds
 import ./hiring
+import ./privacy
 import ./recounts
 import ./schools
 import ./state { database }

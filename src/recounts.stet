@@ -12,7 +12,7 @@ import ./period { Day }
 import ./replies { Page, Wanted }
 import ./state { database, State }
 import ./next_post
-import ./access
+import ./access { Viewer }
 
 pub fn add_routes(edit router: http.Router<Text>) {
   router.read("GET /years/:year/head-counts", list)
@@ -26,7 +26,7 @@ data RecountForm is Json { first_day: Date, students: Enrollment }
 
 // `gain` and `cut` are against the projection. `protected` is how many posts the school keeps
 // beyond what its students earn.
-data Report is Json {
+pub data Report is Json {
   school: Code,
   is_recounted: Bool,
   first_day: Date,
@@ -40,7 +40,7 @@ data Report is Json {
   bands: List<BandReport>,
 }
 
-data BandReport is Json {
+pub data BandReport is Json {
   band: Code,
   students: Students,
   classes: Int,
@@ -108,10 +108,12 @@ fn list(caller: SignedIn<Text>, request: Request, year: Code, wanted: Wanted) ->
 }
 
 fn show(caller: SignedIn<Text>, request: Request, year: Code, school: Code) -> Report {
-  database.read(request, state => {
-    access.viewer_for(caller).check_school(state, school)
-    report_for(school, state.allotment(year, school).allowance)
-  })
+  database.read(request, state => view(state, access.viewer_for(caller), year, school))
+}
+
+pub fn view(state: State, viewer: Viewer, year: Code, school: Code) -> Report {
+  viewer.check_school(state, school)
+  report_for(school, state.allotment(year, school).allowance)
 }
 
 fn record(

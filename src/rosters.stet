@@ -3,11 +3,11 @@
 part of state
 
 // Each of these employees' assignments at the school that year.
-spec fn scan(rows: [(Code, Employee)], year: Code, school: Code) -> [(Code, Assignment)] {
+pub spec fn scan(rows: [(Code, Employee)], year: Code, school: Code) -> [(Code, Assignment)] {
   rows.flat_map(((code, employee)) => employee.held_at(year, school).map(held => (code, held)))
 }
 
-spec fn Employee.held_at(self, year: Code, school: Code) -> [Assignment] {
+pub spec fn Employee.held_at(self, year: Code, school: Code) -> [Assignment] {
   @schedule.assignments.filter(held => held.year == year and held.school == school)
 }
 
