@@ -6,7 +6,7 @@ import server/verbs { Verbs }
 import ./access { Viewer }
 import ./assignment { Fte, Pool, load_on }
 import ./names { Code }
-import ./period
+import ./period { Day }
 import ./staffing { Staffing }
 import ./state { database, State }
 
@@ -49,10 +49,38 @@ pub fn reply_for(school: Staffing) -> BalanceReply {
   }
 }
 
+spec fn Stretch.covers(self, day: Int) -> Bool {
+  @first_day.day_number() <= day <= @last_day.day_number()
+}
+
+spec fn Stretch.is_right(self, school: Staffing, pool: Pool) -> Bool {
+  @vacant.units - @over.units == @allowed.units - @assigned.units
+    and min(@vacant.units, @over.units) == 0
+    and every day: Day {
+      if @covers(day) {
+        @assigned.units == school.filled(pool, day)
+          and @allowed.units == school.allotment.room(school.terms, pool, day)
+      }
+    }
+}
+
 fn stretches(school: Staffing, pool: Pool) -> List<Stretch> {
+  spec year = school.terms.period
+  claim every stretch in result { stretch.is_right(school, pool) }
+  claim every day in year.first..=year.last {
+    any stretch in result { stretch.covers(day) }
+  }
+
   paid = school.paid_from(pool)
   var found = List<Stretch>()
   for day in school.terms.period.first..=school.terms.period.last {
+    invariant every stretch in found { stretch.is_right(school, pool) }
+    invariant every done in year.first..day {
+      any stretch in found { stretch.covers(done) }
+    }
+
+    invariant if found.last() is some(open) { open.covers(day - 1) and not open.covers(day) }
+
     date = period.date_of(day)
     (allowed, assigned) = (school.allowed_on(pool, day), load_on(paid, day))
     if edit found.last() is some(last) and last.allowed == allowed and last.assigned == assigned {
