@@ -28,6 +28,9 @@ pub State is saved_state.Stored {
     kept_counts =
       tx.keeps_rule("only a recount changes an allowance that's in use", counts_are_kept)
     proved require kept_counts
+    if not tx.skips_proof {
+      proved require if allowances_follow_policy(before) { allowances_follow_policy(after) }
+    }
 
     hires_fit = employees.all_changes(before.employees, (_, was, now) => {
       added(was, now).all(new => was_held(was, new) or fits(after, new))
@@ -96,7 +99,21 @@ spec fn funds_pay_only_listed_roles(state: State) -> Bool {
   }
 }
 
-pub proof fn new_district_pays_only_listed_roles() { claim funds_pay_only_listed_roles(State {}) }
+// An Allowance has its own copies of the limit and the minimum, which have to be the district's.
+spec fn allowances_follow_policy(state: State) -> Bool {
+  every year: Code, school: Code {
+    if state.allotments.row((year, school))?.allowance is some(given) {
+      state.years.row(year) is some(terms)
+        and given.protected_limit == terms.protected_limit
+        and given.minimum_posts == terms.minimum_posts
+    }
+  }
+}
+
+// `State.rules` shows that every change keeps these true.
+pub proof fn new_district_is_valid() {
+  claim funds_pay_only_listed_roles(State {}) and allowances_follow_policy(State {})
+}
 
 fn continues(earlier: Allowance, later: Allowance) -> Bool {
   later.protected_limit == earlier.protected_limit
