@@ -75,10 +75,6 @@ fn stretches(school: Staffing, pool: Pool) -> List<Stretch> {
   var found = List<Stretch>()
   for day in school.terms.period.first..=school.terms.period.last {
     invariant every stretch in found { stretch.is_right(school, pool) }
-    invariant every done in year.first..day {
-      any stretch in found { stretch.covers(done) }
-    }
-
     invariant if found.last() is some(open) { open.covers(day - 1) and not open.covers(day) }
 
     date = period.date_of(day)

@@ -93,8 +93,11 @@ data HireForm is Json { year: Code, parts: Parts }
 fn hire(caller: SignedIn<Text>, request: Request, employee: Code, form: HireForm) -> Response {
   database.write(request, caller, (state, tx) => {
     writer = access.writer_for(tx)
-    for part in form.parts { writer.check_school(state, part.school) }
-    prove every part in form.parts { writer.manages_code(state, part.school) }
+    for at, part in form.parts {
+      invariant every checked in form.parts[..at] { writer.manages_code(state, checked.school) }
+
+      writer.check_school(state, part.school)
+    }
 
     terms = state.policy(form.year)
     var parts = List<Assignment>()

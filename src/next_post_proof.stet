@@ -1,7 +1,6 @@
-// Why `fewest` is right. Call the students that its last class needs the *price*. Any class needs
-// at least that many, except that a band's next class may need fewer, which is that
-// band's *saving*. So n more classes need at least n times the price less all the savings, and
-// `plan` needs just that.
+// Why `fewest` is right. Call the students that its last class needs the price. Any class needs at
+// least that many, except that a band's next class may need fewer, which is that band's saving. So
+// n more classes need at least n times the price less all the savings, and `plan` needs no more.
 part of next_post
 
 // The students who would open the band's next class.
@@ -35,10 +34,6 @@ proof fn opened_are_new_classes(bands: [Band], joining: [Int]) {
 proof fn band_needs_at_least(band: Band, joining: Int, price: Int) {
   require joining >= 0 and 1 <= price <= band.class_size
   claim joining >= price * opened_in(band, joining) - max(price - gap(band), 0)
-
-  classes = opened_in(band, joining)
-  prove classes >= 0
-  prove joining >= gap(band) + (classes - 1) * band.class_size
 }
 
 proof fn all_need_at_least(bands: [Band], joining: [Int], price: Int) {
@@ -99,8 +94,7 @@ proof fn plan_opens_enough(bands: [Band], price: Int, extra: Int) {
   }
 }
 
-// A price is right if the classes below it are too few, or just enough, and those at it make up the
-// rest.
+// A price is right if every class below it is needed, and those at it can make up the rest.
 proof fn right_price_is_fewest(allowance: Allowance, needed: Int, price: Int) {
   spec bands = allowance.latest().bands
   spec extra = needed - bands.count(band => gap(band) < price)
@@ -112,15 +106,16 @@ proof fn right_price_is_fewest(allowance: Allowance, needed: Int, price: Int) {
 
   claim is_fewest(allowance, price * needed - savings(bands, price))
 
+  // That many are enough.
   best = Arrivals { students: plan(bands, price, extra) }
   plan_wastes_nobody(bands, price, extra)
   plan_opens_enough(bands, price, extra)
   opened_are_new_classes(bands, best.students)
-  prove best.earn_a_post(allowance)
+
+  // No fewer are.
   prove every new: Arrivals {
     if new.earn_a_post(allowance) { new.students.sum() >= price * needed - savings(bands, price) }
   } by {
-    opened_are_new_classes(bands, new.students)
     all_need_at_least(bands, new.students, price)
   }
 }

@@ -141,17 +141,4 @@ proof fn other_assignments_change_no_roster(
     and now.employees.row(code) is some(later)
     and earlier.held_at(year, school) == later.held_at(year, school)
   claim scan(was.employees.entries(), year, school) == scan(now.employees.entries(), year, school)
-
-  scans_agree(was.employees.entries(), now.employees.entries(), year, school)
-}
-
-proof fn scans_agree(a: [(Code, Employee)], b: [(Code, Employee)], year: Code, school: Code) {
-  require a.size == b.size
-  require every at in 0..a.size {
-    a[at].0 == b[at].0 and a[at].1.held_at(year, school) == b[at].1.held_at(year, school)
-  }
-
-  claim scan(a, year, school) == scan(b, year, school)
-
-  if a.size > 0 { scans_agree(a[..a.size - 1], b[..a.size - 1], year, school) }
 }

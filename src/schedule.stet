@@ -47,6 +47,11 @@ pub fn Schedule.add(edit self, take new: Assignment) -> Shortfall? {
     if new.fte > free { return Shortfall { day, free } }
   }
 
+  // Without this step, the claim on Schedule takes a long search.
+  prove every day in new.period.first..=new.period.last {
+    @assignments.sum(other => other.fte_on(day).units) + new.fte.units <= 100
+  }
+
   @assignments.push(new)
   none
 }
