@@ -92,34 +92,40 @@ data HireForm is Json { year: Code, parts: Parts }
 // is checked with those before it in place.
 fn hire(caller: SignedIn<Text>, request: Request, employee: Code, form: HireForm) -> Response {
   database.write(request, caller, (state, tx) => {
-    writer = access.writer_for(tx)
-    for at, part in form.parts {
-      invariant every checked in form.parts[..at] { writer.manages_code(state, checked.school) }
-
-      writer.check_school(state, part.school)
-    }
-
-    terms = state.policy(form.year)
-    var parts = List<Assignment>()
-    for part in form.parts {
-      invariant every new in parts { writer.manages_code(state, new.school) }
-
-      parts.push(Assignment {
-        id: tx.new_id(),
-        year: form.year,
-        school: part.school,
-        role: part.role,
-        fund: part.fund,
-        fte: part.fte,
-        period: terms.period.part(part.first_day, part.last_day),
-      })
-    }
-
+    ids = form.parts.map(_ => tx.new_id())
+    parts = assignments_for(state, access.writer_for(tx), form, ids)
     var row = state.employee(employee)
     assign(state, edit row.schedule, parts)
     state.employees.put(employee, row)
     http.json_of(201, AssignmentsReply { assignments: parts.map(new => reply_for(employee, new)) })
   })
+}
+
+fn assignments_for(state: State, writer: Viewer, form: HireForm, ids: [Text]) -> List<Assignment> {
+  require ids.size == form.parts.size
+  claim if succeeds {
+    every new in result {
+      writer.manages_code(state, new.school) and state.is_in_its_year(new)
+    }
+  }
+
+  for part in form.parts { writer.check_school(state, part.school) }
+
+  terms = state.policy(form.year)
+  var parts = List<Assignment>()
+  for at, part in form.parts {
+    parts.push(Assignment {
+      id: ids[at],
+      year: form.year,
+      school: part.school,
+      role: part.role,
+      fund: part.fund,
+      fte: part.fte,
+      period: terms.period.part(part.first_day, part.last_day),
+    })
+  }
+
+  parts
 }
 
 fn assign(state: State, edit to: Schedule, parts: [Assignment]) {
