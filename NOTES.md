@@ -22,12 +22,12 @@
 - Aide time is rounded down to a hundredth, from the day's total of converted time.
 - A school that's over its teaching allowance on a date can't fill aide time on that date either, though its balance shows it as vacant. It can still end assignments, convert back and use restricted funds.
 - A recount applies from its `first_day`, which can't be before the last recount's. It has to name each band that the last count did.
-- `students_for_next_post` is for a post beyond those that the school holds, so it first has to outgrow its minimum and earn back its protected posts.
+- `students_for_next_post` is for a post beyond those that the school holds, so it first has to outgrow its minimum and earn back its protected posts. The new students join only bands that the school's last count had.
 - A projection can be replaced or withdrawn, with no protected limit, only while the school has no assignment, conversion or recount for that year. Withdrawing it removes the school's grants too.
 - A year's policy can't change while any school has an allotment for it. Sending the same policy again is accepted, and keeps the saved order of its bands and roles. Years can't overlap, and an assignment lies within one.
 - A grant can't be lowered below what's assigned from it.
 - Today's date plays no part, so past dates can be entered, ended and canceled like any others.
-- Any principal can list the district's employees and hire any of them. They see only their own schools' assignments, though a refusal says how much of the employee's time is free.
+- Any principal can list the district's employees and hire any of them. They see only their own schools' assignments, though a refused hire says how much of the employee's time is free, or that they have reached 1,000 assignments.
 - Schools, employees, years and funds are never deleted. Their codes, and those of roles and bands, are 1 to 40 lower-case letters, digits, `-` or `_`.
 - There's no password reset. The admin removes the account and invites the person again, and the office lists them at their schools again.
 - A year has at most 731 days, 50 bands and 10 aide roles, and a band at most 100,000 students. Each year, a school has at most 5,000 assignments, 100 grants and 100 counts. An employee has at most 1,000 assignments in all, and a hire at most 10 parts.

@@ -66,23 +66,34 @@ Dates include both ends, and default to the year's. Amounts have two decimal pla
 
 ## What's proved, checked and tested
 
-**Proved**
+The proofs assume that the store's library works as it says, and that signing in finds the right account and rank.
+
+**Proved of every route,** including any that's added later (src/safeguards.stet, and the claims on `Schedule` and `Allowance`)
 - No employee's assignments add up to more than full time on any date, across all schools and years.
-- No route assigns anyone to a restricted fund that doesn't list their role.
+- No hire, conversion or grant takes a school over its allowance on any date, or further over. Only a recount can. This counts every employee's assignments, by definitions that the routes don't use (src/within_allowance.stet).
+- A restricted fund only pays for the roles that it lists for that year, whether it's an assignment or the fund that changes.
+- A recount lowers no date's posts by more than the year's protected limit, and neither do several together.
+- An allowance that's in use isn't replaced or withdrawn, and a year's policy doesn't change while a school has an allotment.
+- A principal changes only their own schools' assignments and conversions, and no allowance, grant, fund, year or school.
+
+Each change is also checked against these rules as it's saved, apart from full time and the size of a cut, and isn't saved if it fails. That a school is never removed is only checked in that way.
+
+**Proved of the functions that the routes call**
+- A school's assignments for a year are all found, once each, and no other school's or year's are.
+- A school has room for a hire exactly when that much of its funding is vacant on each date, and, for aide time, its teaching posts aren't over. An employee has room exactly when it keeps them within full time.
+- Ending an assignment frees just its time, from the next day. Canceling one frees all of its time. Neither changes another assignment.
 - A conversion moves exactly the teaching time that it's given, on just its dates, in either direction. It's refused exactly when that time isn't vacant, or, going back, wasn't converted or pays an aide.
 - Whatever has been converted, a school's teaching time and its converted time add up to its allowance, and its aide time is at most the converted time at the year's ratio.
-- A recount lowers no date's posts by more than the protected limit, and neither do several together.
-- A count earns the fewest classes that seat each band, or the minimum. A school holds exactly that, unless the limit protects more.
-- Each band's `students_for_next_post` is exactly the number that would raise the allowance.
-
-**Checked on every change,** which isn't saved if it fails (src/safeguards.stet)
-- No hire, conversion or grant takes a school over its allowance.
-- A role isn't dropped from a fund that pays for it.
-- An allowance that's in use isn't replaced, and nor is its year's policy.
-- A principal changes only their own schools' assignments and conversions.
+- A count earns the fewest classes that seat each band at the year's class size, or the minimum. A school holds exactly that, unless the limit protects more. A recount adds the students and the date that it's given.
+- In a head-count report, `gain` or `cut` is the difference between the posts held and those projected, and `protected` is the posts held beyond those earned.
+- `students_for_next_post` would raise the allowance, and no fewer students would. That's so for each band, and for the count's bands together. It ignores a band's limit of 100,000 students.
+- Each list in a balance covers the whole year, with the right `allowed`, `assigned`, `vacant` and `over` for each date.
+- When a principal reads an allotment, a balance, a head count, or a school's or an employee's assignments, neither the reply nor a refusal depends on another school's allotment or assignments (src/privacy.stet).
 
 **Only tested**
-- Finding a school's assignments and each band's class size, reading requests and writing replies, including the balance and the report's `gain`, `cut` and `protected`. Hires, conversions, recounts and balances are also compared with a plain model.
-- The `students_for_next_post` over all bands, against a search.
-- Who may see what, accounts, races, and crashes and disk faults during a hire.
+- Reading requests, passing the right caller, rows and values to those functions, and saving and sending their answers.
+- That a valid request is accepted. Hires, endings, cancellations, conversions, recounts and balances are compared with a plain model.
+- That with two years at once, no change to one shows in the other (src/two_years.tests).
+- That a principal's lists, and the replies to their writes, don't depend on other schools, beyond what NOTES.md says a refused hire tells (src/privacy.tests). Nothing checks what a reply's timing gives away.
+- That years don't overlap. Accounts, races, and crashes and disk faults during a hire.
 - One school at all of its limits at once (test/largest.py), where the slowest request takes about 0.1 s.
