@@ -39,11 +39,17 @@ pub fn State.roster(self, year: Code, school: Code) -> List<(Code, Assignment)> 
   claim result == scan(@employees.entries(), year, school)
 
   proof others_add_nothing(@employees.entries(), year, school)
-  @staff_of(year, school).flat_map(((code, employee)) => {
-    employee.schedule.assignments
-      .filter(held => held.year == year and held.school == school)
-      .map(held => (code, held))
-  })
+  staff = @staff_of(year, school)
+  var roster = List<(Code, Assignment)>()
+  for done, (code, employee) in staff {
+    invariant roster == scan(staff[..done], year, school)
+
+    for held in employee.schedule.assignments {
+      if held.year == year and held.school == school { roster.push((code, held)) }
+    }
+  }
+
+  roster
 }
 
 // One of a school's pools, on one day.
