@@ -1,0 +1,109 @@
+#!/usr/bin/env python3
+# Gives the built server a long history, and checks that a new year's work still gets done. It takes
+# a few minutes, so the gate doesn't run it:
+#
+#     stet build && PROGRAM=tmp/main PORT=8099 slow/history.py
+import datetime, http.client, json, os, subprocess, tempfile, time
+
+ADMIN = {"name": "admin", "password": "a long password"}
+OAK = "/years/new/schools/oak"
+ROLES = [f"r{n}".rjust(40, "x") for n in range(100)]
+SUBSTITUTES = 600
+
+token = None
+
+
+def call(method, path, body=None):
+    headers = {"content-type": "application/json"}
+    if token:
+        headers["authorization"] = f"Bearer {token}"
+    connection = http.client.HTTPConnection("127.0.0.1", int(os.environ["PORT"]), timeout=60)
+    connection.request(method, path, None if body is None else json.dumps(body), headers)
+    reply = connection.getresponse()
+    text = reply.read()
+    connection.close()
+    assert reply.status in (200, 201), (method, path, reply.status, text[:300])
+    return json.loads(text)
+
+
+def timed(method, path, body=None):
+    began = time.monotonic()
+    reply = call(method, path, body)
+    print(f"{method} {path}: {(time.monotonic() - began) * 1000:.0f} ms")
+    return reply
+
+
+def add_year(year, first_day, last_day):
+    policy = {
+        "first_day": first_day,
+        "last_day": last_day,
+        "class_sizes": {"all": 20},
+        "minimum_posts": 100,
+        "protected_limit": 1,
+        "aide_ratios": {"aide": 2},
+    }
+    call("PUT", f"/years/{year}", policy)
+
+
+def add_school(year, school):
+    call("PUT", f"/schools/{school}", {"name": school, "principals": []})
+    call("PUT", f"/years/{year}/schools/{school}", {"students": {"all": 0}})
+
+
+def one_day(start, days_later):
+    date = str(datetime.date.fromisoformat(start) + datetime.timedelta(days_later))
+    return {"first_day": date, "last_day": date}
+
+
+# Each has worked 990 half days at another school, and works one day at Oak in the new year.
+def add_substitute(n):
+    school, path = f"s{n}", f"/employees/e{n}/assignments"
+    add_school("past", school)
+    call("PUT", f"/years/past/schools/{school}/grants/title-1", {"fte": 1})
+    call("PUT", f"/employees/e{n}", {"name": "Sam"})
+
+    half = {"school": school, "role": ROLES[-1], "fund": "title-1", "fte": 0.5}
+    for first in range(0, 990, 10):
+        parts = [half | one_day("2025-01-01", at // 2) for at in range(first, first + 10)]
+        call("POST", path, {"year": "past", "parts": parts})
+
+    at_oak = {"school": "oak", "role": "teacher", "fte": 1} | one_day("2027-09-01", n % 200)
+    call("POST", path, {"year": "new", "parts": [at_oak]})
+
+
+def add_history():
+    add_year("past", "2025-01-01", "2026-12-31")
+    add_year("new", "2027-08-16", "2028-06-09")
+    add_school("new", "oak")
+    call("PUT", "/years/past/funds/title-1", {"eligible_roles": ROLES})
+    for n in range(SUBSTITUTES):
+        add_substitute(n)
+
+
+def work_in_the_new_year():
+    call("PUT", "/employees/fay", {"name": "Fay"})
+    parts = [{"school": "oak", "role": "teacher", "fte": 0.1}] * 10
+    timed("POST", "/employees/fay/assignments", {"year": "new", "parts": parts})
+    timed("POST", f"{OAK}/conversions", {"direction": "to_aide", "role": "aide", "posts": 1})
+    assert timed("GET", f"{OAK}/balance")["teaching"][0]["vacant"] == 98
+    assert len(timed("GET", f"{OAK}/assignments")["assignments"]) == SUBSTITUTES + 10
+
+
+def main():
+    global token
+    with tempfile.TemporaryDirectory() as data:
+        env = dict(os.environ, ADMIN_NAME=ADMIN["name"], ADMIN_PASSWORD=ADMIN["password"], DATA=data)
+        server = subprocess.Popen(
+            [env["PROGRAM"]], env=env, stdout=subprocess.PIPE, stderr=subprocess.DEVNULL
+        )
+        try:
+            assert server.stdout.readline(), "the server didn't start"
+            token = call("POST", "/login", ADMIN)["token"]
+            add_history()
+            work_in_the_new_year()
+        finally:
+            server.kill()
+            server.wait()
+
+
+main()

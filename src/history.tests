@@ -1,0 +1,66 @@
+// Nothing is ever deleted, so a request mustn't pay for the years before its own. These build the
+// state directly, and slow/history.py does the same through the built server.
+import tasks
+import ./allotment { Allotment }
+import ./allowance { Allowance }
+import ./assignment { Assignment }
+import ./formula { Band }
+import ./names { Code }
+import ./period { Day, Period }
+import ./policy { Policy }
+import ./schedule { Schedule }
+import ./state { Employee, Fund, State }
+
+const substitutes = 200
+
+fn add_year(edit state: State, year: Code, dates: Period) {
+  terms = Policy {
+    period: dates,
+    class_sizes: Map.of_pairs([("all", 20)]),
+    minimum_posts: 1_000,
+    protected_limit: 1,
+    aide_ratios: Map(),
+  }
+
+  state.years.put(year, terms)
+  state.funds.put((year, "title-1"), Fund { eligible_roles: ["teacher", "coach"] })
+  state.allotments.put((year, "oak"), Allotment {
+    allowance: Allowance(terms, [Band { name: "all", class_size: 20, students: 0 }]),
+    grants: Map.of_pairs([("title-1", 1_000)]),
+  })
+}
+
+fn work_a_day(edit schedule: Schedule, year: Code, day: Day) {
+  expect schedule.add(Assignment {
+    id: "{day}",
+    year,
+    school: "oak",
+    role: "teacher",
+    fund: "title-1",
+    fte: 1,
+    period: Period { first: day, last: day },
+  }) is none
+}
+
+// Each substitute has worked 700 days at Oak in the past, and works one there in the new year.
+fn old_district() -> State {
+  var state = State {}, schedule = Schedule()
+  add_year(edit state, "past", Period { first: 0, last: 699 })
+  add_year(edit state, "new", Period { first: 700, last: 709 })
+  for day in 0..700 { work_a_day(edit schedule, "past", day) }
+  work_a_day(edit schedule, "new", 700)
+  for n in 0..substitutes {
+    state.employees.put("e{n}", Employee { name: "Sam", schedule })
+  }
+
+  state
+}
+
+test "a school's staffing takes no memory for its staff's earlier years" {
+  state = old_district()
+  found = tasks.isolated(limits: tasks.Limits { memory: 2 << 20 }, () => {
+    state.staffing("new", "oak").assignments.size
+  })
+
+  expect found == substitutes
+}
