@@ -21,16 +21,12 @@ proof fn others_add_nothing(rows: [(Code, Employee)], year: Code, school: Code) 
   if rows.size > 0 { others_add_nothing(rows[..rows.size - 1], year, school) }
 }
 
-fn State.staff_of(self, year: Code, school: Code) -> List<(Code, Employee)> {
-  claim result == staff_in(@employees.entries(), year, school)
+fn State.staff_of(self, year: Code, school: Code) -> List<Code> {
+  spec staff = staff_in(@employees.entries(), year, school).map(((code, _)) => code)
+  claim result == staff
 
-  found = @employees.all_with_key(it => it.year_and_school, (year, school)).to_list()
-  prove found.strictly_sorted((a, b) => a.0 < b.0)
-  proof same_members_sorted(
-    found,
-    staff_in(@employees.entries(), year, school),
-    (a, b) => a.0 < b.0,
-  )
+  found = @employees.all_with_key(it => it.year_and_school, (year, school)).keys()
+  proof same_members_sorted(found, staff, (a, b) => a < b)
   found
 }
 
@@ -39,14 +35,17 @@ pub fn State.roster(self, year: Code, school: Code) -> List<(Code, Assignment)> 
   claim result == scan(@employees.entries(), year, school)
 
   proof others_add_nothing(@employees.entries(), year, school)
-  staff = @staff_of(year, school)
+  spec staff = staff_in(@employees.entries(), year, school)
   var roster = List<(Code, Assignment)>()
-  for done, (code, employee) in staff {
+  for done, code in @staff_of(year, school) {
     invariant roster == scan(staff[..done], year, school)
 
-    for held in employee.schedule.assignments {
-      if held.year == year and held.school == school { roster.push((code, held)) }
-    }
+    // The row has the employee's whole history, so it's read where it is.
+    here = @employees.read(code, employee => {
+      employee.schedule.assignments.filter(held => held.year == year and held.school == school)
+    }) else panic("the index has only employees")
+
+    roster.append(here.map(held => (code, held)))
   }
 
   roster
