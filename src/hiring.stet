@@ -5,11 +5,13 @@ import time { Date }
 import server/http { Request, Response, SignedIn }
 import server/verbs { Verbs }
 import ./access { Viewer }
-import ./assignment { Assignment, Share }
+import ./assignment { Assignment, Pool, Share }
 import ./names { Code }
+import ./period { Day }
 import ./refusals
 import ./schedule { Schedule }
-import ./state { database, State }
+import ./staffing { Staffing }
+import ./state { database, Slot, State }
 
 pub fn add_routes(edit router: http.Router<Text>) {
   router.read("GET /employees/:employee/assignments", list_for_employee)
@@ -134,12 +136,24 @@ fn assign(state: State, edit to: Schedule, parts: [Assignment]) {
   claim if succeeds { parts.all(new => state.is_eligible(new)) }
   claim if succeeds { state.has_room_for(parts) }
 
+  // Gathering a school's staff is the costly step, so it's done once for each school.
+  var gathered = Map<(Code, Code), Staffing>()
   for at, new in parts {
     invariant state.has_room_for(parts[..at])
+    invariant every key, found in gathered { state.has_staffing(key.0, key.1, found) }
 
-    var staffing = state.staffing(new.year, new.school)
+    key = (new.year, new.school)
+    if not gathered.has(key) { gathered[key] = state.staffing(new.year, new.school) }
+    var staffing = copy gathered[key]
     earlier = parts[..at].filter(part => part.year == new.year and part.school == new.school)
     staffing.assignments.append(earlier)
+
+    // Without this step, the first invariant takes a long search.
+    prove every pool: Pool, day: Day {
+      slot = Slot { year: new.year, school: new.school, pool, day }
+      staffing.filled(pool, day) == state.filled(slot) + slot.taken_by(parts[..at])
+    }
+
     if staffing.assignments.size >= max_school_assignments
         or to.assignments.size >= schedule.max_assignments {
       fail error.conflict("the school or the employee has too many assignments", code: "too_many")

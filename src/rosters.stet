@@ -74,18 +74,17 @@ proof fn scan_adds_up(rows: [(Code, Employee)], slot: Slot) {
   if rows.size > 0 { scan_adds_up(rows[..rows.size - 1], slot) }
 }
 
+pub spec fn State.has_staffing(self, year: Code, school: Code, found: Staffing) -> Bool {
+  identical(@years.row(year), some(found.terms))
+    and identical(@allotments.row((year, school)), some(found.allotment))
+    and every pool: Pool, day: Day {
+      found.filled(pool, day) == @filled(Slot { year, school, pool, day })
+    }
+}
+
 pub fn State.staffing(self, year: Code, school: Code) -> Staffing {
   claim succeeds == (@years.row(year) is not none and @allotments.row((year, school)) is not none)
-  claim if succeeds {
-    identical(@years.row(year), some(result.terms))
-      and identical(@allotments.row((year, school)), some(result.allotment))
-  }
-
-  claim if succeeds {
-    every pool: Pool, day: Day {
-      result.filled(pool, day) == @filled(Slot { year, school, pool, day })
-    }
-  }
+  claim if succeeds { @has_staffing(year, school, result) }
 
   (terms, allotment) = (@policy(year), @allotment(year, school))
   found = Staffing { terms, allotment, assignments: @roster(year, school).map(((_, held)) => held) }

@@ -33,7 +33,7 @@ pub State is saved_state.Stored {
     }
 
     hires_fit = employees.all_changes(before.employees, (_, was, now) => {
-      added(was, now).all(new => was_held(was, new) or fits(after, new))
+      all_fit(after, added(was, now).filter(new => not was_held(was, new)))
     })
 
     tx.guard_rule("no hire takes a school over its allowance", hires_fit)
@@ -143,9 +143,11 @@ fn was_held(was: Employee?, held: Assignment) -> Bool {
   })
 }
 
-fn fits(state: State, held: Assignment) -> Bool {
-  staffing = state.staffing(held.year, held.school) catch _ { return false }
-  staffing.shortfall(held.pool(), held.period, 0) is none
+fn all_fit(state: State, hires: [Assignment]) -> Bool {
+  hires.group_by(new => (new.year, new.school)).all(((year, school), at_school) => {
+    staffing = state.staffing(year, school) catch _ { return false }
+    at_school.all(new => staffing.shortfall(new.pool(), new.period, 0) is none)
+  })
 }
 
 fn is_no_further_over(earlier: Allotment, after: State, year: Code, school: Code) -> Bool {

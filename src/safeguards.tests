@@ -76,6 +76,17 @@ test "hires, conversions and grants stay within the allowance" {
   expect by_office(state => change_oak(edit state, row => row.grants.clear())).contains("or grant")
 }
 
+test "each part of a split has to fit" {
+  // Oak has no aide time, and Elm has no allotment.
+  (school, role) = each(("oak", "aide"), ("elm", "teacher"))
+  expect by_office(state => {
+    assign(edit state, "teacher", none, 0.25)
+    _ = state.employees.update("e2", row => {
+      _ = row.schedule.add(Assignment { ..row.schedule.assignments[0], id: "b", school, role })
+    })
+  }).contains("no hire")
+}
+
 test "a recount in the same change doesn't excuse a conversion or a grant" {
   // Oak's 40 students earn 2 posts, and its 0 earn none.
   expect with_recount(40, row => row.conversions.shift("aide", whole_year, 1.5)) == ""
