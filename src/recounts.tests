@@ -112,3 +112,10 @@ test "the report says how many more students would earn another post" {
     expect office.get("/years/2027/head-counts").int_at("items.size") == 2
   })
 }
+
+test "a recount after the year's end is told that it's outside the year" {
+  with_district((District { office, .. }) => {
+    expect recount(office, "2028-10-01", 55).text_at("message")
+      == "the dates have to be within the school year"
+  })
+}
