@@ -31,8 +31,8 @@ pub fn Period.part(self, first_day: Date?, last_day: Date?) -> Period {
   claim succeeds == (@first <= first <= last <= @last)
   claim if succeeds { result.first == first and result.last == last }
 
-  dates = between(first_day else @first_day(), last_day else @last_day())
-  is_inside = @first <= dates.first and dates.last <= @last
+  (from, to) = (first_day else @first_day(), last_day else @last_day())
+  is_inside = @first <= from.day_number() <= @last and @first <= to.day_number() <= @last
   error.check(is_inside, "the dates have to be within the school year", code: "bad_dates")
-  dates
+  between(from, to)
 }
