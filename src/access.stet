@@ -16,7 +16,8 @@ pub fn check_admin(caller: http.Staff<Text>) {
   if caller.role < Int(Rank.admin) { fail error.forbidden("only an admin manages accounts") }
 }
 
-// Who is asking.
+// Who is asking. A principal is role 0. The functions that the routes share with the rules in
+// safeguards.stet have claims of their own, or one slip would get past both.
 pub check Viewer { id: Text, role: Int }
 
 pub fn viewer_for(caller: http.SignedIn<Text>) -> Viewer {
@@ -24,9 +25,17 @@ pub fn viewer_for(caller: http.SignedIn<Text>) -> Viewer {
 }
 
 // Who a change is for, which a handler can't set.
-pub fn writer_for(tx: Tx) -> Viewer { Viewer { id: tx.user_id, role: tx.role } }
+pub fn writer_for(tx: Tx) -> Viewer {
+  claim result.id == tx.user_id and result.role == tx.role
 
-pub fn Viewer.is_office(self) -> Bool { @role >= Int(Rank.office) }
+  Viewer { id: tx.user_id, role: tx.role }
+}
+
+pub fn Viewer.is_office(self) -> Bool {
+  claim result == (@role > 0)
+
+  @role >= Int(Rank.office)
+}
 
 // Whether they may see a school's staffing, and assign and convert its posts.
 pub fn Viewer.manages(self, school: School) -> Bool { @is_office() or school.principals.has(@id) }
@@ -37,7 +46,6 @@ pub fn Viewer.check_school(self, state: State, school: Code) {
 }
 
 pub fn Viewer.manages_code(self, state: State, school: Code) -> Bool {
-  // A rule in safeguards.stet calls this too, so it has a claim of its own. A principal is role 0.
   claim result
     == (state.schools.row(school) is some(row)
       and (@role > 0 or any id in row.principals { id == @id }))
