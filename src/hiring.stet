@@ -134,12 +134,15 @@ fn assign(state: State, edit to: Schedule, parts: [Assignment]) {
   proved require every new in parts { state.is_in_its_year(new) }
   claim if succeeds { to.assignments == old to.assignments + parts }
   claim if succeeds { parts.all(new => state.is_eligible(new)) }
-  claim if succeeds { state.has_room_for(parts) }
+  claim if succeeds {
+    state.has_room_for(parts) and state.has_posts_for_aides(parts)
+  }
 
   // Gathering a school's staff is the costly step, so it's done once for each school.
   var gathered = Map<(Code, Code), Staffing>()
   for at, new in parts {
     invariant state.has_room_for(parts[..at])
+    invariant state.has_posts_for_aides(parts[..at])
     invariant every key, found in gathered { state.has_staffing(key.0, key.1, found) }
 
     key = (new.year, new.school)

@@ -56,6 +56,7 @@ pub State is saved_state.Stored {
     // The two checks above use the routes' own helpers, so both rules are also proved without them.
     if not tx.skips_proof {
       proved require hires_stay_within(before, after)
+      proved require new_aides_are_backed(before, after)
       proved require only_recounts_cut_staff(before, after)
     }
 
@@ -146,7 +147,10 @@ fn was_held(was: Employee?, held: Assignment) -> Bool {
 fn all_fit(state: State, hires: [Assignment]) -> Bool {
   hires.group_by(new => (new.year, new.school)).all(((year, school), at_school) => {
     staffing = state.staffing(year, school) catch _ { return false }
-    at_school.all(new => staffing.shortfall(new.pool(), new.period, 0) is none)
+    at_school.all(new => {
+      staffing.shortfall(new.pool(), new.period, 0) is none
+        and (new.pool() is not :aide(_) or staffing.shortfall(:teaching, new.period, 0) is none)
+    })
   })
 }
 

@@ -87,6 +87,20 @@ test "each part of a split has to fit" {
   }).contains("no hire")
 }
 
+test "no aide is hired with a post that a recount has cut" {
+  students = each(0, 20)
+  broken = by_office(state => {
+    change_oak(edit state, row => {
+      row.conversions.shift("aide", whole_year, 0.5)
+      row.allowance.recount(5, allowance_for(students).latest().bands)
+    })
+
+    assign(edit state, "aide", none, 1)
+  })
+
+  expect if students == 0 { broken.contains("no hire") } else { broken == "" }
+}
+
 test "a recount in the same change doesn't excuse a conversion or a grant" {
   // Oak's 40 students earn 2 posts, and its 0 earn none.
   expect with_recount(40, row => row.conversions.shift("aide", whole_year, 1.5)) == ""

@@ -22,10 +22,27 @@ pub spec fn State.has_room_for(self, parts: [Assignment]) -> Bool {
   }
 }
 
+pub spec fn State.has_posts_for_aides(self, parts: [Assignment]) -> Bool {
+  every slot: Slot { slot.taken_by(parts) == 0 or @is_backed(slot) }
+}
+
+// Aide time is bought with teaching posts, and keeps its room when a recount cuts those.
+spec fn State.is_backed(self, slot: Slot) -> Bool {
+  teaching = Slot { ..slot, pool: :teaching }
+  slot.pool is not :aide(_) or @filled(teaching) <= @room(teaching)
+}
+
 // Wherever more is assigned than before, all that's assigned is within the allowance.
 spec fn hires_stay_within(before: State, after: State) -> Bool {
   every slot: Slot {
     after.filled(slot) <= before.filled(slot) or after.filled(slot) <= after.room(slot)
+  }
+}
+
+// No aide is hired with a post that a recount has taken away.
+spec fn new_aides_are_backed(before: State, after: State) -> Bool {
+  every slot: Slot {
+    after.filled(slot) <= before.filled(slot) or after.is_backed(slot)
   }
 }
 
