@@ -41,12 +41,22 @@ pub fn view(state: State, viewer: Viewer, year: Code, school: Code) -> BalanceRe
 }
 
 pub fn reply_for(school: Staffing) -> BalanceReply {
-  (roles, funds) = (school.terms.aide_ratios.keys(), school.allotment.grants.keys())
-  BalanceReply {
-    teaching: stretches(school, :teaching),
-    aides: Map.of(roles, role => (role, stretches(school, :aide(role)))),
-    funds: Map.of(funds, fund => (fund, stretches(school, :restricted(fund)))),
+  claim shows(result.teaching, school, :teaching)
+  claim every role, _ in school.terms.aide_ratios {
+    result.aides.get(role) is some(shown) and shows(shown, school, :aide(role))
   }
+
+  claim every fund, _ in school.allotment.grants {
+    result.funds.get(fund) is some(shown) and shows(shown, school, :restricted(fund))
+  }
+
+  var reply = BalanceReply { teaching: stretches(school, :teaching), aides: Map(), funds: Map() }
+  for role, _ in school.terms.aide_ratios { reply.aides[role] = stretches(school, :aide(role)) }
+  for fund, _ in school.allotment.grants {
+    reply.funds[fund] = stretches(school, :restricted(fund))
+  }
+
+  reply
 }
 
 spec fn Stretch.covers(self, day: Int) -> Bool {
@@ -58,18 +68,23 @@ spec fn Stretch.is_right(self, school: Staffing, pool: Pool) -> Bool {
     and min(@vacant.units, @over.units) == 0
     and every day: Day {
       if @covers(day) {
-        @assigned.units == school.filled(pool, day)
+        school.terms.period.first <= day <= school.terms.period.last
+          and @assigned.units == school.filled(pool, day)
           and @allowed.units == school.allotment.room(school.terms, pool, day)
       }
     }
 }
 
-fn stretches(school: Staffing, pool: Pool) -> List<Stretch> {
-  spec year = school.terms.period
-  claim every stretch in result { stretch.is_right(school, pool) }
-  claim every day in year.first..=year.last {
-    any stretch in result { stretch.covers(day) }
+// The stretches have the pool's figures for each of the year's dates, and for no other.
+spec fn shows(shown: [Stretch], school: Staffing, pool: Pool) -> Bool {
+  year = school.terms.period
+  shown.all(stretch => stretch.is_right(school, pool)) and every day in year.first..=year.last {
+    any stretch in shown { stretch.covers(day) }
   }
+}
+
+fn stretches(school: Staffing, pool: Pool) -> List<Stretch> {
+  claim shows(result, school, pool)
 
   paid = school.paid_from(pool)
   var found = List<Stretch>()

@@ -49,6 +49,7 @@ pub data BandReport is Json {
 
 fn report_for(school: Code, allowance: Allowance) -> Report {
   spec counted = allowance.counts[allowance.counts.size - 1]
+  claim result.first_day.day_number() == counted.from
   claim result.projected_posts == allowance.counts[0].posts
   claim result.earned_posts
     == max(allowance.minimum_posts, counted.bands.sum(band => band.classes()))
