@@ -17,6 +17,9 @@ pub State is saved_state.Stored {
     kept_policy =
       tx.keeps_rule("a year's policy is fixed while a school has an allotment", policy_stays)
     proved require kept_policy
+    if not tx.skips_proof {
+      proved require if years_are_apart(before) { years_are_apart(after) }
+    }
 
     // An Allowance limits its own cuts, so what's left is to keep it from being replaced.
     counts_are_kept = allotments.all_changes(before.allotments, ((year, school), was, now) => {
@@ -100,6 +103,15 @@ spec fn funds_pay_only_listed_roles(state: State) -> Bool {
   }
 }
 
+// Otherwise a school could have two allowances for one date.
+spec fn years_are_apart(state: State) -> Bool {
+  every one: Code, other: Code {
+    if one != other and state.years.row(one) is some(a) and state.years.row(other) is some(b) {
+      a.period.last < b.period.first or b.period.last < a.period.first
+    }
+  }
+}
+
 // An Allowance has its own copies of the limit and the minimum, which have to be the district's.
 spec fn allowances_follow_policy(state: State) -> Bool {
   every year: Code, school: Code {
@@ -114,6 +126,7 @@ spec fn allowances_follow_policy(state: State) -> Bool {
 // `State.rules` shows that every change keeps these true.
 pub proof fn new_district_is_valid() {
   claim funds_pay_only_listed_roles(State {}) and allowances_follow_policy(State {})
+  claim years_are_apart(State {})
 }
 
 fn continues(earlier: Allowance, later: Allowance) -> Bool {

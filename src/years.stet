@@ -6,10 +6,10 @@ import time { Date }
 import server/http { Request, Response, SignedIn, Staff }
 import server/verbs { Verbs }
 import ./names { Code }
-import ./period
+import ./period { Period }
 import ./policy { AideRatios, ClassSizes, Policy, PolicyPosts }
 import ./replies { Page, Wanted }
-import ./state { database }
+import ./state { database, State }
 
 pub fn add_routes(edit router: http.Router<Text>) {
   router.read("GET /years", list)
@@ -67,11 +67,8 @@ fn save(caller: Staff<Text>, request: Request, year: Code, form: PolicyForm) -> 
   }
 
   database.write(request, caller, (state, _) => {
-    // Otherwise a school could have two allowances for one date.
-    for row in state.years.all() {
-      if row.key() != year and row.value().period.overlaps(dates) {
-        fail error.conflict("another year has some of those dates", code: "years_overlap")
-      }
+    if overlaps_another(state, year, dates) {
+      fail error.conflict("another year has some of those dates", code: "years_overlap")
     }
 
     // A new ratio or limit would change what schools have already been given.
@@ -89,4 +86,16 @@ fn save(caller: Staff<Text>, request: Request, year: Code, form: PolicyForm) -> 
     state.years.put(year, policy)
     replies.saved(is_new, reply_for(year, policy))
   })
+}
+
+fn overlaps_another(state: State, year: Code, dates: Period) -> Bool {
+  claim result == any other: Code {
+    other != year and state.years.row(other) is some(terms) and terms.period.overlaps(dates)
+  }
+
+  for row in state.years.all() {
+    if row.key() != year and row.value().period.overlaps(dates) { return true }
+  }
+
+  false
 }
