@@ -26,10 +26,13 @@ def call(method, path, body=None):
     return json.loads(text)
 
 
+# Other writers wait for a change, so each gets only the server's usual 250 ms.
 def timed(method, path, body=None):
     began = time.monotonic()
     reply = call(method, path, body)
-    print(f"{method} {path}: {(time.monotonic() - began) * 1000:.0f} ms")
+    ms = (time.monotonic() - began) * 1000
+    print(f"{method} {path}: {ms:.0f} ms")
+    assert ms < 250, (method, path, ms)
     return reply
 
 
@@ -85,6 +88,8 @@ def work_in_the_new_year():
     parts = [{"school": "oak", "role": "teacher", "fte": 0.1}] * 10
     timed("POST", "/employees/fay/assignments", {"year": "new", "parts": parts})
     timed("POST", f"{OAK}/conversions", {"direction": "to_aide", "role": "aide", "posts": 1})
+    timed("PUT", "/years/new/funds/title-1", {"eligible_roles": ROLES})
+    timed("PUT", "/years/past/funds/title-1", {"eligible_roles": ROLES[1:]})
     assert timed("GET", f"{OAK}/balance")["teaching"][0]["vacant"] == 98
     assert len(timed("GET", f"{OAK}/assignments")["assignments"]) == SUBSTITUTES + 10
 
