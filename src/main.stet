@@ -20,8 +20,11 @@ import ./hiring
 import ./privacy
 import ./recounts
 import ./schools
-import ./state { database }
+import ./state { database, Employees }
 import ./years
+
+// The employees and their assignments only grow, so nothing walks them all but their paged list.
+claim before Employees.all(_) inside employees.list { true }
 
 fn add_routes(edit router: http.Router<Text>) {
   accounts.add_routes(edit router)

@@ -48,12 +48,14 @@ pub EmployeeIndexes is store.Indexes<Code, Employee> {
   }
 }
 
+pub type Employees = store.Table<Code, Employee, store.InMemory, EmployeeIndexes>
+
 pub type State {
   pub schools: store.Table<Code, School, store.InMemory, SchoolIndexes> = store.Table(),
   pub years: store.Table<Code, Policy> = store.Table(),
   pub funds: store.Table<(Code, Code), Fund> = store.Table(),            // by year and fund
   pub allotments: store.Table<(Code, Code), Allotment> = store.Table(),  // by year and school
-  pub employees: store.Table<Code, Employee, store.InMemory, EmployeeIndexes> = store.Table(),
+  pub employees: Employees = store.Table(),
 }
 
 pub State is store.Tables
