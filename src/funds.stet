@@ -8,7 +8,7 @@ import ./allotment { Granted, max_grants }
 import ./assignment { Pool }
 import ./names { Code }
 import ./replies { Page, Wanted }
-import ./state { database, Fund, Roles, State }
+import ./state { database, dropped_roles, Fund, Roles }
 
 pub fn add_routes(edit router: http.Router<Text>) {
   router.read("GET /years/:year/funds", list)
@@ -34,33 +34,15 @@ data FundForm is Json { eligible_roles: Roles }
 fn save(caller: Staff<Text>, request: Request, year: Code, fund: Code, form: FundForm) -> Response {
   database.write(request, caller, (state, _) => {
     _ = state.policy(year)
-    if not covers_its_staff(state, year, fund, form.eligible_roles) {
+    former = state.funds.get((year, fund))
+    row = Fund { eligible_roles: form.eligible_roles }
+    if dropped_roles(former, row).any(role => state.pays_for(year, fund, role)) {
       fail error.conflict("the fund pays for a role that isn't listed", code: "role_in_use")
     }
 
-    is_new = not state.funds.has((year, fund))
-    state.funds.put((year, fund), Fund { eligible_roles: form.eligible_roles })
-    replies.saved(is_new, FundReply { fund, eligible_roles: form.eligible_roles })
+    state.funds.put((year, fund), row)
+    replies.saved(former is none, FundReply { fund, eligible_roles: form.eligible_roles })
   })
-}
-
-// Funds seldom change, so this reads every employee and needs no index.
-fn covers_its_staff(state: State, year: Code, fund: Code, roles: Roles) -> Bool {
-  claim result == every code: Code {
-    if state.employees.row(code) is some(employee) {
-      every held in employee.schedule.assignments {
-        if held.year == year and held.fund == fund { roles.has(held.role) }
-      }
-    }
-  }
-
-  for row in state.employees.all() {
-    for held in row.value().schedule.assignments {
-      if held.year == year and held.fund == fund and not roles.has(held.role) { return false }
-    }
-  }
-
-  true
 }
 
 data Grant is Json { fte: Granted }

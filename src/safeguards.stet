@@ -73,8 +73,10 @@ pub State is saved_state.Stored {
     )
     proved require kept_roles
 
-    funds_cover_staff =
-      funds.all_changes(before.funds, (_, _, _) => false) or is_everyone_eligible(after)
+    funds_cover_staff = funds.all_changes(before.funds, ((year, fund), was, now) => {
+      dropped_roles(was, now).all(role => not after.pays_for(year, fund, role))
+    })
+
     tx.guard_rule("a role stays eligible for the fund that pays it", funds_cover_staff)
     if not tx.skips_proof {
       proved require if funds_pay_only_listed_roles(before) { funds_pay_only_listed_roles(after) }
@@ -182,14 +184,6 @@ fn is_no_further_over(earlier: Allotment, after: State, year: Code, school: Code
 
     true
   })
-}
-
-fn is_everyone_eligible(state: State) -> Bool {
-  for row in state.employees.all() {
-    if not row.value().schedule.assignments.all(held => state.is_eligible(held)) { return false }
-  }
-
-  true
 }
 
 fn is_own_staffing(before: State, after: State, writer: Viewer) -> Bool {

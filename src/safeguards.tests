@@ -135,6 +135,12 @@ test "restricted positions pay only for eligible roles" {
   expect by_office(state => assign(edit state, "coach", "title-1", 0.5)) == ""
   expect by_office(state => assign(edit state, "nurse", "title-1", 0.5)).contains("eligible")
   expect by_office(state => state.funds.remove(("y", "title-1"))).contains("eligible")
+  expect with_roles(["nurse", "coach"]) == ""
+  expect with_roles(["nurse"]).contains("eligible")
+}
+
+fn with_roles(eligible_roles: Roles) -> Text {
+  by_office(state => state.funds.put(("y", "title-1"), Fund { eligible_roles }))
 }
 
 test "what a school has been given isn't replaced" {

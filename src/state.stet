@@ -31,10 +31,26 @@ pub type Roles = List<Code> where 1 <= it.size <= 100, "must have 1 to 100 roles
 // A restricted funding source.
 pub data Fund { eligible_roles: Roles }
 
+// The roles that `was` lists and `now` doesn't.
+pub fn dropped_roles(was: Fund?, now: Fund?) -> List<Code> {
+  earlier = was?.eligible_roles else return []
+  kept = now?.eligible_roles else return earlier
+  earlier.filter(role => not kept.has(role))
+}
+
 // An assignment is stored only here, beside the others that count toward the employee's full time.
 pub data Employee { name: Name, schedule: Schedule }
 
-pub data EmployeeIndexes { year_and_school: store.Index<(Code, Code)> }
+spec fn Employee.is_paid_as(self, year: Code, fund: Code, role: Code) -> Bool {
+  any held in @schedule.assignments {
+    held.year == year and held.fund == fund and held.role == role
+  }
+}
+
+pub data EmployeeIndexes {
+  year_and_school: store.Index<(Code, Code)>,
+  year_fund_and_role: store.Index<(Code, Code, Code)>,
+}
 
 pub EmployeeIndexes is store.Indexes<Code, Employee> {
   fn add_keys(edit self, _code: Code, employee: Employee) {
@@ -44,7 +60,15 @@ pub EmployeeIndexes is store.Indexes<Code, Employee> {
           or any held in employee.schedule.assignments { (held.year, held.school) == key })
     }
 
-    for held in employee.schedule.assignments { @year_and_school.add((held.year, held.school)) }
+    claim every key: (Code, Code, Code) {
+      @year_fund_and_role.has(key)
+        == ((old @year_fund_and_role).has(key) or employee.is_paid_as(key.0, key.1, key.2))
+    }
+
+    for held in employee.schedule.assignments {
+      @year_and_school.add((held.year, held.school))
+      if held.fund is some(fund) { @year_fund_and_role.add((held.year, fund, held.role)) }
+    }
   }
 }
 
@@ -89,4 +113,13 @@ pub fn State.is_eligible(self, held: Assignment) -> Bool {
     :restricted(fund) =>
       @funds.get((held.year, fund)) is some(row) and row.eligible_roles.has(held.role)
   }
+}
+
+// Whether the fund pays anyone for that role.
+pub fn State.pays_for(self, year: Code, fund: Code, role: Code) -> Bool {
+  claim result == any code: Code {
+    @employees.row(code) is some(employee) and employee.is_paid_as(year, fund, role)
+  }
+
+  @employees.count_by(it => it.year_fund_and_role, (year, fund, role)) > 0
 }
