@@ -7,7 +7,7 @@ An HTTP service for one school district. It turns enrollment into each school's 
     stet build
     ADMIN_NAME=admin ADMIN_PASSWORD='a long password' tmp/main
 
-It listens on `HOST` and `PORT` (127.0.0.1:8080), and saves its data in the folder `DATA` (data/). In another terminal:
+It listens on `HOST` and `PORT` (127.0.0.1:8080), and saves its data in the folder `DATA` (data/). Set `STET_MEMORY`, as in `2G`, since the replies that are kept for idempotency keys can take half of that, and as much disk. In another terminal:
 
 ```sh
 TOKEN=$(curl -s 127.0.0.1:8080/login --json '{"name":"admin","password":"a long password"}' | sed 's/.*"token":"\([^"]*\)".*/\1/')
@@ -70,13 +70,14 @@ The proofs assume that the store's library works as it says, and that signing in
 
 **Proved of every route,** including any that's added later (src/safeguards.stet, and the claims on `Schedule` and `Allowance`)
 - No employee's assignments add up to more than full time on any date, across all schools and years.
-- No hire, conversion or grant takes a school over its allowance on any date, or further over. Only a recount can. This counts every employee's assignments, by definitions that the routes don't use (src/within_allowance.stet).
+- No hire, conversion or grant takes a school over its allowance on any date, or further over. Only a recount can, and no aide is hired on a date when it has. This counts every employee's assignments, by definitions that the routes don't use (src/within_allowance.stet).
 - A restricted fund only pays for the roles that it lists for that year, whether it's an assignment or the fund that changes.
 - A recount lowers no date's posts by more than the year's protected limit, and neither do several together.
 - An allowance that's in use isn't replaced or withdrawn, and a year's policy doesn't change while a school has an allotment.
+- No two years share a date.
 - A principal changes only their own schools' assignments and conversions, and no allowance, grant, fund, year or school.
 
-Each change is also checked against these rules as it's saved, apart from full time and the size of a cut, and isn't saved if it fails. That a school is never removed is only checked in that way.
+Each change is also checked against these rules as it's saved, apart from full time, the size of a cut and the years' dates, and isn't saved if it fails. That a school is never removed is only checked in that way.
 
 **Proved of the functions that the routes call**
 - A school's assignments for a year are all found, once each, and no other school's or year's are.
@@ -87,13 +88,14 @@ Each change is also checked against these rules as it's saved, apart from full t
 - A count earns the fewest classes that seat each band at the year's class size, or the minimum. A school holds exactly that, unless the limit protects more. A recount adds the students and the date that it's given.
 - In a head-count report, `gain` or `cut` is the difference between the posts held and those projected, and `protected` is the posts held beyond those earned.
 - `students_for_next_post` would raise the allowance, and no fewer students would. That's so for each band, and for the count's bands together. It ignores a band's limit of 100,000 students.
-- Each list in a balance covers the whole year, with the right `allowed`, `assigned`, `vacant` and `over` for each date.
+- A balance has a list for teaching, for each aide role and for each grant. Each covers just the year's dates, with the right `allowed`, `assigned`, `vacant` and `over` for each date.
 - When a principal reads an allotment, a balance, a head count, or a school's or an employee's assignments, neither the reply nor a refusal depends on another school's allotment or assignments (src/privacy.stet).
 
 **Only tested**
 - Reading requests, passing the right caller, rows and values to those functions, and saving and sending their answers.
 - That a valid request is accepted. Hires, endings, cancellations, conversions, recounts and balances are compared with a plain model.
 - That with two years at once, no change to one shows in the other (src/two_years.tests).
-- That a principal's lists, and the replies to their writes, don't depend on other schools, beyond what NOTES.md says a refused hire tells (src/privacy.tests). Nothing checks what a reply's timing gives away.
-- That years don't overlap. Accounts, races, and crashes and disk faults during a hire.
+- That a principal's lists, and the replies to their writes, don't depend on other schools, beyond what NOTES.md says a refused hire tells (src/privacy.tests). A reply's timing isn't hidden, and can show roughly how many assignments an employee has elsewhere.
+- Accounts, races, and crashes and disk faults during a hire.
 - One school at all of its limits at once (test/largest.py), where the slowest request takes about 0.1 s.
+- That hires, balances and funds stay quick with 600,000 assignments from an earlier year (slow/history.py, which the gate doesn't run). A school's requests still take about 15 ms for each million assignments that its staff have ever held.
