@@ -98,4 +98,4 @@ Each change is also checked against these rules as it's saved, apart from full t
 - That a principal's lists, and the replies to their writes, don't depend on other schools, beyond what NOTES.md says a refused hire tells (src/privacy.tests). A reply's timing isn't hidden, and can show roughly how many assignments an employee has elsewhere.
 - Accounts, races, and crashes and disk faults during a hire.
 - One school at all of its limits at once (test/largest.py), where the slowest request takes about 0.1 s.
-- That hires, balances and funds stay quick with 600,000 assignments from an earlier year (slow/history.py, which the gate doesn't run). A school's requests still take about 15 ms for each million assignments that its staff have ever held.
+- That hires, balances and funds stay quick with 600,000 assignments from an earlier year (slow/history.py, which the gate doesn't run). A school's requests still take 15 to 60 ms for each million assignments that its staff have ever held.
