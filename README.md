@@ -60,6 +60,7 @@ An account is a `principal`, `office` staff or the admin, and each may do all th
 | `POST …/conversions` | principal | `direction` (`to_aide` or `to_teaching`), `role`, `posts` of teaching time, `first_day?` and `last_day?` |
 | `GET …/balance` | principal | What's `allowed`, `assigned`, `vacant` and `over` through the year, for teaching, each aide role and each fund |
 | `POST …/recounts`, `POST …/recounts/preview` | office | `first_day` and `students`. Returns the head-count report. A preview saves nothing |
+| `DELETE …/recounts/:number` | office | Withdraws the latest recount, by its place in `counts`, where the first recount is 1. Returns the head-count report. Gets 409 `not_latest` for an earlier one, and `recount_in_use` if the other counts never gave the posts that are in use |
 | `GET …/head-count`, `GET /years/:year/head-counts` | principal | `gain` and `cut` against the projection, `protected` posts, and `students_for_next_post`, both in all and by band |
 
 Dates include both ends, and default to the year's. Amounts have two decimal places. The district's lists take `?limit=` and `?from=`, and return `items` and the `next` page's `from`. A write that repeats an `Idempotency-Key` header is done once. A change that doesn't fit gets 409, as in `{"error":"over_full_time","message":"the employee has only 0.40 free on 2027-12-17"}`.

@@ -17,12 +17,16 @@ pub data Allotment {
   conversions: Conversions = Conversions {},
 }
 
+// The hundredths of a teaching post that are converted to aide time on the day.
+pub spec fn Allotment.converted(self, terms: Policy, day: Day) -> Int {
+  terms.aide_ratios.keys().sum(role => @conversions.on(role, day).units)
+}
+
 // The hundredths of a post that the pool may pay for on the day. Claims judge the routes by this,
 // so don't merge it with `Staffing.allowed_on`, which the routes use.
 pub spec fn Allotment.room(self, terms: Policy, pool: Pool, day: Day) -> Int {
   match pool {
-    :teaching => @allowance.posts_on(day) * 100
-      - terms.aide_ratios.keys().sum(role => @conversions.on(role, day).units)
+    :teaching => @allowance.posts_on(day) * 100 - @converted(terms, day)
     :aide(role) =>
       @conversions.on(role, day).units * (terms.aide_ratios.get(role)?.units else 0) / 100
     :restricted(fund) => @grants.get(fund)?.units else 0

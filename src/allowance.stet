@@ -58,6 +58,13 @@ pub fn Allowance.posts_on(self, day: Day) -> Posts {
 
 pub fn Allowance.latest(self) -> Count { @counts[@counts.size - 1] }
 
+pub fn Allowance.most_posts(self) -> Posts {
+  claim every count in @counts { count.posts <= result }
+  claim any count in @counts { count.posts == result }
+
+  @counts.max_by(count => count.posts)?.posts else panic("there's always a projection")
+}
+
 // What the students earn, unless that's more than the protected limit below the most that the
 // school has held. Measuring from the most keeps several recounts from adding up to a larger cut.
 pub fn Allowance.posts_for(self, bands: Bands) -> Posts {
@@ -65,8 +72,7 @@ pub fn Allowance.posts_for(self, bands: Bands) -> Posts {
   claim result >= earned and every count in @counts { count.posts - result <= @protected_limit }
   claim result == earned or any count in @counts { count.posts - result == @protected_limit }
 
-  highest = @counts.max_by(count => count.posts) else panic("there's always a projection")
-  max(formula.earned_posts(bands, @minimum_posts), highest.posts - @protected_limit)
+  max(formula.earned_posts(bands, @minimum_posts), @most_posts() - @protected_limit)
 }
 
 pub fn Allowance.recount(edit self, from: Day, bands: Bands) {
@@ -81,6 +87,14 @@ pub fn Allowance.recount(edit self, from: Day, bands: Bands) {
   }
 
   @counts.push(Count { from, bands, posts: @posts_for(bands) })
+}
+
+// Leaves the allowance as it was before its latest recount.
+pub fn Allowance.withdraw_recount(edit self) {
+  require @counts.size > 1
+  claim @counts == (old @counts)[..old @counts.size - 1]
+
+  @counts.truncate(@counts.size - 1)
 }
 
 // However many recounts there have been, no date is cut by more than the limit from an earlier one.

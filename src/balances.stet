@@ -14,7 +14,7 @@ pub fn add_routes(edit router: http.Router<Text>) {
   router.read("GET /years/:year/schools/:school/balance", show)
 }
 
-// A run of days on which nothing changes. Only a recount can leave a school `over`.
+// A run of days on which nothing changes. Only a recount or its withdrawal leaves a school `over`.
 pub data Stretch is Json {
   first_day: Date,
   last_day: Date,

@@ -77,6 +77,8 @@ fn set_up_school(name: Str) -> Customer {
   recount = district.recount_form("2027-10-01", 0).replace(`"lower"`, "\"{name}-band\":0,\"lower\"")
   _ = admin.post("{path}/recounts/preview", recount)
   expect admin.post("{path}/recounts", recount).status() == 201
+  expect admin.delete("{path}/recounts/1").status() == 200
+  expect admin.post("{path}/recounts", recount).status() == 201
 
   Customer {
     people: [principal],

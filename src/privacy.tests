@@ -27,6 +27,7 @@ const skipped_writes = [
   "DELETE /years/:year/schools/:school",
   "PUT /years/:year/schools/:school/grants/:fund",
   "POST /years/:year/schools/:school/recounts",
+  "DELETE /years/:year/schools/:school/recounts/:number",
 ]
 
 fn with_fund(scene: fn()) {

@@ -9,6 +9,7 @@ import ./allowance { Allowance, max_counts }
 import ./formula { Enrollment, Posts, Students }
 import ./names { Code }
 import ./period { Day }
+import ./refusals
 import ./replies { Page, Wanted }
 import ./state { database, State }
 import ./next_post
@@ -19,6 +20,7 @@ pub fn add_routes(edit router: http.Router<Text>) {
   router.read("GET /years/:year/schools/:school/head-count", show)
   router.write("POST /years/:year/schools/:school/recounts", record)
   router.read("POST /years/:year/schools/:school/recounts/preview", preview)
+  router.write("DELETE /years/:year/schools/:school/recounts/:number", withdraw)
 }
 
 // The new allowance applies from `first_day`.
@@ -131,7 +133,7 @@ fn record(
   })
 }
 
-// A recount can't be undone, so the office can see its report first.
+// A recount can't be withdrawn once its posts are used, so the office can see its report first.
 fn preview(
   _: Staff<Text>,
   request: Request,
@@ -179,4 +181,41 @@ fn recounted(state: State, year: Code, school: Code, form: RecountForm) -> Allot
 
   allotment.allowance.recount(from, bands)
   allotment
+}
+
+// `number` is the recount's place in the school's counts, where the projection is 0.
+fn withdraw(
+  caller: Staff<Text>,
+  request: Request,
+  year: Code,
+  school: Code,
+  number: Int,
+) -> Response {
+  database.write(request, caller, (state, _) => {
+    allotment = without_recount(state, year, school, number)
+    state.allotments.put((year, school), allotment)
+    http.json_of(200, report_for(school, allotment.allowance))
+  })
+}
+
+fn without_recount(state: State, year: Code, school: Code, number: Int) -> Allotment {
+  // It removes the recount that was named, which is the latest, and changes nothing else.
+  claim if succeeds {
+    state.allotments.row((year, school)) is some(was)
+      and 1 <= number
+      and number == was.allowance.counts.size - 1
+      and result.allowance.counts == was.allowance.counts[..number]
+      and identical(result, Allotment { ..was, allowance: result.allowance })
+  }
+
+  var staffing = state.staffing(year, school)
+  latest = staffing.allotment.allowance.counts.size - 1
+  if not (1 <= number <= latest) { fail error.not_found("there's no such recount") }
+  if number < latest {
+    fail error.conflict("only the latest recount can be withdrawn", code: "not_latest")
+  }
+
+  staffing.allotment.allowance.withdraw_recount()
+  if staffing.first_day_beyond_counts() is some(day) { fail refusals.recount_in_use(day) }
+  staffing.allotment
 }

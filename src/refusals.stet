@@ -24,6 +24,13 @@ pub fn not_returnable(shortfall: Shortfall) -> error.Error {
   error.conflict("only {shortfall.free} can be converted back on {date}", code: "not_returnable")
 }
 
+pub fn recount_in_use(day: Day) -> error.Error {
+  error.conflict(
+    "the school uses more posts on {in_words(day)} than its other counts ever gave it",
+    code: "recount_in_use",
+  )
+}
+
 // A Sentence can hold numbers, but not a Date.
 fn in_words(day: Day) -> Sentence {
   date = period.date_of(day)

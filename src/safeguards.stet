@@ -24,16 +24,27 @@ pub State is saved_state.Stored {
     // An Allowance limits its own cuts, so what's left is to keep it from being replaced.
     counts_are_kept = allotments.all_changes(before.allotments, ((year, school), was, now) => {
       earlier = was?.allowance else return true
-      (now?.allowance is some(later) and continues(earlier, later))
+      (now?.allowance is some(later)
+          and (continues(earlier, later) or is_withdrawal(earlier, later)))
         or is_unused(before, year, school)
     })
 
-    kept_counts =
-      tx.keeps_rule("only a recount changes an allowance that's in use", counts_are_kept)
+    kept_counts = tx.keeps_rule(
+      "only a recount or its withdrawal changes an allowance that's in use",
+      counts_are_kept,
+    )
     proved require kept_counts
     if not tx.skips_proof {
       proved require if allowances_follow_policy(before) { allowances_follow_policy(after) }
     }
+
+    withdrawals_fit = allotments.all_changes(before.allotments, ((year, school), was, now) => {
+      earlier = was?.allowance else return true
+      later = now?.allowance else return true
+      not is_withdrawal(earlier, later) or is_within_counts(after, year, school)
+    })
+
+    tx.guard_rule("no recount is withdrawn while its posts are in use", withdrawals_fit)
 
     hires_fit = employees.all_changes(before.employees, (_, was, now) => {
       all_fit(after, added(was, now).filter(new => not was_held(was, new)))
@@ -44,7 +55,8 @@ pub State is saved_state.Stored {
     staff_stay_paid = allotments.all_changes(before.allotments, ((year, school), was, now) => {
       changed = now else return true  // One that's withdrawn is unused, by the rule on counts.
 
-      // A recount may cut posts that are filled, so the rest of the change is judged after it.
+      // A recount or its withdrawal may cut posts that are filled, so the rest of the change is
+      // judged after it.
       recounted = Allotment {
         allowance: changed.allowance,
         grants: was?.grants else Map(),
@@ -56,8 +68,9 @@ pub State is saved_state.Stored {
 
     tx.guard_rule("no conversion or grant takes a school over its allowance", staff_stay_paid)
 
-    // The two checks above use the routes' own helpers, so both rules are also proved without them.
+    // The three checks above use the routes' own helpers, so they're also proved without them.
     if not tx.skips_proof {
+      proved require withdrawals_stay_within(before, after)
       proved require hires_stay_within(before, after)
       proved require new_aides_are_backed(before, after)
       proved require only_recounts_cut_staff(before, after)
@@ -134,6 +147,14 @@ pub proof fn new_district_is_valid() {
 fn continues(earlier: Allowance, later: Allowance) -> Bool {
   later.protected_limit == earlier.protected_limit
     and later.counts.first_items(earlier.counts.size) == earlier.counts
+}
+
+fn is_withdrawal(earlier: Allowance, later: Allowance) -> Bool {
+  later.counts.size == earlier.counts.size - 1 and continues(later, earlier)
+}
+
+fn is_within_counts(state: State, year: Code, school: Code) -> Bool {
+  (state.staffing(year, school).first_day_beyond_counts() is none) catch _ { false }
 }
 
 fn is_unused(state: State, year: Code, school: Code) -> Bool {

@@ -44,9 +44,9 @@ fn change_oak(edit state: State, change: fn(edit Allotment)) {
   _ = state.allotments.update(("y", "oak"), row => change(edit row))
 }
 
-// Returns the rule that the edit breaks, or "". Pat leads Oak, which has half of its one teaching
-// post and half of its one restricted post filled.
-fn broken_by(user: Str, rank: Rank, make_edit: fn(edit State)) -> Text {
+// Pat leads Oak, which has half of its one teaching post and half of its one restricted post
+// filled.
+fn one_school() -> State {
   var before = State {}
   before.schools.put("oak", School { name: "Oak", principals: ["pat"] })
   before.years.put("y", terms())
@@ -55,11 +55,19 @@ fn broken_by(user: Str, rank: Rank, make_edit: fn(edit State)) -> Text {
   before.allotments.put(("y", "oak"), Allotment { allowance: allowance_for(20), grants })
   assign(edit before, "teacher", none, 0.5)
   assign(edit before, "coach", "title-1", 0.5)
+  before
+}
 
+// Returns the rule that the edit breaks, or "".
+fn broken_from(before: State, user: Str, rank: Rank, make_edit: fn(edit State)) -> Text {
   var after = copy before, tx = saved_state.fake_tx(user, Moment.epoch(), Int(rank))
   make_edit(edit after)
   saved_state.run_rules(before, after, edit tx)
   tx.broken_rule.map(rule => "{rule.text()}") else ""
+}
+
+fn broken_by(user: Str, rank: Rank, make_edit: fn(edit State)) -> Text {
+  broken_from(one_school(), user, rank, make_edit)
 }
 
 fn by_office(make_edit: fn(edit State)) -> Text { broken_by("olga", :office, make_edit) }
@@ -117,6 +125,28 @@ fn with_recount(students: Students, change: fn(edit Allotment)) -> Text {
   by_office(state => change_oak(edit state, row => {
     row.allowance.recount(0, allowance_for(students).latest().bands)
     change(edit row)
+  }))
+}
+
+test "one recount is withdrawn at a time, and only if the other counts cover the posts in use" {
+  expect with_withdrawals(1, converted: 0.5) == ""
+  expect with_withdrawals(1, converted: 0.51).contains("in use")
+  expect with_withdrawals(2, converted: 0).contains("only a recount")
+}
+
+// Oak's second recount has raised it from 1 post to 2.
+fn with_withdrawals(times: Int, converted: Fte) -> Text {
+  var before = one_school()
+  change_oak(edit before, row => {
+    for students in [20, 40] {
+      row.allowance.recount(0, allowance_for(students).latest().bands)
+    }
+
+    row.conversions.shift("aide", whole_year, converted)
+  })
+
+  broken_from(before, "olga", :office, state => change_oak(edit state, row => {
+    for _ in 0..times { row.allowance.withdraw_recount() }
   }))
 }
 

@@ -22,15 +22,16 @@ fn Staffing.converted_on(self, role: Code, day: Day) -> Converted {
   @allotment.conversions.on(role, day)
 }
 
+fn Staffing.all_converted_on(self, day: Day) -> Fte {
+  Fte.units(@terms.aide_ratios.keys().sum(role => @converted_on(role, day).units))
+}
+
 // After a recount, this can be negative for the teaching pool, if more was converted than is left.
 pub fn Staffing.allowed_on(self, pool: Pool, day: Day) -> Fte {
   claim result.units == @allotment.room(@terms, pool, day)
 
   match pool {
-    :teaching => {
-      converted = @terms.aide_ratios.keys().sum(role => @converted_on(role, day).units)
-      Fte(@allotment.allowance.posts_on(day)) - Fte.units(converted)
-    }
+    :teaching => Fte(@allotment.allowance.posts_on(day)) - @all_converted_on(day)
     :aide(role) => {
       ratio = @terms.aide_ratios.get(role) else return 0
       conversions.aide_time(@converted_on(role, day), ratio)
@@ -71,6 +72,30 @@ pub fn Staffing.hiring_shortfall(self, new: Assignment) -> Shortfall? {
 
   if new.pool() is :aide(_) and @shortfall(:teaching, new.period, 0) is some(short) { return short }
   @shortfall(new.pool(), new.period, new.fte)
+}
+
+// Whether the day's teachers and converted time take more posts than any count has given.
+pub spec fn Staffing.is_beyond_counts(self, day: Day) -> Bool {
+  used = @filled(:teaching, day) + @allotment.converted(@terms, day)
+  every count in @allotment.allowance.counts { used > count.posts * 100 }
+}
+
+pub fn Staffing.first_day_beyond_counts(self) -> Day? {
+  spec year = @terms.period
+  claim match result {
+    none => every day in year.first..=year.last { not @is_beyond_counts(day) }
+    some(first) => year.first <= first <= year.last
+      and @is_beyond_counts(first)
+      and every day in year.first..first { not @is_beyond_counts(day) }
+  }
+
+  (dates, most) = (@terms.period, Fte(@allotment.allowance.most_posts()))
+  teachers = daily_loads(@paid_from(:teaching), dates)
+  for day in dates.first..=dates.last {
+    if teachers[day - dates.first] + @all_converted_on(day) > most { return day }
+  }
+
+  none
 }
 
 // Teaching time to convert.

@@ -167,4 +167,6 @@ fn make_each_change(office: TestClient, year: Str, check: fn(Reply)) {
   check(office.post("/employees/e1/assignments/{ended}/end", "\{\"last_day\":\"{year}-12-01\"}"))
   check(office.delete("/employees/e1/assignments/{canceled}"))
   check(office.post("{path}/recounts", recount_form("{year}-10-01", 0)))
+  check(office.post("{path}/recounts", recount_form("{year}-11-01", 400)))
+  check(office.delete("{path}/recounts/2"))
 }

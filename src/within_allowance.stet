@@ -46,7 +46,8 @@ spec fn new_aides_are_backed(before: State, after: State) -> Bool {
   }
 }
 
-// Wherever a pool has lost room, other than by a recount, it still pays for all that's assigned.
+// Wherever a pool has lost room, other than by a recount or its withdrawal, it still pays for all
+// that's assigned.
 spec fn only_recounts_cut_staff(before: State, after: State) -> Bool {
   every slot: Slot {
     after.room(slot) >= before.room(slot) - cut_by_recount(before, after, slot)
@@ -57,6 +58,22 @@ spec fn only_recounts_cut_staff(before: State, after: State) -> Bool {
 spec fn cut_by_recount(before: State, after: State, slot: Slot) -> Int {
   was = before.allotments.row((slot.year, slot.school))?.allowance else return 0
   now = after.allotments.row((slot.year, slot.school))?.allowance else return 0
-  if slot.pool is not :teaching or now.counts.size <= was.counts.size { return 0 }
+  if slot.pool is not :teaching or now.counts.size == was.counts.size { return 0 }
   max(was.posts_on(slot.day) - now.posts_on(slot.day), 0) * 100
+}
+
+// A school that has lost a count uses, on each date, no more posts than one of its others gave.
+spec fn withdrawals_stay_within(before: State, after: State) -> Bool {
+  every year: Code, school: Code, day: Day {
+    if before.allotments.row((year, school)) is some(was)
+        and after.allotments.row((year, school)) is some(now)
+        and now.allowance.counts.size < was.allowance.counts.size
+        and after.years.row(year) is some(terms)
+        and terms.period.first <= day <= terms.period.last {
+      teachers = after.filled(Slot { year, school, pool: :teaching, day })
+      any count in now.allowance.counts {
+        teachers + now.converted(terms, day) <= count.posts * 100
+      }
+    }
+  }
 }
