@@ -8,6 +8,9 @@ type Day = Int where 1 <= it <= 5
 type Worker = Int where 1 <= it <= 6
 type Lower = Int where 0 <= it <= 100
 
+// From the latest recount, so only 0 can be withdrawn.
+type PlacesBack = Int where -1 <= it <= 1
+
 table Portion | units: Int | text: Str {
   whole       | 100        | "1"
   most        | 67         | "0.67"
@@ -30,18 +33,26 @@ type Step =
   | cancel(u8)
   | convert(is_tutor: Bool, is_back: Bool, portion: Portion, a: Day, b: Day)
   | recount(Day, Lower)
+  | withdraw(places_back: PlacesBack)
 
 data Held { id: Text, worker: Worker, job: Job, units: Int, first: Day, last: Day }
+
+data Count { from: Day, posts: Int }
 
 // The arrays are by day. Oak starts with 5 posts, of which 3 are filled.
 data Model {
   held: List<Held> = [],
-  posts: [Int; 6] = [500; 6],
+  counts: List<Count> = [Count { from: 1, posts: 500 }],
   to_aide: [Int; 6] = [0; 6],
   to_tutor: [Int; 6] = [0; 6],
-  most_posts: Int = 500,
-  counts: Int = 1,
-  last_count: Day = 1,
+}
+
+fn Model.posts(self, day: Int) -> Int {
+  @counts.last_where(count => count.from <= day)?.posts else panic("the projection is from day 1")
+}
+
+fn Model.most_posts(self) -> Int {
+  @counts.map(count => count.posts).max() else panic("the projection stays")
 }
 
 fn Model.load(self, day: Int, counts: fn(Held) -> Bool) -> Int {
@@ -50,7 +61,7 @@ fn Model.load(self, day: Int, counts: fn(Held) -> Bool) -> Int {
 
 fn Model.free(self, job: Job, day: Int) -> Int {
   allowed = match job {
-    :teacher => @posts[day] - @to_aide[day] - @to_tutor[day]
+    :teacher => @posts(day) - @to_aide[day] - @to_tutor[day]
     :aide => (@to_aide[day] * 250).floor_div(100)
     :tutor => (@to_tutor[day] * 133).floor_div(100)
     :coach => 150
@@ -120,15 +131,39 @@ fn Model.convert(
 
 fn Model.recount(edit self, office: TestClient, from: Day, lower: Lower) {
   reply = office.post("{oak}/recounts", district.recount_form(date(from), lower))
-  fits = from >= @last_count and @counts < 100
+  fits = @counts.all(count => count.from <= from) and @counts.size < 100
   expect reply.status() == if fits { 201 } else { 409 }
   if not fits { return }
 
-  posts = max(max((lower + 19) / 20 + 2, 3) * 100, @most_posts - 100)
-  for day in from..=5 { @posts[day] = posts }
-  @most_posts = max(@most_posts, posts)
-  @last_count = from
-  @counts += 1
+  posts = max(max((lower + 19) / 20 + 2, 3) * 100, @most_posts() - 100)
+  @counts.push(Count { from, posts })
+}
+
+fn Model.withdraw(edit self, office: TestClient, number: Int) {
+  reply = office.delete("{oak}/recounts/{number}")
+  if number < 1 or number >= @counts.size {
+    expect reply.status() == 404
+    return
+  }
+
+  if number < @counts.size - 1 {
+    expect reply.text_at("error") == "not_latest"
+    return
+  }
+
+  var next = copy self
+  _ = next.counts.pop()
+  for day in 1..=5 {
+    used = @load(day, held => held.job is :teacher) + @to_aide[day] + @to_tutor[day]
+    if used > next.most_posts() {
+      expect reply.text_at("error") == "recount_in_use"
+      expect reply.text_at("message").contains(date(day))
+      return
+    }
+  }
+
+  expect reply.status() == 200 and reply.int_at("posts") * 100 == next.posts(5)
+  self = next
 }
 
 // What's vacant, less what's over, by the server's balance.
@@ -156,6 +191,12 @@ test "the server agrees with the model" (steps: [Step; 150]) with scenarios {
     model.convert(office, :aide, false, :whole, 1, 5)
     model.hire(office, Held { id: "", worker: 3, job: :aide, units: 100, first: 2, last: 4 })
 
+    // Nor do they often fill the posts that a recount has added.
+    if each(false, true) {
+      model.recount(office, 2, 100)
+      for _ in 0..2 { model.convert(office, :tutor, false, :most, 3, 5) }
+    }
+
     for step in steps {
       match step {
         :hire(worker, job, portion, a, b) => {
@@ -182,6 +223,7 @@ test "the server agrees with the model" (steps: [Step; 150]) with scenarios {
           )
         }
         :recount(day, lower) => model.recount(office, day, lower)
+        :withdraw(places_back) => model.withdraw(office, model.counts.size - 1 - places_back)
       }
     }
 
