@@ -9,7 +9,7 @@ import ./assignment { Assignment, Pool, Share }
 import ./names { Code }
 import ./period { Day }
 import ./refusals
-import ./schedule { Schedule }
+import ./schedule { Schedule, max_yearly_assignments }
 import ./staffing { Staffing }
 import ./state { database, Slot, State }
 
@@ -158,8 +158,8 @@ fn assign(state: State, edit to: Schedule, parts: [Assignment]) {
     }
 
     if staffing.assignments.size >= max_school_assignments
-        or to.assignments.size >= schedule.max_assignments {
-      fail error.conflict("the school or the employee has too many assignments", code: "too_many")
+        or to.count_in(new.year) >= max_yearly_assignments {
+      fail too_many(state, parts)
     }
 
     if not state.is_eligible(new) {
@@ -169,6 +169,22 @@ fn assign(state: State, edit to: Schedule, parts: [Assignment]) {
     if staffing.hiring_shortfall(new) is some(short) { fail refusals.over_allowance(short) }
     if to.add(new) is some(short) { fail refusals.over_full_time(short) }
   }
+}
+
+// Names the school if any part would take one past its limit, and otherwise the employee.
+fn too_many(state: State, parts: [Assignment]) -> error.Error {
+  by_school = parts.group_by(new => (new.year, new.school))
+  is_school_full = by_school.any(((year, school), at_school) => {
+    state.roster(year, school).size + at_school.size > max_school_assignments
+  })
+
+  reason: error.Sentence = if is_school_full {
+    "the school has reached its limit of {max_school_assignments} assignments a year"
+  } else {
+    "the employee has reached their limit of {max_yearly_assignments} assignments a year"
+  }
+
+  error.conflict(reason, code: "too_many")
 }
 
 data EndForm is Json { last_day: Date }

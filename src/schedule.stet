@@ -1,17 +1,16 @@
 // All of one employee's assignments, in every school and year.
 import server/store
 import ./assignment { Assignment, Fte, Shortfall, load_on }
+import ./names { Code }
 import ./period { Day, Period }
 
 pub const full_time: Fte = 1
-pub const max_assignments = 1_000
-
-pub type Assignments = List<Assignment> where it.size <= max_assignments
+pub const max_yearly_assignments = 1_000
 
 // A load only rises on the first day of an assignment, so this covers every date, as
 // `never_over_full_time` shows. It names just those days because it's tested as a row is read.
-pub type Schedule { pub readonly assignments: Assignments = [] }
-  // allow(slow-guard): the list has at most 1,000 items, and usually a few for each year
+pub type Schedule { pub readonly assignments: List<Assignment> = [] }
+  // allow(slow-guard): the list usually has a few items for each year
   claim every start in @assignments {
     @assignments.sum(other => other.fte_on(start.period.first).units) <= 100
   }
@@ -33,9 +32,11 @@ pub proof fn never_over_full_time(schedule: Schedule, day: Day) {
   }
 }
 
+pub fn Schedule.count_in(self, year: Code) -> Int { @assignments.count(held => held.year == year) }
+
 // Adds the assignment, unless it would take the employee over full time.
 pub fn Schedule.add(edit self, take new: Assignment) -> Shortfall? {
-  require @assignments.size < max_assignments
+  require @count_in(new.year) < max_yearly_assignments
   claim (result is none) == every day in new.period.first..=new.period.last {
     load_on(old @assignments, day) + new.fte <= 1
   }

@@ -44,6 +44,14 @@ def hire(employee, role, parts, status=201, **more):
     return call("hire", "POST", f"/employees/{employee}/assignments", form, status)
 
 
+# Whose limit a refused hire names.
+def at_limit(employee, parts):
+    refusal = hire(employee, "teacher", parts, 409)
+    assert refusal["error"] == "too_many"
+    [named] = [who for who in ("school", "employee") if who in refusal["message"]]
+    return named
+
+
 def set_up(bands, roles, funds):
     policy = {
         "first_day": FIRST_DAY,
@@ -75,14 +83,15 @@ def fill(bands, roles, funds):
     for day in range(10, 20):
         for _ in range(10):
             hire("e0", "teacher", 10, first_day=f"2028-01-{day}", last_day=f"2028-01-{day}")
-    assert hire("e0", "teacher", 1, 409)["error"] == "too_many"
+    assert at_limit("e0", 1) == "employee"
     for n in range(400):
         last = hire(f"e{1 + n // 10}", roles[0] if n % 4 == 3 else "teacher", 10)
-    assert hire("e51", "teacher", 1, 409)["error"] == "too_many"
+    assert at_limit("e51", 1) == "school" and at_limit("e0", 1) == "school"
 
     path = f"/employees/e40/assignments/{last['assignments'][0]['id']}"
     call("end", "POST", f"{path}/end", {"last_day": FIRST_DAY})
     call("cancel", "DELETE", path, status=204)
+    assert at_limit("e0", 1) == "employee" and at_limit("e0", 2) == "school"
     hire("e51", codes("r", 1)[0], 1, fund=funds[0])
 
     recount = {"first_day": LAST_DAY, "students": {band: 0 for band in bands}}
