@@ -1,6 +1,6 @@
 #!/usr/bin/env python3
-# Gives the built server a long history, and checks that a new year's work still gets done. It takes
-# a few minutes, so the gate doesn't run it:
+# Gives the built server a long history, both of many employees and of one, and checks that a new
+# year's work still gets done. It takes a few minutes, so the gate doesn't run it:
 #
 #     stet build && PROGRAM=tmp/main PORT=8099 slow/history.py
 import datetime, http.client, json, os, subprocess, tempfile, time
@@ -9,11 +9,12 @@ ADMIN = {"name": "admin", "password": "a long password"}
 OAK = "/years/new/schools/oak"
 ROLES = [f"r{n}".rjust(40, "x") for n in range(100)]
 SUBSTITUTES = 600
+VETERAN = "/employees/veteran/assignments"
 
 token = None
 
 
-def call(method, path, body=None):
+def call(method, path, body=None, statuses=(200, 201)):
     headers = {"content-type": "application/json"}
     if token:
         headers["authorization"] = f"Bearer {token}"
@@ -22,14 +23,14 @@ def call(method, path, body=None):
     reply = connection.getresponse()
     text = reply.read()
     connection.close()
-    assert reply.status in (200, 201), (method, path, reply.status, text[:300])
-    return json.loads(text)
+    assert reply.status in statuses, (method, path, reply.status, text[:300])
+    return json.loads(text) if text else None
 
 
 # Other writers wait for a change, so each gets only the server's usual 250 ms.
-def timed(method, path, body=None):
+def timed(method, path, body=None, **options):
     began = time.monotonic()
-    reply = call(method, path, body)
+    reply = call(method, path, body, **options)
     ms = (time.monotonic() - began) * 1000
     print(f"{method} {path}: {ms:.0f} ms")
     assert ms < 250, (method, path, ms)
@@ -94,6 +95,41 @@ def work_in_the_new_year():
     assert len(timed("GET", f"{OAK}/assignments")["assignments"]) == SUBSTITUTES + 10
 
 
+# Has 1,000 assignments in each of 30 years, with the longest codes.
+def add_veteran():
+    school, fund = "s" * 40, "f" * 40
+    quarter = {"school": school, "role": ROLES[0], "fund": fund, "fte": 0.25}
+    call("PUT", "/employees/veteran", {"name": "Vi"})
+    for number in range(1990, 2020):
+        year = str(number).rjust(40, "y")
+        add_year(year, f"{number}-01-01", f"{number}-12-31")
+        add_school(year, school)
+        call("PUT", f"/years/{year}/funds/{fund}", {"eligible_roles": ROLES})
+        call("PUT", f"/years/{year}/schools/{school}/grants/{fund}", {"fte": 1})
+        for first in range(0, 1_000, 10):
+            days = [one_day(f"{number}-01-01", at // 4) for at in range(first, first + 10)]
+            call("POST", VETERAN, {"year": year, "parts": [quarter | day for day in days]})
+
+
+# A principal's changes pass more rules than the office's.
+def become_oaks_principal():
+    global token
+    invited = call("POST", "/accounts", {"name": "pat", "rank": "principal"})
+    call("POST", "/join", {"code": invited["code"], "password": "pat password"}, statuses=[204])
+    call("PUT", "/schools/oak", {"name": "oak", "principals": [invited["id"]]})
+    token = call("POST", "/login", {"name": "pat", "password": "pat password"})["token"]
+
+
+def hire_the_veteran():
+    form = {"year": "new", "parts": [{"school": "oak", "role": "teacher", "fte": 0.1}] * 10}
+    hired = timed("POST", VETERAN, form)["assignments"]
+    assert timed("POST", VETERAN, form, statuses=[409])["error"] == "over_full_time"
+    timed("POST", f"{VETERAN}/{hired[0]['id']}/end", {"last_day": "2028-01-01"})
+    assert timed("GET", f"{OAK}/balance")["teaching"][0]["vacant"] == 97
+    for held in hired:
+        timed("DELETE", f"{VETERAN}/{held['id']}", statuses=[204])
+
+
 def main():
     global token
     with tempfile.TemporaryDirectory() as data:
@@ -105,7 +141,11 @@ def main():
             assert server.stdout.readline(), "the server didn't start"
             token = call("POST", "/login", ADMIN)["token"]
             add_history()
+            add_veteran()
             work_in_the_new_year()
+            assert len(call("GET", VETERAN)["assignments"]) == 30_000
+            become_oaks_principal()
+            hire_the_veteran()
         finally:
             server.kill()
             server.wait()

@@ -78,3 +78,24 @@ pub fn daily_loads(assignments: [Assignment], dates: Period) -> List<Fte> {
 
   loads
 }
+
+// The assignments in `these` that aren't in `those`. A change leaves most of a long history as it
+// was, so this only searches for what lies between the lists' common start and common end.
+pub fn difference(these: [Assignment], those: [Assignment]) -> List<Assignment> {
+  claim result == these.filter(held => not those.has(held))
+
+  var start = 0, end = these.size, other_end = those.size
+  while start < min(end, other_end) and these[start] == those[start] { start += 1 }
+  while start < min(end, other_end) and these[end - 1] == those[other_end - 1] {
+    invariant every at in end..these.size { those.has(these[at]) }
+
+    end -= 1
+    other_end -= 1
+  }
+
+  proof filter_none(these[..start], held => not those.has(held))
+  proof filter_none(these[end..], held => not those.has(held))
+  proof filter_join(these[..start], these[start..end], held => not those.has(held))
+  proof filter_join(these[..end], these[end..], held => not those.has(held))
+  these[start..end].filter(held => not those.has(held))
+}

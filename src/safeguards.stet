@@ -77,7 +77,7 @@ pub State is saved_state.Stored {
     }
 
     roles_are_eligible = employees.all_changes(before.employees, (_, was, now) => {
-      assignments_of(now).all(held => after.is_eligible(held) or was_held(was, held))
+      added(was, now).all(held => after.is_eligible(held) or was_held(was, held))
     })
 
     kept_roles = tx.keeps_rule(
@@ -161,14 +161,13 @@ fn is_unused(state: State, year: Code, school: Code) -> Bool {
   state.staffing(year, school).is_unused() catch _ { false }
 }
 
-fn assignments_of(employee: Employee?) -> List<Assignment> {
-  employee?.schedule.assignments else []
+fn assignments_of(employee: Employee?) -> [Assignment] {
+  if employee is some(row) { row.schedule.assignments } else { [] }
 }
 
 // The assignments that `now` has and `was` doesn't.
 fn added(was: Employee?, now: Employee?) -> List<Assignment> {
-  earlier = assignments_of(was)
-  assignments_of(now).filter(held => not earlier.has(held))
+  assignment.difference(assignments_of(now), assignments_of(was))
 }
 
 // Whether the employee already had this assignment, for these dates or more.

@@ -1,19 +1,14 @@
 // All of one employee's assignments, in every school and year.
 import server/store
-import ./assignment { Assignment, Fte, Shortfall, load_on }
+import ./assignment { Assignment, Fte, Share, Shortfall, daily_loads, load_on }
 import ./names { Code }
 import ./period { Day, Period }
 
 pub const full_time: Fte = 1
 pub const max_yearly_assignments = 1_000
 
-// A load only rises on the first day of an assignment, so this covers every date, as
-// `never_over_full_time` shows. It names just those days because it's tested as a row is read.
 pub type Schedule { pub readonly assignments: List<Assignment> = [] }
-  // allow(slow-guard): the list usually has a few items for each year
-  claim every start in @assignments {
-    @assignments.sum(other => other.fte_on(start.period.first).units) <= 100
-  }
+  claim is_within_full_time(@assignments)
 
 pub Schedule is store.Row
 
@@ -25,12 +20,49 @@ pub proof fn never_over_full_time(schedule: Schedule, day: Day) {
   } else {
     0
   }) <= 100
-
-  all = schedule.assignments
-  if all.filter(it => it.period.first <= day).max_by(it => it.period.first) is some(latest) {
-    sum_le(all, it => it.fte_on(day).units, it => it.fte_on(latest.period.first).units)
-  }
 }
+
+// This is tested whenever a row is saved or read, so it makes one pass in order of date. A load
+// only rises on an assignment's first day, and at most 100 are open at once.
+fn is_within_full_time(assignments: [Assignment]) -> Bool {
+  claim result == every day: Day { assignments.sum(held => held.time_on(day)) <= 100 }
+
+  var spans = assignments.map(held => Span { dates: held.period, fte: held.fte })
+  spec unsorted = spans
+  spans.sort_by_int(span => span.dates.first)
+  prove every day: Day {
+    time_in(spans, day) == assignments.sum(held => held.time_on(day))
+  } by {
+    permutation_sum(spans, unsorted, span => span.time_on(day))
+  }
+
+  var open = List<Span>()
+  for at, next in spans {
+    invariant every day: Day { time_in(spans[..at], day) <= 100 }
+    invariant every span in open { at > 0 and span.dates.first <= spans[at - 1].dates.first }
+    invariant every day: Day {
+      if at == 0 or spans[at - 1].dates.first <= day {
+        time_in(open, day) == time_in(spans[..at], day)
+      }
+    }
+
+    open.retain(span => span.dates.last >= next.dates.first)
+    open.push(next)
+    prove open.sum(span => span.fte.units) == time_in(spans[..at + 1], next.dates.first)
+    if open.sum(span => span.fte.units) > full_time.units { return false }
+  }
+
+  true
+}
+
+// An assignment without its texts, which would be slow to copy.
+data Span { dates: Period, fte: Share }
+
+spec fn Span.time_on(self, day: Day) -> Int {
+  if @dates.first <= day <= @dates.last { @fte.units } else { 0 }
+}
+
+spec fn time_in(spans: [Span], day: Day) -> Int { spans.sum(span => span.time_on(day)) }
 
 pub fn Schedule.count_in(self, year: Code) -> Int { @assignments.count(held => held.year == year) }
 
@@ -43,8 +75,9 @@ pub fn Schedule.add(edit self, take new: Assignment) -> Shortfall? {
 
   claim @assignments == if result is none { old @assignments + [old new] } else { old @assignments }
 
+  loads = daily_loads(@assignments, new.period)
   for day in new.period.first..=new.period.last {
-    free = full_time - load_on(@assignments, day)
+    free = full_time - loads[day - new.period.first]
     if new.fte > free { return Shortfall { day, free } }
   }
 

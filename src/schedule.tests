@@ -1,3 +1,4 @@
+import tasks
 import ./assignment { Share }
 import ./period { Period }
 
@@ -29,4 +30,30 @@ test "a long assignment is refused for a short one inside it" {
   expect schedule.add(teaching(0.01, 4, 4)) is none
   expect schedule.add(teaching(1, 0, 9)) == Shortfall { day: 4, free: 0.99 }
   expect schedule.assignments.size == 1
+}
+
+test "a saved row is tested for full time in any order" {
+  (early, late) = (teaching(0.6, 0, 5), teaching(0.5, 6, 9))
+  expect is_within_full_time([])
+  expect is_within_full_time([late, teaching(0.4, 0, 9), early])
+  expect not is_within_full_time([teaching(0.41, 5, 5), late, early])
+  expect not is_within_full_time([late, early, teaching(0.51, 6, 6)])
+}
+
+// Comparing each assignment with each of the others would take far longer than this allows.
+test "a change to a century's assignments is checked without comparing every pair" {
+  history = List.filled_by(100_000, n => Assignment {
+    ..teaching(0.25, 0, 0),
+    id: "{n}",
+    year: "{n / 1_000}",
+    period: Period { first: n / 4, last: n / 4 },
+  })
+
+  var changed = copy history
+  canceled = changed.remove(50_000)
+  expect tasks.isolated(limits: tasks.Limits { cpu: :total(2s) }, () => {
+    is_within_full_time(changed)
+      and assignment.difference(history, changed) == [canceled]
+      and assignment.difference(changed, history).is_empty()
+  })
 }
