@@ -33,9 +33,16 @@ api POST $OAK/recounts '{"first_day":"2027-10-01","students":{"k-2":78,"3-5":70}
 api GET $OAK/balance
 ```
 
+### Replacing an admin
+
+1. Restart the server on the same `DATA`, with the new admin's `ADMIN_NAME` and `ADMIN_PASSWORD`. Use a name that no account has and no admin has had, since the settings never promote an account or bring back one that was removed. Or name another current admin, who keeps their own password.
+2. Log in as that admin, and find the old one's `id` with `GET /accounts`.
+3. Send `DELETE /accounts/:id`. The old admin has full access until then, and afterwards their tokens and password get 401.
+4. Remove any other account or invitation in that list that you don't recognize, since those that the old admin made still work.
+
 ## Routes
 
-An account is a `principal`, `office` staff or the admin, and each may do all that those before it may. A principal reaches only the schools that list them, and gets 404 for the others. Below, `…` is `/years/:year/schools/:school`, and a field with `?` may be left out.
+An account is a `principal`, `office` staff or an `admin`, and each may do all that those before it may. A principal reaches only the schools that list them, and gets 404 for the others. Below, `…` is `/years/:year/schools/:school`, and a field with `?` may be left out.
 
 | Route | Who | Body, or what it shows |
 |-|-|-|
@@ -43,7 +50,7 @@ An account is a `principal`, `office` staff or the admin, and each may do all th
 | `POST /join` | anyone | An invitation's `code`, and the `password` to set |
 | `POST /password`, `POST /logout` | principal | `old_password` and `password`, for the first |
 | `POST /accounts` | admin | `name`, `rank`. Returns an `id`, and a `code` to hand over, which works once within a week |
-| `DELETE /accounts/:id` | admin | Removes an account |
+| `DELETE /accounts/:id` | admin | Removes an account, and ends its sessions. Only the admin whom `ADMIN_NAME` names can remove another admin, and nobody can remove themselves |
 | `GET /accounts` | office | Everyone's id and rank |
 | `PUT /schools/:school` | office | `name`, and `principals`, which is a list of account ids |
 | `PUT /employees/:employee` | office | `name` |

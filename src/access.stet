@@ -2,6 +2,7 @@
 // `http.Staff`, and a route that principals share asks a `Viewer` about each school.
 import error
 import server/http
+import server/members
 import server/saved_state { Tx }
 import ./names { Code }
 import ./state { School, State }
@@ -14,6 +15,32 @@ pub fn rank_of(role: Int) -> Rank { Rank.all.get(role) else panic("each role is 
 
 pub fn check_admin(caller: http.Staff<Text>) {
   if caller.role < Int(Rank.admin) { fail error.forbidden("only an admin manages accounts") }
+}
+
+// The running server's ADMIN_NAME. It isn't saved, so the right that it gives ends when it changes.
+pub data NamedAdmin { name: Text? }
+
+// `as_staff` covers only lower ranks, so it refuses an admin's account, even the caller's own.
+pub fn permission_to_remove(
+  caller: http.Staff<Text>,
+  id: Str,
+  named: NamedAdmin,
+  accounts: members.Members,
+) -> members.Permission {
+  claim before members.allowed_by_app() {
+    caller.role >= 2
+      and id != caller.id
+      and named.name is some(name)
+      and accounts.by_name(name) is some(account)
+      and account.id == caller.id
+  }
+
+  is_named = named.name is some(name) and accounts.by_name(name)?.id == caller.id
+  if is_named and caller.role >= Int(Rank.admin) and id != caller.id {
+    members.allowed_by_app()
+  } else {
+    members.as_staff(caller)
+  }
 }
 
 // Who is asking. A principal is role 0. The functions that the routes share with the rules in

@@ -2,13 +2,14 @@
 // chooses a password.
 import error
 import json { Json }
+import settings
 import server/account
 import server/auth
 import server/http { Anyone, NoLimit, Request, Response, SignedIn, Staff }
 import server/members
 import server/password_reset
 import server/verbs { Verbs }
-import ./access { Rank }
+import ./access { NamedAdmin, Rank }
 import ./replies { Page, Wanted }
 import ./state { database }
 
@@ -83,7 +84,9 @@ fn invite(caller: Staff<Text>, request: Request, form: Invitation) -> Response {
 fn remove(caller: Staff<Text>, request: Request, id: Str) -> Response {
   access.check_admin(caller)
   database.write(request, caller, (state, tx) => {
-    members.remove_account(edit tx, id, members.as_staff(caller), database)
+    named = settings.Given<NamedAdmin>.get()
+    permission = access.permission_to_remove(caller, id, named, tx.members)
+    members.remove_account(edit tx, id, permission, database)
     for school in state.schools.all_with_key(it => it.principal, id).keys() {
       _ = state.schools.update(school, row => row.principals.retain(principal => principal != id))
     }

@@ -1,5 +1,6 @@
 import json
-import server/scenarios { anonymous }
+import tasks
+import server/scenarios { TestClient, anonymous, start }
 import ./district { add_account, put_school, with_server }
 
 with scenarios
@@ -39,6 +40,67 @@ test "only the admin manages accounts, and can't be removed" {
 
     expect admin.post("/accounts", `{"name":"sam","rank":"admin"}`).status() == 400
     expect admin.delete("/accounts/{admin.get("/accounts").text_at("items.0.id")}").status() == 403
+  })
+}
+
+// Restarts the server with that name in its settings, and returns the admin and their account's id.
+fn name_admin(name: Str) -> (TestClient, Text) {
+  start(["ADMIN_NAME={name}", "ADMIN_PASSWORD={name} password"])
+  login = anonymous().post("/login", "name={name}&password={name}+password", :form)
+  (scenarios.as_user(name).with_login(login), login.text_at("id"))
+}
+
+test "the admin whom the settings name removes one who has left" {
+  with_server(() => {
+    (admin, admin_id) = name_admin("admin")
+    _ = put_school(admin, "oak", [admin_id])
+    (second, second_id) = name_admin("second")
+    expect admin.delete("/accounts/{second_id}").status() == 403
+    expect second.delete("/accounts/{second_id}").status() == 403
+    expect second.delete("/accounts/{admin_id}").status() == 204
+    expect admin.get("/accounts").status() == 401
+    expect anonymous().post("/login", "name=admin&password=admin+password", :form).status() == 401
+    expect second.get("/schools").int_at("items.0.principals.size") == 0
+    expect second.delete("/accounts/{admin_id}").status() == 404
+
+    // The old settings don't bring them back.
+    start(["ADMIN_NAME=admin", "ADMIN_PASSWORD=admin password"])
+    expect anonymous().post("/login", "name=admin&password=admin+password", :form).status() == 401
+  })
+}
+
+test "the right to remove an admin follows the running server's settings" {
+  with_server(() => {
+    (admin, admin_id) = name_admin("admin")
+    (second, second_id) = name_admin("second")
+    (third, third_id) = name_admin("third")
+    expect second.delete("/accounts/{admin_id}").status() == 403
+
+    _ = add_account(third, "olga", "office")
+    olga = district.log_in("olga")
+    for name in ["", "olga"] {
+      start(["ADMIN_NAME={name}"])
+      for client in [admin, second, third, olga] {
+        expect client.delete("/accounts/{second_id}").status() == 403
+      }
+    }
+
+    // Names that differ only in case are one account's.
+    start(["ADMIN_NAME=Admin"])
+    expect third.delete("/accounts/{second_id}").status() == 403
+    expect admin.delete("/accounts/{third_id}").status() == 204
+  })
+}
+
+test "when two admins remove each other at once, the named one stays" {
+  with_server(() => {
+    admins = [name_admin("admin"), name_admin("second")]
+    statuses = simulate(only: [], () => tasks.map_index(2, i => {
+      admins[i].0.delete("/accounts/{admins[1 - i].1}").status()
+    }))
+
+    expect statuses[0] is 401 | 403 and statuses[1] == 204
+    expect admins[1].0.get("/accounts").int_at("items.size") == 1
   })
 }
 

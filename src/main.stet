@@ -9,7 +9,7 @@ import server/config
 import server/http
 import server/members
 import server/saved_state
-import ./access { Rank }
+import ./access { NamedAdmin, Rank }
 import ./accounts
 import ./allotments
 import ./balances
@@ -48,6 +48,7 @@ pub fn main() {
   system.private_file_modes()  // so that this machine's other users can't read what it saves
   host = settings.host("HOST") else "127.0.0.1"
   port = settings.port("PORT") else 8080
+  named_admin = NamedAdmin { name: settings.text("ADMIN_NAME").map(name => "{name}") }
   http_config = http.Config {
     max_body: 65_536,
     staff_role: Int(Rank.office),
@@ -56,7 +57,7 @@ pub fn main() {
 
   // Check the settings first, since opening the data may upgrade it, and that can't be undone.
   http_config.validate(host)
-  with saved_state.Store = database.open() {
+  with saved_state.Store = database.open(), settings.Given = settings.give(named_admin) {
     members.add_admin_from_env("ADMIN_NAME", "ADMIN_PASSWORD", database, role: Int(Rank.admin))
     cores.each(config.core_count(port), _ => {
       http.serve(
