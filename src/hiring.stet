@@ -7,7 +7,7 @@ import server/verbs { Verbs }
 import ./access { Viewer }
 import ./assignment { Assignment, Pool, Share }
 import ./names { Code }
-import ./period { Day }
+import ./period { Day, Period }
 import ./refusals
 import ./schedule { Schedule, max_yearly_assignments }
 import ./staffing { Staffing }
@@ -205,10 +205,17 @@ fn end(
       fail error.bad_request("the last day has to be one of the assignment's", code: "bad_dates")
     }
 
+    proof ending_fills_nothing(row.schedule.assignments, at, last)
     row.schedule.end(at, last)
     state.employees.put(employee, row)
     http.json_of(200, reply_for(employee, row.schedule.assignments[at]))
   })
+}
+
+proof fn ending_fills_nothing(all: [Assignment], at: Size, last: Day) {
+  require at < all.size and all[at].period.first <= last <= all[at].period.last
+  spec ended = Assignment { ..all[at], period: Period { first: all[at].period.first, last } }
+  claim every slot: Slot { slot.taken_by(all.with_item_at(at, ended)) <= slot.taken_by(all) }
 }
 
 fn cancel(caller: SignedIn<Text>, request: Request, employee: Code, id: Str) -> Response {

@@ -95,6 +95,9 @@ pub fn hides_other_assignments(
     other_assignments_change_no_roster(was, state, employee, year, school)
   }
 
+  // Without this step, the claim takes a long search.
+  prove other.assignments.filter(held => viewer.manages_code(state, held.school)) == own
+
   after = outcome_of(state, viewer, get)
   proof_only(identical(before, after))
 }
