@@ -1,0 +1,119 @@
+#!/usr/bin/env python3
+# Starts the built server on data from before an employee's limit was for each year.
+#
+# old_data.tar.xz has that data, and the old server's replies. To write it again, build the commit
+# before the ticket on recounts, limits and admins, and run this in an empty folder, with --save.
+import datetime, http.client, json, os, subprocess, sys, tarfile
+
+ARCHIVE = os.path.join(os.path.dirname(os.path.abspath(__file__)), "old_data.tar.xz")
+ADMIN = {"name": "admin", "password": "a long password"}
+OAK, SUB = "/years/2027/schools/oak", "/employees/sub/assignments"
+SCHOOLS = [OAK, "/years/2027/schools/elm", "/years/2028/schools/elm"]
+VIEWS = [SUB] + [school + view for school in SCHOOLS for view in ("", "/balance", "/assignments")]
+
+token = None
+
+
+def call(method, path, body=None, status=200):
+    headers = {"content-type": "application/json"}
+    if token:
+        headers["authorization"] = f"Bearer {token}"
+    connection = http.client.HTTPConnection("127.0.0.1", int(os.environ["PORT"]), timeout=60)
+    connection.request(method, path, None if body is None else json.dumps(body), headers)
+    reply = connection.getresponse()
+    text = reply.read()
+    connection.close()
+    assert reply.status == status, (method, path, reply.status, text[:300])
+    return json.loads(text) if text else None
+
+
+# Runs the steps on a newly started server, and returns what it shows after them.
+def with_server(steps):
+    global token
+    env = dict(os.environ, ADMIN_NAME=ADMIN["name"], ADMIN_PASSWORD=ADMIN["password"], DATA="data")
+    log = open("server.log", "a")
+    server = subprocess.Popen([env["PROGRAM"]], env=env, stdout=subprocess.PIPE, stderr=log)
+    try:
+        assert server.stdout.readline(), "the server didn't start"
+        token = call("POST", "/login", ADMIN)["token"]
+        steps()
+        shown = [call("GET", view) for view in VIEWS]
+        server.terminate()
+        assert server.wait(20) == 0, "the server didn't stop cleanly"
+        return shown
+    finally:
+        server.kill()
+
+
+def hire_sub(year, days, status=201):
+    dates = [str(datetime.date(year, 9, 1) + datetime.timedelta(day)) for day in days]
+    half = {"school": "elm", "role": "teacher", "fte": 0.5}
+    parts = [half | {"first_day": date, "last_day": date} for date in dates]
+    return call("POST", SUB, {"year": str(year), "parts": parts}, status)
+
+
+def fill_old_server():
+    for year in (2027, 2028):
+        policy = {
+            "first_day": f"{year}-08-16",
+            "last_day": f"{year + 1}-06-09",
+            "class_sizes": {"k-2": 20, "3-5": 25},
+            "minimum_posts": 3,
+            "protected_limit": 1,
+            "aide_ratios": {"aide": 2.5},
+        }
+        call("PUT", f"/years/{year}", policy, 201)
+    for school in ("oak", "elm"):
+        call("PUT", f"/schools/{school}", {"name": school, "principals": []}, 201)
+    for school in SCHOOLS:
+        call("PUT", school, {"students": {"k-2": 110, "3-5": 95}}, 201)
+
+    full_time = {"year": "2027", "parts": [{"school": "oak", "role": "teacher", "fte": 1}]}
+    for n in range(10):
+        call("PUT", f"/employees/e{n}", {"name": "Sam"}, 201)
+        call("POST", f"/employees/e{n}/assignments", full_time, 201)
+    for lower, upper in ((78, 70), (1100, 95)):
+        recount = {"first_day": "2027-10-01", "students": {"k-2": lower, "3-5": upper}}
+        call("POST", f"{OAK}/recounts", recount, 201)
+
+    call("PUT", "/employees/sub", {"name": "Sue"}, 201)
+    for first in range(0, 500, 10):
+        for year in (2028, 2027):
+            hire_sub(year, [at // 2 for at in range(first, first + 10)])
+
+
+def change_old_rows():
+    assert call("DELETE", f"{OAK}/recounts/2")["posts"] == 9
+    assert [stretch["over"] for stretch in call("GET", f"{OAK}/balance")["teaching"]] == [0, 1]
+    [held] = call("GET", "/employees/e0/assignments")["assignments"]
+    call("POST", f"/employees/e0/assignments/{held['id']}/end", {"last_day": "2027-09-30"})
+    assert [stretch["over"] for stretch in call("GET", f"{OAK}/balance")["teaching"]] == [0, 0]
+
+    old = call("GET", SUB)["assignments"]
+    assert len(old) == 1_000
+    assert hire_sub(2027, [0], 409)["error"] == "over_full_time"
+    new = hire_sub(2027, [250])["assignments"]
+    call("DELETE", f"{SUB}/{old[0]['id']}", status=204)
+    assert call("GET", SUB)["assignments"] == old[1:] + new
+
+
+def save():
+    with open("shown.json", "w") as file:
+        json.dump(with_server(fill_old_server), file)
+    with tarfile.open(ARCHIVE, "w:xz") as archive:
+        archive.add("data")
+        archive.add("shown.json")
+
+
+def check():
+    with tarfile.open(ARCHIVE) as archive:
+        archive.extractall()
+    with open("shown.json") as file:
+        assert with_server(lambda: None) == json.load(file)
+    assert with_server(change_old_rows) == with_server(lambda: None)
+
+
+if "--save" in sys.argv:
+    save()
+else:
+    check()
