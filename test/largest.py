@@ -99,6 +99,8 @@ def fill(bands, roles, funds):
     for _ in range(99):
         report = call("recount", "POST", f"{SCHOOL}/recounts", recount, 201)
     assert report["posts"] == 4_990_000 and report["students_for_next_post"] == 4_990_001
+    assert call("withdraw", "DELETE", f"{SCHOOL}/recounts/99") == report
+    call("recount", "POST", f"{SCHOOL}/recounts", recount, 201)
 
     call("grant", "PUT", f"{SCHOOL}/grants/{funds[0]}", {"fte": 0.01})
     call("fund", "PUT", f"/years/long/funds/{funds[0]}", {"eligible_roles": codes("r", 1)})
