@@ -87,15 +87,12 @@ pub fn difference(these: [Assignment], those: [Assignment]) -> List<Assignment> 
   var start = 0, end = these.size, other_end = those.size
   while start < min(end, other_end) and these[start] == those[start] { start += 1 }
   while start < min(end, other_end) and these[end - 1] == those[other_end - 1] {
-    invariant every at in end..these.size { those.has(these[at]) }
-
     end -= 1
     other_end -= 1
   }
 
   proof filter_none(these[..start], held => not those.has(held))
   proof filter_none(these[end..], held => not those.has(held))
-  proof filter_join(these[..start], these[start..end], held => not those.has(held))
   proof filter_join(these[..end], these[end..], held => not those.has(held))
   these[start..end].filter(held => not those.has(held))
 }
