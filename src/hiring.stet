@@ -214,8 +214,11 @@ fn end(
 
 proof fn ending_fills_nothing(all: [Assignment], at: Size, last: Day) {
   require at < all.size and all[at].period.first <= last <= all[at].period.last
+
   spec ended = Assignment { ..all[at], period: Period { first: all[at].period.first, last } }
-  claim every slot: Slot { slot.taken_by(all.with_item_at(at, ended)) <= slot.taken_by(all) }
+  claim every slot: Slot {
+    slot.taken_by(all.with_item_at(at, ended)) <= slot.taken_by(all)
+  }
 }
 
 fn cancel(caller: SignedIn<Text>, request: Request, employee: Code, id: Str) -> Response {
