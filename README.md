@@ -1,6 +1,6 @@
 # School staffing allotments
 
-An HTTP service for one school district. It turns enrollment into each school's allowance of staff positions, and checks hires, split assignments, conversions and midyear vacancies against it. After the fall head count, it shows gains, protected losses and how many more students would earn another post. NOTES.md has the open questions and the finer rules.
+An HTTP service for one school district. It turns enrollment into each school's allowance of staff positions, and checks hires, split assignments, conversions and midyear vacancies against it. After the fall head count, it shows gains, protected losses and how many more students would earn another post. NOTES.md has the finer rules.
 
 ## Running it
 
@@ -78,10 +78,11 @@ The proofs assume that the store's library works as it says, and that signing in
 
 **Proved of every route,** including any that's added later (src/safeguards.stet, and the claims on `Schedule` and `Allowance`)
 - No employee's assignments add up to more than full time on any date, across all schools and years.
-- No hire, conversion or grant takes a school over its allowance on any date, or further over. Only a recount can, and no aide is hired on a date when it has. This counts every employee's assignments, by definitions that the routes don't use (src/within_allowance.stet).
+- No hire, conversion or grant takes a school over its allowance on any date, or further over. Only a recount or its withdrawal can, and no aide is hired on a date when it has. This counts every employee's assignments, by definitions that the routes don't use (src/within_allowance.stet).
 - A restricted fund only pays for the roles that it lists for that year, whether it's an assignment or the fund that changes.
-- A recount lowers no date's posts by more than the year's protected limit, and neither do several together.
-- An allowance that's in use isn't replaced or withdrawn, and a year's policy doesn't change while a school has an allotment.
+- A recount lowers no date's posts by more than the year's protected limit, and neither do several together. That's also so among the counts that remain after a withdrawal.
+- When a recount is withdrawn, the teachers paid from the school's teaching posts and its converted time add up, on every date, to no more than the most posts that a remaining count gave.
+- An allowance that's in use only gains recounts or loses its latest, and isn't replaced or withdrawn. A year's policy doesn't change while a school has an allotment.
 - No two years share a date.
 - A principal changes only their own schools' assignments and conversions, and no allowance, grant, fund, year or school.
 
@@ -94,16 +95,21 @@ Each change is also checked against these rules as it's saved, apart from full t
 - A conversion moves exactly the teaching time that it's given, on just its dates, in either direction. It's refused exactly when that time isn't vacant, or, going back, wasn't converted or pays an aide.
 - Whatever has been converted, a school's teaching time and its converted time add up to its allowance, and its aide time is at most the converted time at the year's ratio.
 - A count earns the fewest classes that seat each band at the year's class size, or the minimum. A school holds exactly that, unless the limit protects more. A recount adds the students and the date that it's given.
+- A withdrawal removes just the recount that it names, which is the latest, and leaves the conversions and grants as they were. The date that's found to be in use is the first on which the remaining counts fall short.
 - In a head-count report, `gain` or `cut` is the difference between the posts held and those projected, and `protected` is the posts held beyond those earned.
 - `students_for_next_post` would raise the allowance, and no fewer students would. That's so for each band, and for the count's bands together. It ignores a band's limit of 100,000 students.
 - A balance has a list for teaching, for each aide role and for each grant. Each covers just the year's dates, with the right `allowed`, `assigned`, `vacant` and `over` for each date.
 - When a principal reads an allotment, a balance, a head count, or a school's or an employee's assignments, neither the reply nor a refusal depends on another school's allotment or assignments (src/privacy.stet).
+- The permission that can remove an admin goes only to an admin whose account has the name in the settings, and never for their own account. That the library refuses the removal without it is only tested.
 
 **Only tested**
 - Reading requests, passing the right caller, rows and values to those functions, and saving and sending their answers.
-- That a valid request is accepted. Hires, endings, cancellations, conversions, recounts and balances are compared with a plain model.
+- That a valid request is accepted. Hires, endings, cancellations, conversions, recounts, withdrawals and balances are compared with a plain model.
+- The yearly limits on a school's and an employee's assignments, and which of them a refusal names.
+- That data from before the employee's limit was yearly still opens, and can be changed (test/upgrade.py).
 - That with two years at once, no change to one shows in the other (src/two_years.tests).
 - That a principal's lists, and the replies to their writes, don't depend on other schools, beyond what NOTES.md says a refused hire tells (src/privacy.tests). A reply's timing isn't hidden, and can show roughly how many assignments an employee has elsewhere.
 - Accounts, races, and crashes and disk faults during a hire.
 - One school at all of its limits at once (test/largest.py), where the slowest request takes about 0.1 s.
 - That hires, balances and funds stay quick with 600,000 assignments from an earlier year (slow/history.py, which the gate doesn't run). A school's requests still take 15 to 60 ms for each million assignments that its staff have ever held.
+- That for an employee with 30 earlier years of 1,000 assignments, a hire or an ending takes about 0.1 s, and their school's balance about 0.01 s (also slow/history.py). A change saves the employee's whole history, so its time grows in step with that. By estimate, the store's 64 MiB for a change would be reached after some 300 such years.
