@@ -6,7 +6,7 @@ None.
 
 ## What must always hold
 
-1. No employee is assigned more than full time on any date, across all schools, however many years they have worked.
+1. No employee is assigned more than full time on any date, across all schools, however many years they have worked. Held posts and covers both count.
 2. Restricted positions pay only for eligible roles.
 3. Converting positions back and forth never creates extra ones.
 4. A recount never cuts a school by more than the district's protected limit.
@@ -14,6 +14,8 @@ None.
 6. A principal sees and changes only their own schools, and only the district office sets allowances.
 7. Withdrawing a recount never leaves a school using more posts than its remaining counts ever gave it, and among those counts no cut is larger than the protected limit.
 8. Only the admin whom the settings name can remove an admin.
+9. On every date, a leave's covers add up to no more than the leave, and the leave is no more than its assignment. No cover outlasts its leave, and no leave its assignment.
+10. Leave and cover never create a position or give one up, and a cover always has the held assignment's school, role and fund.
 
 ## Other rules
 
@@ -22,7 +24,7 @@ None.
 - Aide time is rounded down to a hundredth, from the day's total of converted time.
 - The protected limit is for the year, in whole posts. It's measured from the most posts that any of the school's counts gave, even one of the same date.
 - A cut removes nobody. The school shows as over its allowance, and can't hire from its teaching posts on those dates until it's back within it.
-- A school that's over its teaching allowance on a date can't fill aide time on that date either, though its balance shows unfilled aide time as vacant. It can still end assignments, convert back and use restricted funds.
+- A school that's over its teaching allowance on a date can't fill aide time on that date either, though its balance shows unfilled aide time as vacant. It can still end assignments, convert back, use restricted funds, and add leaves and covers.
 - A recount applies from its `first_day`, which can't be before the last recount's. It has to name each band that the last count did.
 - Only the latest recount can be withdrawn, and then it's as if it had never been entered. A withdrawal isn't a recount, so it may take back more than the protected limit. It changes no assignment, conversion or grant, so the school may show as over.
 - A withdrawal is refused if, on any date, the teachers paid from the school's teaching posts and its converted time add up to more than the most posts that any remaining count gave. The projection is one of those counts.
@@ -30,6 +32,9 @@ None.
 - A projection can be replaced or withdrawn, with no protected limit, only while the school has no assignment, conversion or recount for that year. Withdrawing it removes the school's grants too.
 - A year's policy can't change while any school has an allotment for it. Sending the same policy again is accepted, and keeps the saved order of its bands and roles. Years can't overlap, and an assignment lies within one.
 - A grant can't be lowered below what's assigned from it.
+- A new leave is refused for the first of these that applies: `is_cover`, `bad_dates`, `over_assignment`, `leave_overlaps`, `too_many`. An `fte` above 1 gets `over_assignment` too. Only the leaves that an assignment still has count toward its 50.
+- A cover has to give its `fte`, as any part does. A yearly limit refuses it with `too_many` after its leave and dates are checked, and before `wrong_cover`.
+- In a split hire, every part's leave and dates are checked before any part gets a 409.
 - Today's date plays no part, so past dates can be entered, ended and canceled like any others.
 - Any principal can list the district's employees and hire any of them. They see only their own schools' assignments, though a refused hire says how much of the employee's time is free, or that they have reached the year's 1,000 assignments.
 - An employee's list has every year's assignments, in the order in which they were made. Their earlier years mustn't make this year's work slow.
