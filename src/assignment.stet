@@ -1,6 +1,7 @@
 // A fraction of a post that someone fills at a school for a range of dates.
+import ./leave { Leave, Leaves }
 import ./names { Code }
-import ./period { Period }
+import ./period { Day, Period }
 import ./policy
 
 // Full-time equivalents, so 0.50 is half a post.
@@ -16,6 +17,14 @@ pub data Assignment {
   fund: Code?,
   fte: Share,
   period: Period,
+  leaves: Leaves = [],
+} where every away in leaves { period.contains(away.period) and away.fte <= fte }
+
+// What remains of the assignment and its leaves if `last` is the last day that's worked.
+pub fn Assignment.until(self, last: Day) -> Assignment {
+  require @period.first <= last
+
+  Assignment { ..self, period: @period.until(last), leaves: leave.until(@leaves, last) }
 }
 
 // The positions that an assignment uses up. One pool never pays for another's.
@@ -62,7 +71,7 @@ pub fn load_on(assignments: [Assignment], day: Int) -> Fte {
 }
 
 // The first day on which a change doesn't fit, and how much is free on it.
-pub data Shortfall { day: period.Day, free: Fte }
+pub data Shortfall { day: Day, free: Fte }
 
 // `load_on` for each of the dates, in one pass over the assignments.
 pub fn daily_loads(assignments: [Assignment], dates: Period) -> List<Fte> {

@@ -96,3 +96,28 @@ pub fn convert(client: TestClient, direction: Str, role: Str, posts: Str, more: 
 pub fn recount_form(first_day: Str, lower: Int) -> Text {
   "\{\"first_day\":\"{first_day}\",\"students\":\{\"lower\":{lower},\"upper\":50}}"
 }
+
+// Oak and Elm have 10 posts each. t1 to t10 fill Oak's for the year, and Elm has no staff.
+pub fn with_full_oak(scene: fn(District)) {
+  with_district(people => {
+    for school in [oak, elm] {
+      expect people.office.put(school, `{"students":{"lower":110,"upper":95}}`).status() == 200
+    }
+
+    for code in ["s1", "s2", "c1", "h1"] {
+      _ = people.office.put("/employees/{code}", `{"name":"Sam"}`)
+    }
+
+    for n in 1..=10 {
+      _ = people.office.put("/employees/t{n}", `{"name":"Sam"}`)
+      expect hire(people.pat, "t{n}", [part("oak", "teacher", "1")]).status() == 201
+    }
+
+    scene(people)
+  })
+}
+
+pub const winter = dates("2028-01-10", "2028-03-31")
+
+// `fields` is as for `part`.
+pub fn leave_form(fields: Str) -> Text { "\{{fields.trim_prefix(",")}}" }

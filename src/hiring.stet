@@ -6,6 +6,7 @@ import server/http { Request, Response, SignedIn }
 import server/verbs { Verbs }
 import ./access { Viewer }
 import ./assignment { Assignment, Pool, Share }
+import ./leave { Leave }
 import ./names { Code }
 import ./period { Day, Period }
 import ./refusals
@@ -33,7 +34,10 @@ pub data AssignmentReply is Json {
   fte: Share,
   first_day: Date,
   last_day: Date,
+  leaves: List<LeaveReply>,
 }
+
+pub data LeaveReply is Json { id: Text, fte: Share, first_day: Date, last_day: Date }
 
 pub data AssignmentsReply is Json { assignments: List<AssignmentReply> }
 
@@ -48,6 +52,16 @@ fn reply_for(employee: Code, held: Assignment) -> AssignmentReply {
     fte: held.fte,
     first_day: held.period.first_day(),
     last_day: held.period.last_day(),
+    leaves: held.leaves.map(away => reply_for_leave(away)),
+  }
+}
+
+pub fn reply_for_leave(away: Leave) -> LeaveReply {
+  LeaveReply {
+    id: away.id,
+    fte: away.fte,
+    first_day: away.period.first_day(),
+    last_day: away.period.last_day(),
   }
 }
 
@@ -215,7 +229,7 @@ fn end(
 proof fn ending_fills_nothing(all: [Assignment], at: Size, last: Day) {
   require at < all.size and all[at].period.first <= last <= all[at].period.last
 
-  spec ended = Assignment { ..all[at], period: Period { first: all[at].period.first, last } }
+  spec ended = all[at].until(last)
   claim every slot: Slot {
     slot.taken_by(all.with_item_at(at, ended)) <= slot.taken_by(all)
   }
@@ -231,7 +245,7 @@ fn cancel(caller: SignedIn<Text>, request: Request, employee: Code, id: Str) -> 
   })
 }
 
-fn find_assignment(state: State, viewer: Viewer, within: Schedule, id: Str) -> Size {
+pub fn find_assignment(state: State, viewer: Viewer, within: Schedule, id: Str) -> Size {
   within.assignments.find_where(held => held.id == id and viewer.manages_code(state, held.school))
     else fail error.not_found("there's no such assignment")
 }

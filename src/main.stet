@@ -17,6 +17,7 @@ import ./converting
 import ./employees
 import ./funds
 import ./hiring
+import ./leaves
 import ./privacy
 import ./recounts
 import ./schools
@@ -33,6 +34,7 @@ fn add_routes(edit router: http.Router<Text>) {
   allotments.add_routes(edit router)
   employees.add_routes(edit router)
   hiring.add_routes(edit router)
+  leaves.add_routes(edit router)
   balances.add_routes(edit router)
   funds.add_routes(edit router)
   converting.add_routes(edit router)

@@ -19,12 +19,29 @@ pub fn Period.first_day(self) -> Date { date_of(@first) }
 pub fn Period.last_day(self) -> Date { date_of(@last) }
 pub fn Period.day_count(self) -> Int { @last - @first + 1 }
 
+pub fn Period.contains(self, other: Period) -> Bool {
+  @first <= other.first and other.last <= @last
+}
+
 pub fn Period.overlaps(self, other: Period) -> Bool {
   @first <= other.last and other.first <= @last
 }
 
-// The part of a year that a request names. A date that it leaves out is the year's own.
-pub fn Period.part(self, first_day: Date?, last_day: Date?) -> Period {
+// The dates that aren't after `last`.
+pub fn Period.until(self, last: Day) -> Period {
+  require @first <= last
+
+  Period { first: @first, last: min(@last, last) }
+}
+
+// The part that a request names. A date that it leaves out is the period's own, and `of` is what a
+// refusal calls the period.
+pub fn Period.part(
+  self,
+  first_day: Date?,
+  last_day: Date?,
+  of: error.Sentence = "the school year",
+) -> Period {
   claim if succeeds { @first <= result.first and result.last <= @last }
   spec first = first_day?.day_number() else @first
   spec last = last_day?.day_number() else @last
@@ -33,6 +50,6 @@ pub fn Period.part(self, first_day: Date?, last_day: Date?) -> Period {
 
   (from, to) = (first_day else @first_day(), last_day else @last_day())
   is_inside = @first <= from.day_number() <= @last and @first <= to.day_number() <= @last
-  error.check(is_inside, "the dates have to be within the school year", code: "bad_dates")
+  error.check(is_inside, "the dates have to be within {of}", code: "bad_dates")
   between(from, to)
 }

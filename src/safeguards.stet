@@ -170,12 +170,12 @@ fn added(was: Employee?, now: Employee?) -> List<Assignment> {
   assignment.difference(assignments_of(now), assignments_of(was))
 }
 
-// Whether the employee already had this assignment, for these dates or more.
+// Whether the employee already had this assignment, for these dates or more, whatever its leaves.
 fn was_held(was: Employee?, held: Assignment) -> Bool {
   assignments_of(was).any(earlier => {
-    earlier.period.first <= held.period.first
-      and held.period.last <= earlier.period.last
-      and Assignment { ..earlier, period: held.period } == held
+    earlier.period.contains(held.period)
+      and Assignment { ..earlier, period: held.period, leaves: [] }
+        == Assignment { ..held, leaves: [] }
   })
 }
 

@@ -1,6 +1,7 @@
 // All of one employee's assignments, in every school and year.
 import server/store
 import ./assignment { Assignment, Fte, Share, Shortfall, daily_loads, load_on }
+import ./leave { Leaves }
 import ./names { Code }
 import ./period { Day, Period }
 
@@ -98,10 +99,7 @@ pub fn Schedule.end(edit self, at: Size, last: Day) {
   require at < @assignments.size
   require @assignments[at].period.first <= last <= @assignments[at].period.last
   spec ended = (old @assignments)[at]
-  claim @assignments == (old @assignments).with_item_at(at, Assignment {
-    ..ended,
-    period: Period { first: ended.period.first, last },
-  })
+  claim @assignments == (old @assignments).with_item_at(at, ended.until(last))
 
   // Just that assignment's time is freed, from the next day to what was its last.
   claim every day: Day {
@@ -109,7 +107,13 @@ pub fn Schedule.end(edit self, at: Size, last: Day) {
       == (old self).time_on(day) - if last < day <= ended.period.last { ended.fte.units } else { 0 }
   }
 
-  @assignments[at].period.last = last
+  @assignments[at] = @assignments[at].until(last)
+}
+
+pub fn Schedule.set_leaves(edit self, at: Size, take leaves: Leaves) {
+  require at < @assignments.size
+
+  @assignments[at].leaves = leaves
 }
 
 pub fn Schedule.cancel(edit self, at: Size) {

@@ -105,11 +105,18 @@ def save():
         archive.add("shown.json")
 
 
+# What today's server shows for an object in the old one's replies.
+def with_new_fields(old):
+    if "employee" in old:
+        return old | {"leaves": []}
+    return old
+
+
 def check():
     with tarfile.open(ARCHIVE) as archive:
         archive.extractall()
     with open("shown.json") as file:
-        assert with_server(lambda: None) == json.load(file)
+        assert with_server(lambda: None) == json.load(file, object_hook=with_new_fields)
     assert with_server(change_old_rows) == with_server(lambda: None)
 
 

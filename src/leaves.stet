@@ -1,0 +1,63 @@
+// The routes with which principals hold a post while its employee is away.
+import error
+import json { Json }
+import time { Date }
+import server/http { Request, Response, SignedIn }
+import server/verbs { Verbs }
+import ./access
+import ./assignment { Assignment, Fte }
+import ./hiring { find_assignment, reply_for_leave }
+import ./leave { Leave, Leaves, max_leaves }
+import ./names { Code }
+import ./state { database }
+
+pub fn add_routes(edit router: http.Router<Text>) {
+  router.write("POST /employees/:employee/assignments/:id/leaves", add)
+}
+
+// This isn't a Share, since any amount above the assignment's gets `over_assignment`.
+type TimeAway = Fte where it > 0, "must be at least 0.01"
+
+// A field that's left out is the assignment's.
+data LeaveForm is Json { first_day: Date?, last_day: Date?, fte: TimeAway? }
+
+fn add(
+  caller: SignedIn<Text>,
+  request: Request,
+  employee: Code,
+  id: Str,
+  form: LeaveForm,
+) -> Response {
+  database.write(request, caller, (state, tx) => {
+    var row = state.employee(employee)
+    at = find_assignment(state, access.writer_for(tx), row.schedule, id)
+    held = row.schedule.assignments[at]
+    new = leave_for(held, form, tx.new_id())
+    row.schedule.set_leaves(at, with_leave(held.leaves, new))
+    state.employees.put(employee, row)
+    http.json_of(201, reply_for_leave(new))
+  })
+}
+
+fn leave_for(held: Assignment, form: LeaveForm, id: Str) -> Leave {
+  dates = held.period.part(form.first_day, form.last_day, of: "the assignment's")
+  fte = form.fte else held.fte
+  if fte > held.fte {
+    fail error.conflict("the assignment is for only {held.fte}", code: "over_assignment")
+  }
+
+  Leave { id, fte, period: dates }
+}
+
+fn with_leave(leaves: Leaves, new: Leave) -> Leaves {
+  if leaves.any(other => other.period.overlaps(new.period)) {
+    fail error.conflict("the assignment has another leave on those dates", code: "leave_overlaps")
+  }
+
+  if leaves.size >= max_leaves {
+    fail error.conflict("an assignment has at most {max_leaves} leaves", code: "too_many")
+  }
+
+  at = leaves.find_where(other => other.period.first > new.period.last) else leaves.size
+  leaves[..at] + [new] + leaves[at..]
+}
