@@ -8,7 +8,8 @@ import ./policy
 pub type Fte = Decimal(2)
 pub type Share = Fte where 0 < it <= 1, "must be 0.01 to 1"
 
-// `fund` is the restricted fund that pays for it, if one does.
+// `fund` is the restricted fund that pays for it, if one does. A substitute's assignment is called
+// a cover, and `covers` has the id of the leave whose held post it uses.
 pub data Assignment {
   id: Text,
   year: Code,
@@ -18,7 +19,11 @@ pub data Assignment {
   fte: Share,
   period: Period,
   leaves: Leaves = [],
-} where every away in leaves { period.contains(away.period) and away.fte <= fte }
+  covers: Text? = none,
+}
+  where every away in leaves {
+    covers is none and period.contains(away.period) and away.fte <= fte
+  }
 
 // What remains of the assignment and its leaves if `last` is the last day that's worked.
 pub fn Assignment.until(self, last: Day) -> Assignment {
@@ -53,9 +58,9 @@ pub spec fn Assignment.time_on(self, day: Int) -> Int {
   if day < @period.first or day > @period.last { 0 } else { @fte.units }
 }
 
-// The same, counting only what the pool pays for.
+// The same, counting only what it takes from the pool. A cover's post is already taken.
 pub spec fn Assignment.time_from(self, pool: Pool, day: Int) -> Int {
-  if @is_paid_from(pool) { @time_on(day) } else { 0 }
+  if @covers is none and @is_paid_from(pool) { @time_on(day) } else { 0 }
 }
 
 pub fn Assignment.fte_on(self, day: Int) -> Fte {

@@ -121,3 +121,16 @@ pub const winter = dates("2028-01-10", "2028-03-31")
 
 // `fields` is as for `part`.
 pub fn leave_form(fields: Str) -> Text { "\{{fields.trim_prefix(",")}}" }
+
+// Gives the employee's first assignment a leave for the winter, and returns its id.
+pub fn add_leave(client: TestClient, employee: Str, more: Str = "") -> Text {
+  client.post("{first_assignment(client, employee)}/leaves", leave_form(winter + more))
+    .text_at("id")
+}
+
+pub fn covering(leave: Str) -> Text { ",\"covers\":\"{leave}\"" }
+
+// A part that covers the leave of a teacher at Oak.
+pub fn cover(leave: Str, fte: Str, more: Str = "") -> Text {
+  part("oak", "teacher", fte, covering(leave) + more)
+}

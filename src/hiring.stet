@@ -6,6 +6,7 @@ import server/http { Request, Response, SignedIn }
 import server/verbs { Verbs }
 import ./access { Viewer }
 import ./assignment { Assignment, Pool, Share }
+import ./covers { Opening }
 import ./leave { Leave }
 import ./names { Code }
 import ./period { Day, Period }
@@ -35,6 +36,7 @@ pub data AssignmentReply is Json {
   first_day: Date,
   last_day: Date,
   leaves: List<LeaveReply>,
+  covers: Text?,
 }
 
 pub data LeaveReply is Json { id: Text, fte: Share, first_day: Date, last_day: Date }
@@ -53,6 +55,7 @@ fn reply_for(employee: Code, held: Assignment) -> AssignmentReply {
     first_day: held.period.first_day(),
     last_day: held.period.last_day(),
     leaves: held.leaves.map(away => reply_for_leave(away)),
+    covers: held.covers,
   }
 }
 
@@ -91,7 +94,8 @@ pub fn view_school(state: State, viewer: Viewer, year: Code, school: Code) -> As
   AssignmentsReply { assignments: roster.map(((employee, held)) => reply_for(employee, held)) }
 }
 
-// A date that's left out is the year's. Without a `fund`, the school's own allowance pays.
+// A date that's left out is the year's, or that of the leave that it `covers`. Without a `fund`,
+// the school's own allowance pays.
 data Part is Json {
   school: Code,
   role: Code,
@@ -99,6 +103,7 @@ data Part is Json {
   fte: Share,
   first_day: Date?,
   last_day: Date?,
+  covers: Text?,
 }
 
 type Parts = List<Part> where 1 <= it.size <= 10, "must have 1 to 10 parts"
@@ -128,8 +133,19 @@ fn assignments_for(state: State, writer: Viewer, form: HireForm, ids: [Text]) ->
   for part in form.parts { writer.check_school(state, part.school) }
 
   terms = state.policy(form.year)
-  var parts = List<Assignment>()
+  var parts = List<Assignment>(), gathered = Map<Code, Staffing>()
   for at, part in form.parts {
+    dates = if part.covers is some(id) {
+      if not gathered.has(part.school) {
+        gathered[part.school] = state.staffing(form.year, part.school)
+      }
+
+      away = opening_at(gathered[part.school], id).leave
+      away.period.part(part.first_day, part.last_day, of: "the leave's")
+    } else {
+      terms.period.part(part.first_day, part.last_day)
+    }
+
     parts.push(Assignment {
       id: ids[at],
       year: form.year,
@@ -137,11 +153,16 @@ fn assignments_for(state: State, writer: Viewer, form: HireForm, ids: [Text]) ->
       role: part.role,
       fund: part.fund,
       fte: part.fte,
-      period: terms.period.part(part.first_day, part.last_day),
+      period: dates,
+      covers: part.covers,
     })
   }
 
   parts
+}
+
+fn opening_at(school: Staffing, id: Str) -> Opening {
+  covers.find_opening(school.assignments, id) else fail error.not_found("there's no such leave")
 }
 
 fn assign(state: State, edit to: Schedule, parts: [Assignment]) {
@@ -176,12 +197,31 @@ fn assign(state: State, edit to: Schedule, parts: [Assignment]) {
       fail too_many(state, parts)
     }
 
+    if new.covers is some(id) { check_cover(staffing, to, new, id) }
     if not state.is_eligible(new) {
       fail error.conflict("those funds don't pay for that role", code: "ineligible_role")
     }
 
-    if staffing.hiring_shortfall(new) is some(short) { fail refusals.over_allowance(short) }
+    if new.covers is none and staffing.hiring_shortfall(new) is some(short) {
+      fail refusals.over_allowance(short)
+    }
+
     if to.add(new) is some(short) { fail refusals.over_full_time(short) }
+  }
+}
+
+fn check_cover(school: Staffing, substitute: Schedule, new: Assignment, id: Str) {
+  opening = opening_at(school, id)
+  if new.role != opening.role or new.fund != opening.fund {
+    fail error.conflict("a cover needs the held assignment's role and fund", code: "wrong_cover")
+  }
+
+  if covers.find_opening(substitute.assignments, id) is not none {
+    fail error.conflict("nobody can cover their own leave", code: "wrong_cover")
+  }
+
+  if covers.shortfall(school.assignments, opening.leave, new) is some(short) {
+    fail refusals.over_leave(short)
   }
 }
 

@@ -40,6 +40,10 @@ fn add(
 }
 
 fn leave_for(held: Assignment, form: LeaveForm, id: Str) -> Leave {
+  if held.covers is not none {
+    fail error.conflict("a cover can't have a leave", code: "is_cover")
+  }
+
   dates = held.period.part(form.first_day, form.last_day, of: "the assignment's")
   fte = form.fte else held.fte
   if fte > held.fte {

@@ -19,6 +19,11 @@ pub fn over_allowance(shortfall: Shortfall) -> error.Error {
   error.conflict(reason, code: "over_allowance")
 }
 
+pub fn over_leave(shortfall: Shortfall) -> error.Error {
+  date = in_words(shortfall.day)
+  error.conflict("the leave has only {shortfall.free} free on {date}", code: "over_leave")
+}
+
 pub fn not_returnable(shortfall: Shortfall) -> error.Error {
   date = in_words(shortfall.day)
   error.conflict("only {shortfall.free} can be converted back on {date}", code: "not_returnable")

@@ -47,7 +47,7 @@ pub State is saved_state.Stored {
     tx.guard_rule("no recount is withdrawn while its posts are in use", withdrawals_fit)
 
     hires_fit = employees.all_changes(before.employees, (_, was, now) => {
-      all_fit(after, added(was, now).filter(new => not was_held(was, new)))
+      all_fit(after, added(was, now).filter(new => new.covers is none and not was_held(was, new)))
     })
 
     tx.guard_rule("no hire takes a school over its allowance", hires_fit)

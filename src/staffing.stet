@@ -43,7 +43,7 @@ pub fn Staffing.allowed_on(self, pool: Pool, day: Day) -> Fte {
 pub fn Staffing.paid_from(self, pool: Pool) -> List<Assignment> {
   claim every day: Day { result.sum(held => held.time_on(day)) == @filled(pool, day) }
 
-  @assignments.filter(held => held.pool() == pool)
+  @assignments.filter(held => held.covers is none and held.pool() == pool)
 }
 
 // Returns the first day of `dates` on which less than `needed` is free in the pool.

@@ -79,3 +79,18 @@ test "an employee has 1,000 assignments in a year, across all schools" {
     expect hire(pat, "e1", [extra]).status() == 201
   })
 }
+
+test "covers count toward an employee's 1,000" {
+  set_time_limit(5m)
+  with_district((District { pat, .. }) => {
+    _ = hire(pat, "e2", [part("oak", "teacher", "1")])
+    extra = district.cover(district.add_leave(pat, "e2"), "0.01")
+    for day in 0..111 {
+      _ = hire(pat, "e1", List.filled(9, one_day("oak", "0.01", 2027, day)))
+    }
+
+    expect hire(pat, "e1", [extra]).status() == 201
+    expect is_at_employees_limit(hire(pat, "e1", [extra]))
+    expect is_at_employees_limit(hire(pat, "e1", [part("oak", "teacher", "0.01")]))
+  })
+}
