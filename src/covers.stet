@@ -2,6 +2,7 @@
 import ./assignment { Assignment, Shortfall, daily_loads }
 import ./leave { Leave }
 import ./names { Code }
+import ./period { Day }
 
 // A leave, with the role and fund of the post that it holds.
 pub data Opening { leave: Leave, role: Code, fund: Code? }
@@ -26,4 +27,27 @@ pub fn shortfall(assignments: [Assignment], away: Leave, new: Assignment) -> Sho
   }
 
   none
+}
+
+// Some of a school's leaves, by id, which now end by `last`. If that's none, they're canceled.
+pub data Ending { year: Code, school: Code, leaves: List<Text>, last: Day? }
+
+pub fn Ending.of_all_leaves(held: Assignment, last: Day?) -> Ending {
+  Ending { year: held.year, school: held.school, leaves: held.leaves.map(away => away.id), last }
+}
+
+pub fn Ending.of_leave(held: Assignment, id: Str, last: Day?) -> Ending {
+  Ending { year: held.year, school: held.school, leaves: [id], last }
+}
+
+// Whether this is a cover that would outlast its leave.
+pub fn Ending.reaches(self, held: Assignment) -> Bool {
+  id = held.covers else return false
+  if @last is some(last) and held.period.last <= last { return false }
+  held.year == @year and held.school == @school and @leaves.has(id)
+}
+
+// Whether nothing would remain of it.
+pub fn Ending.removes(self, held: Assignment) -> Bool {
+  @reaches(held) and not (@last is some(last) and held.period.first <= last)
 }

@@ -6,7 +6,7 @@ import server/http { Request, Response, SignedIn }
 import server/verbs { Verbs }
 import ./access { Viewer }
 import ./assignment { Assignment, Pool, Share }
-import ./covers { Opening }
+import ./covers { Ending, Opening }
 import ./leave { Leave }
 import ./names { Code }
 import ./period { Day, Period }
@@ -241,7 +241,18 @@ fn too_many(state: State, parts: [Assignment]) -> error.Error {
   error.conflict(reason, code: "too_many")
 }
 
-data EndForm is Json { last_day: Date }
+pub data EndForm is Json { last_day: Date }
+
+// `of` is what a refusal calls the dates.
+pub fn EndForm.day_in(self, dates: Period, of: error.Sentence) -> Day {
+  last = @last_day.day_number()
+  error.check(
+    dates.first <= last <= dates.last,
+    "the last day has to be one of {of}",
+    code: "bad_dates",
+  )
+  last
+}
 
 // The post is vacant from the day after `last_day`.
 fn end(
@@ -254,14 +265,12 @@ fn end(
   database.write(request, caller, (state, tx) => {
     var row = state.employee(employee)
     at = find_assignment(state, access.writer_for(tx), row.schedule, id)
-    (dates, last) = (row.schedule.assignments[at].period, form.last_day.day_number())
-    if not (dates.first <= last <= dates.last) {
-      fail error.bad_request("the last day has to be one of the assignment's", code: "bad_dates")
-    }
-
+    last = form.day_in(row.schedule.assignments[at].period, of: "the assignment's")
     proof ending_fills_nothing(row.schedule.assignments, at, last)
+    ending = Ending.of_all_leaves(row.schedule.assignments[at], last)
     row.schedule.end(at, last)
     state.employees.put(employee, row)
+    state.end_covers(ending)
     http.json_of(200, reply_for(employee, row.schedule.assignments[at]))
   })
 }
@@ -279,8 +288,10 @@ fn cancel(caller: SignedIn<Text>, request: Request, employee: Code, id: Str) -> 
   database.write(request, caller, (state, tx) => {
     var row = state.employee(employee)
     at = find_assignment(state, access.writer_for(tx), row.schedule, id)
+    ending = Ending.of_all_leaves(row.schedule.assignments[at], none)
     row.schedule.cancel(at)
     state.employees.put(employee, row)
+    state.end_covers(ending)
     http.empty(204)
   })
 }

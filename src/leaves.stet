@@ -6,13 +6,16 @@ import server/http { Request, Response, SignedIn }
 import server/verbs { Verbs }
 import ./access
 import ./assignment { Assignment, Fte }
-import ./hiring { find_assignment, reply_for_leave }
+import ./covers { Ending }
+import ./hiring { EndForm, find_assignment, reply_for_leave }
 import ./leave { Leave, Leaves, max_leaves }
 import ./names { Code }
 import ./state { database }
 
 pub fn add_routes(edit router: http.Router<Text>) {
   router.write("POST /employees/:employee/assignments/:id/leaves", add)
+  router.write("POST /employees/:employee/assignments/:id/leaves/:leave/end", end)
+  router.write("DELETE /employees/:employee/assignments/:id/leaves/:leave", cancel)
 }
 
 // This isn't a Share, since any amount above the assignment's gets `over_assignment`.
@@ -64,4 +67,54 @@ fn with_leave(leaves: Leaves, new: Leave) -> Leaves {
 
   at = leaves.find_where(other => other.period.first > new.period.last) else leaves.size
   leaves[..at] + [new] + leaves[at..]
+}
+
+// The employee is back on the day after `last_day`.
+fn end(
+  caller: SignedIn<Text>,
+  request: Request,
+  employee: Code,
+  id: Str,
+  leave: Str,
+  form: EndForm,
+) -> Response {
+  database.write(request, caller, (state, tx) => {
+    var row = state.employee(employee)
+    at = find_assignment(state, access.writer_for(tx), row.schedule, id)
+    held = row.schedule.assignments[at]
+    place = find_leave(held, leave)
+    last = form.day_in(held.leaves[place].period, of: "the leave's")
+
+    var leaves = held.leaves
+    leaves[place].period.last = last
+    row.schedule.set_leaves(at, leaves)
+    state.employees.put(employee, row)
+    state.end_covers(Ending.of_leave(held, leave, last))
+    http.json_of(200, reply_for_leave(leaves[place]))
+  })
+}
+
+fn cancel(
+  caller: SignedIn<Text>,
+  request: Request,
+  employee: Code,
+  id: Str,
+  leave: Str,
+) -> Response {
+  database.write(request, caller, (state, tx) => {
+    var row = state.employee(employee)
+    at = find_assignment(state, access.writer_for(tx), row.schedule, id)
+    held = row.schedule.assignments[at]
+
+    var leaves = held.leaves
+    _ = leaves.remove(find_leave(held, leave))
+    row.schedule.set_leaves(at, leaves)
+    state.employees.put(employee, row)
+    state.end_covers(Ending.of_leave(held, leave, none))
+    http.empty(204)
+  })
+}
+
+fn find_leave(held: Assignment, id: Str) -> Size {
+  held.leaves.find_where(away => away.id == id) else fail error.not_found("there's no such leave")
 }

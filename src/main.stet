@@ -54,7 +54,7 @@ pub fn main() {
   http_config = http.Config {
     max_body: 65_536,
     staff_role: Int(Rank.office),
-    logged_params: ["year", "school", "fund", "employee", "id"],
+    logged_params: ["year", "school", "fund", "employee", "id", "leave"],
   }
 
   // Check the settings first, since opening the data may upgrade it, and that can't be undone.

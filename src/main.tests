@@ -73,7 +73,12 @@ fn set_up_school(name: Str) -> Customer {
   _ = admin.put("/employees/{employee}", `{"name":"Sam"}`)
   parts = [part(name, "teacher", "0.1"), part(name, "coach", "0.1", `,"fund":"title-1"`)]
   id = hire(principal, employee, parts).text_at("assignments.0.id")
-  _ = principal.post("/employees/{employee}/assignments/{id}/end", `{"last_day":"2028-01-14"}`)
+  held = "/employees/{employee}/assignments/{id}"
+  away = district.add_leave(principal, employee, `,"fte":0.1`)
+  _ = admin.put("/employees/{employee}-sub", `{"name":"Sam"}`)
+  _ = hire(principal, "{employee}-sub", [part(name, "teacher", "0.01", district.covering(away))])
+  _ = principal.post("{held}/leaves/{away}/end", `{"last_day":"2028-01-14"}`)
+  _ = principal.post("{held}/end", `{"last_day":"2028-01-14"}`)
   recount = district.recount_form("2027-10-01", 0).replace(`"lower"`, "\"{name}-band\":0,\"lower\"")
   _ = admin.post("{path}/recounts/preview", recount)
   expect admin.post("{path}/recounts", recount).status() == 201

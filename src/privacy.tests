@@ -2,7 +2,10 @@
 // the same bytes both times.
 import server/scenarios { Reply, TestClient, anonymous }
 import server/two_worlds
-import ./district { dates, elm, hire, log_in, oak, part, put_school, recount_form, with_district }
+import ./district {
+  add_leave, cover, covering, dates, elm, hire, log_in, oak, part, put_school, recount_form,
+  with_district,
+}
 
 with scenarios
 
@@ -30,6 +33,13 @@ const skipped_writes = [
   "DELETE /years/:year/schools/:school/recounts/:number",
 ]
 
+// These have three ids that have to agree, and making them up takes over a million requests. So
+// the first test sends them itself, for both Elm's leave and Oak's.
+const sent_by_hand = [
+  "POST /employees/:employee/assignments/:id/leaves/:leave/end",
+  "DELETE /employees/:employee/assignments/:id/leaves/:leave",
+]
+
 fn with_fund(scene: fn()) {
   with_district(people => {
     _ = people.office.put("/years/2027/funds/title-1", `{"eligible_roles":["coach"]}`)
@@ -38,7 +48,8 @@ fn with_fund(scene: fn()) {
   })
 }
 
-// Takes Oak through each kind of change. It leaves e1 half free, and e2 not at all.
+// Takes Oak through each kind of change. It leaves e1 half free, and e2 not at all. Returns
+// e1's assignments.
 fn staff_oak(office: TestClient) -> Reply {
   expect office.put(oak, `{"students":{"lower":99,"upper":50}}`).status() == 200
   expect office.put("{oak}/grants/title-1", `{"fte":1}`).status() == 200
@@ -46,9 +57,10 @@ fn staff_oak(office: TestClient) -> Reply {
   expect hire(office, "e2", [part("oak", "coach", "1", paid_by_title_one)]).status() == 201
   hired = hire(office, "e1", [part("oak", "teacher", "0.3"), part("oak", "aide", "0.2")])
   path = "/employees/e1/assignments/{hired.text_at("assignments.0.id")}"
+  expect hire(office, "e3", [cover(add_leave(office, "e1"), "0.3")]).status() == 201
   expect office.post("{path}/end", `{"last_day":"2028-01-14"}`).status() == 200
   expect office.post("{oak}/recounts", recount_form("2027-10-01", 0)).status() == 201
-  hired
+  office.get("/employees/e1/assignments")
 }
 
 // Each of a principal's writes, accepted and refused, within the time that e1 has free.
@@ -64,6 +76,13 @@ fn staff_elm(eli: TestClient) {
   expect eli.post("{elm}/conversions", to_aide.replace("to_aide", "to_teaching")).status() == 409
 
   path = "/employees/e1/assignments/{hired.text_at("assignments.0.id")}"
+  away = eli.post("{path}/leaves", `{}`).text_at("id")
+  expect eli.post("{path}/leaves", `{}`).text_at("error") == "leave_overlaps"
+  substitute = part("elm", "teacher", "0.2", covering(away))
+  expect hire(eli, "e3", [substitute]).status() == 201
+  expect hire(eli, "e3", [substitute]).text_at("error") == "over_leave"
+  expect eli.post("{path}/leaves/{away}/end", `{"last_day":"2028-01-11"}`).status() == 200
+  expect eli.delete("{path}/leaves/{away}").status() == 204
   expect eli.post("{path}/end", `{"last_day":"2028-02-01"}`).status() == 200
   expect eli.delete(path).status() == 204
 }
@@ -80,7 +99,7 @@ test "a principal's replies don't depend on other schools, or on whether they ex
   set_time_limit(10m)
 
   // Made-up hires would find how much of e1's time is free, as they may. The next test tries them.
-  two_worlds.run(with_fund, except: skipped_writes + [hire_route], worlds => {
+  two_worlds.run(with_fund, except: skipped_writes[..] + sent_by_hand + [hire_route], worlds => {
     (office, pat, eli) = (log_in("olga"), log_in("pat"), log_in("eli"))
     hired = worlds.secretly(owner: pat, outsiders: [eli], () => {
       add_neighbors(office)
@@ -91,6 +110,14 @@ test "a principal's replies don't depend on other schools, or on whether they ex
     hidden = "/employees/e1/assignments/{hired.text_at("assignments.0.id")}"
     expect eli.post("{hidden}/end", `{"last_day":"2028-02-01"}`).status() == 404
     expect eli.delete(hidden).status() == 404
+    away = hired.text_at("assignments.0.leaves.0.id")
+    expect eli.post("{hidden}/leaves", `{}`).status() == 404
+    expect eli.post("{hidden}/leaves/{away}/end", `{"last_day":"2028-01-11"}`).status() == 404
+    expect eli.delete("{hidden}/leaves/{away}").status() == 404
+    for school in ["oak", "elm"] {
+      expect hire(eli, "e3", [part(school, "teacher", "0.1", covering(away))]).status() == 404
+    }
+
     expect district.convert(eli, "to_teaching", "aide", "1").status() == 404
     for school in ["oak", "ash"] {
       expect hire(eli, "e3", [part(school, "aide", "1")]).status() == 404
@@ -106,9 +133,10 @@ test "a hire tells how much of an employee's time is free, and not what fills th
     "POST /years/:year/schools/:school/conversions",
     "POST /employees/:employee/assignments/:id/end",
     "DELETE /employees/:employee/assignments/:id",
+    "POST /employees/:employee/assignments/:id/leaves",
   ]
 
-  two_worlds.run(with_fund, except: skipped_writes[..] + tried_above, worlds => {
+  two_worlds.run(with_fund, except: skipped_writes[..] + sent_by_hand + tried_above, worlds => {
     (office, pat, eli) = (log_in("olga"), log_in("pat"), log_in("eli"))
     _ = office.put("{oak}/grants/title-1", `{"fte":1}`)
     coach = part("oak", "coach", "0.4", paid_by_title_one)

@@ -1,6 +1,7 @@
 // All of one employee's assignments, in every school and year.
 import server/store
 import ./assignment { Assignment, Fte, Share, Shortfall, daily_loads, load_on }
+import ./covers { Ending }
 import ./leave { Leaves }
 import ./names { Code }
 import ./period { Day, Period }
@@ -124,4 +125,12 @@ pub fn Schedule.cancel(edit self, at: Size) {
   }
 
   _ = @assignments.remove(at)
+}
+
+pub fn Schedule.end_covers(edit self, ending: Ending) {
+  @assignments.retain(held => not ending.removes(held))
+  last = ending.last else return
+  for edit held in @assignments {
+    if ending.reaches(held) { held.period.last = last }
+  }
 }

@@ -1,5 +1,5 @@
 // The stored data. safeguards.stet has the rules that every change to it has to pass.
-part rosters, safeguards, within_allowance
+part rosters, safeguards, within_allowance, within_leave
 
 import error
 import server/saved_state { Tx }
@@ -9,6 +9,7 @@ import ./allotment { Allotment }
 import ./allowance { Allowance }
 import ./assignment { Assignment, Pool, load_on }
 import ./conversions { Conversions }
+import ./covers { Ending }
 import ./names { Code, Name }
 import ./period { Day }
 import ./policy { Policy }
