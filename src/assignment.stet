@@ -93,6 +93,28 @@ pub fn daily_loads(assignments: [Assignment], dates: Period) -> List<Fte> {
   loads
 }
 
+// The hundredths of a post that its leaves hold on the day.
+pub spec fn Assignment.leave_on(self, day: Int) -> Int { @leaves.sum(away => away.time_on(day)) }
+
+// The time that's on leave on each of the dates.
+pub fn daily_leave(assignments: [Assignment], dates: Period) -> List<Fte> {
+  claim result.size == dates.day_count()
+  claim every at in 0..result.size {
+    result[at].units == assignments.sum(held => held.leave_on(dates.first + at))
+  }
+
+  var totals = List.filled(dates.day_count(), Fte(0))
+  for held in assignments {
+    for away in held.leaves {
+      start = max(away.period.first, dates.first) - dates.first
+      end = min(away.period.last, dates.last) - dates.first + 1
+      for at in start..end { totals[at] += away.fte }
+    }
+  }
+
+  totals
+}
+
 // The assignments in `these` that aren't in `those`. A change leaves most of a long history as it
 // was, so this only searches for what lies between the lists' common start and common end.
 pub fn difference(these: [Assignment], those: [Assignment]) -> List<Assignment> {

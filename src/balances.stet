@@ -4,7 +4,7 @@ import time { Date }
 import server/http { Request, SignedIn }
 import server/verbs { Verbs }
 import ./access { Viewer }
-import ./assignment { Fte, Pool, load_on }
+import ./assignment { Fte, Pool, daily_leave, daily_loads }
 import ./names { Code }
 import ./period { Day }
 import ./staffing { Staffing }
@@ -15,6 +15,7 @@ pub fn add_routes(edit router: http.Router<Text>) {
 }
 
 // A run of days on which nothing changes. Only a recount or its withdrawal leaves a school `over`.
+// `on_leave` is part of `assigned`, and `uncovered` is the part of that with no substitute.
 pub data Stretch is Json {
   first_day: Date,
   last_day: Date,
@@ -22,6 +23,8 @@ pub data Stretch is Json {
   assigned: Fte,
   vacant: Fte,
   over: Fte,
+  on_leave: Fte,
+  uncovered: Fte,
 }
 
 // `aides` is by role.
@@ -71,6 +74,8 @@ spec fn Stretch.is_right(self, school: Staffing, pool: Pool) -> Bool {
         school.terms.period.first <= day <= school.terms.period.last
           and @assigned.units == school.filled(pool, day)
           and @allowed.units == school.allotment.room(school.terms, pool, day)
+          and @on_leave.units == school.on_leave(pool, day)
+          and @uncovered.units == @on_leave.units - school.covered(pool, day)
       }
     }
 }
@@ -86,21 +91,37 @@ spec fn shows(shown: [Stretch], school: Staffing, pool: Pool) -> Bool {
 fn stretches(school: Staffing, pool: Pool) -> List<Stretch> {
   claim shows(result, school, pool)
 
-  paid = school.paid_from(pool)
+  (year, paid) = (school.terms.period, school.paid_from(pool))
+  (loads, away) = (daily_loads(paid, year), daily_leave(paid, year))
+  covered = daily_loads(school.covers_in(pool), year)
   var found = List<Stretch>()
-  for day in school.terms.period.first..=school.terms.period.last {
+  for day in year.first..=year.last {
     invariant every stretch in found { stretch.is_right(school, pool) }
     invariant if found.last() is some(open) { open.covers(day - 1) and not open.covers(day) }
 
-    date = period.date_of(day)
-    (allowed, assigned) = (school.allowed_on(pool, day), load_on(paid, day))
-    if edit found.last() is some(last) and last.allowed == allowed and last.assigned == assigned {
+    (date, at) = (period.date_of(day), day - year.first)
+    (allowed, assigned) = (school.allowed_on(pool, day), loads[at])
+    (on_leave, uncovered) = (away[at], away[at] - covered[at])
+    if edit found.last() is some(last)
+        and last.allowed == allowed
+        and last.assigned == assigned
+        and last.on_leave == on_leave
+        and last.uncovered == uncovered {
       last.last_day = date
       continue
     }
 
     (vacant, over) = (max(allowed - assigned, 0), max(assigned - allowed, 0))
-    found.push(Stretch { first_day: date, last_day: date, allowed, assigned, vacant, over })
+    found.push(Stretch {
+      first_day: date,
+      last_day: date,
+      allowed,
+      assigned,
+      vacant,
+      over,
+      on_leave,
+      uncovered,
+    })
   }
 
   found

@@ -1,8 +1,8 @@
 import tasks
 import server/scenarios { Reply }
 import ./district {
-  District, add_leave, cover, covering, dates, elm, first_assignment, hire, oak, part, winter,
-  with_full_oak,
+  District, add_leave, cover, covering, dates, elm, figures, first_assignment, hire, oak, part,
+  winter, with_full_oak,
 }
 
 with scenarios
@@ -89,13 +89,13 @@ test "a cover has the held post's role and fund, and takes nothing from its gran
     }
 
     expect hire(pat, "s1", [part("oak", "reading-coach", "1", for_coach + funded)]).status() == 201
-    balance = pat.get("{oak}/balance")
-    for at in 0..balance.int_at("funds.title-1.size") {
-      for name in ["assigned", "vacant"] {
-        expect balance.json_at("funds.title-1.{at}.{name}") == "1.00"
-      }
-    }
+    expect figures(pat, ["assigned", "vacant", "on_leave", "uncovered"], "funds.title-1") == [
+      "2027-08-16 2028-01-09 1.00 1.00 0.00 0.00",
+      "2028-01-10 2028-03-31 1.00 1.00 1.00 0.00",
+      "2028-04-01 2028-06-09 1.00 1.00 0.00 0.00",
+    ]
 
+    expect figures(pat, ["on_leave", "uncovered"]) == ["2027-08-16 2028-06-09 0.00 0.00"]
     expect office.put("{oak}/grants/title-1", `{"fte":1}`).status() == 200
     expect refusal(office.put("{oak}/grants/title-1", `{"fte":0.5}`)) == "409 grant_in_use"
   })

@@ -134,3 +134,12 @@ pub fn covering(leave: Str) -> Text { ",\"covers\":\"{leave}\"" }
 pub fn cover(leave: Str, fte: Str, more: Str = "") -> Text {
   part("oak", "teacher", fte, covering(leave) + more)
 }
+
+// Each of the stretches of one of Oak's pools, as its dates and then the named figures.
+pub fn figures(client: TestClient, names: [Str], pool: Str = "teaching") -> List<Text> {
+  balance = client.get("{oak}/balance")
+  List.filled_by(balance.int_at("{pool}.size"), at => {
+    days = ["first_day", "last_day"].map(name => balance.text_at("{pool}.{at}.{name}"))
+    (days + names.map(name => balance.json_at("{pool}.{at}.{name}"))).join(" ")
+  })
+}

@@ -6,6 +6,11 @@ pub const max_leaves = 50
 
 pub data Leave { id: Text, fte: Share, period: Period }
 
+// The hundredths of a post that are on leave on the day.
+pub spec fn Leave.time_on(self, day: Int) -> Int {
+  if day < @period.first or day > @period.last { 0 } else { @fte.units }
+}
+
 // One assignment's leaves, in date order. No two share a date.
 pub type Leaves = List<Leave>
   where it.size <= max_leaves

@@ -46,6 +46,24 @@ pub fn Staffing.paid_from(self, pool: Pool) -> List<Assignment> {
   @assignments.filter(held => held.covers is none and held.pool() == pool)
 }
 
+// The hundredths of the pool's filled posts that are on leave on the day.
+pub spec fn Staffing.on_leave(self, pool: Pool, day: Day) -> Int {
+  @assignments.sum(held => if held.is_paid_from(pool) { held.leave_on(day) } else { 0 })
+}
+
+// The hundredths that substitutes work in those posts.
+pub spec fn Staffing.covered(self, pool: Pool, day: Day) -> Int {
+  @assignments.sum(held => {
+    if held.covers is not none and held.is_paid_from(pool) { held.time_on(day) } else { 0 }
+  })
+}
+
+pub fn Staffing.covers_in(self, pool: Pool) -> List<Assignment> {
+  claim every day: Day { result.sum(held => held.time_on(day)) == @covered(pool, day) }
+
+  @assignments.filter(held => held.covers is not none and held.pool() == pool)
+}
+
 // Returns the first day of `dates` on which less than `needed` is free in the pool.
 pub fn Staffing.shortfall(self, pool: Pool, dates: Period, needed: Fte) -> Shortfall? {
   claim (result is none)

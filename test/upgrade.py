@@ -1,5 +1,6 @@
 #!/usr/bin/env python3
-# Starts the built server on data from before an employee's limit was for each year.
+# Starts the built server on data from before an employee's limit was for each year, and so from
+# before there were leaves.
 #
 # old_data.tar.xz has that data, and the old server's replies. To write it again, build the commit
 # before the ticket on recounts, limits and admins, and run this in an empty folder, with --save.
@@ -97,6 +98,16 @@ def change_old_rows():
     assert call("GET", SUB)["assignments"] == old[1:] + new
 
 
+def cover_an_old_assignment():
+    [held] = call("GET", "/employees/e1/assignments")["assignments"]
+    path = f"/employees/e1/assignments/{held['id']}/leaves"
+    leave = call("POST", path, {"first_day": "2028-06-01"}, 201)
+    part = {"school": "oak", "role": "teacher", "fte": 1, "covers": leave["id"]}
+    [cover] = call("POST", SUB, {"year": "2027", "parts": [part]}, 201)["assignments"]
+    roster = call("GET", f"{OAK}/assignments")["assignments"]
+    assert held | {"leaves": [leave]} in roster and cover in roster
+
+
 def save():
     with open("shown.json", "w") as file:
         json.dump(with_server(fill_old_server), file)
@@ -109,6 +120,8 @@ def save():
 def with_new_fields(old):
     if "employee" in old:
         return old | {"leaves": []}
+    if "vacant" in old:
+        return old | {"on_leave": 0, "uncovered": 0}
     return old
 
 
@@ -117,7 +130,8 @@ def check():
         archive.extractall()
     with open("shown.json") as file:
         assert with_server(lambda: None) == json.load(file, object_hook=with_new_fields)
-    assert with_server(change_old_rows) == with_server(lambda: None)
+    for steps in (change_old_rows, cover_an_old_assignment):
+        assert with_server(steps) == with_server(lambda: None)
 
 
 if "--save" in sys.argv:
