@@ -32,6 +32,18 @@ pub fn Assignment.until(self, last: Day) -> Assignment {
   Assignment { ..self, period: @period.until(last), leaves: leave.until(@leaves, last) }
 }
 
+// Whether the two differ only in their dates and leaves.
+pub fn Assignment.is_version_of(self, other: Assignment) -> Bool {
+  Assignment { id, year, school, role, fund, fte, covers, period: _, leaves: _ } = other
+  @id == id
+    and @year == year
+    and @school == school
+    and @role == role
+    and @fund == fund
+    and @fte == fte
+    and @covers == covers
+}
+
 // The positions that an assignment uses up. One pool never pays for another's.
 pub type Pool = teaching | aide(Code) | restricted(Code)
 

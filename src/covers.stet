@@ -29,6 +29,30 @@ pub fn shortfall(assignments: [Assignment], away: Leave, new: Assignment) -> Sho
   none
 }
 
+// Whether each cover among a school's assignments is within one of their leaves, with its post's
+// role and fund, and no leave has too much cover.
+pub fn are_within_leaves(assignments: [Assignment]) -> Bool {
+  var unchecked = Map<Text, List<Assignment>>()
+  for held in assignments {
+    if held.covers is some(id) { unchecked.get_or_insert(id, []).push(held) }
+  }
+
+  for held in assignments {
+    for away in held.leaves {
+      found = unchecked.swap_remove(away.id) else continue
+      are_alike = found.all(cover => {
+        cover.role == held.role and cover.fund == held.fund and away.period.contains(cover.period)
+      })
+
+      if not are_alike or daily_loads(found, away.period).any(load => load > away.fte) {
+        return false
+      }
+    }
+  }
+
+  unchecked.is_empty()
+}
+
 // Some of a school's leaves, by id, which now end by `last`. If that's none, they're canceled.
 pub data Ending { year: Code, school: Code, leaves: List<Text>, last: Day? }
 

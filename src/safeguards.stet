@@ -76,6 +76,14 @@ pub State is saved_state.Stored {
       proved require only_recounts_cut_staff(before, after)
     }
 
+    covers_fit = employees.all_changes(before.employees, (_, was, now) => {
+      hired = added(was, now).filter(new => new.covers is not none and not was_held(was, new))
+      lost = added(now, was).filter(earlier => not keeps_leaves(now, earlier))
+      all_covers_fit(after, hired + lost)
+    })
+
+    tx.guard_rule("a leave's covers stay within it", covers_fit)
+
     roles_are_eligible = employees.all_changes(before.employees, (_, was, now) => {
       added(was, now).all(held => after.is_eligible(held) or was_held(was, held))
     })
@@ -172,10 +180,21 @@ fn added(was: Employee?, now: Employee?) -> List<Assignment> {
 
 // Whether the employee already had this assignment, for these dates or more, whatever its leaves.
 fn was_held(was: Employee?, held: Assignment) -> Bool {
-  assignments_of(was).any(earlier => {
-    earlier.period.contains(held.period)
-      and Assignment { ..earlier, period: held.period, leaves: [] }
-        == Assignment { ..held, leaves: [] }
+  assignments_of(was)
+    .any(earlier => earlier.period.contains(held.period) and held.is_version_of(earlier))
+}
+
+// Whether the employee still has all of this assignment's leaves, from the same post.
+fn keeps_leaves(now: Employee?, earlier: Assignment) -> Bool {
+  earlier.leaves.is_empty() or assignments_of(now).any(later => {
+    later.is_version_of(earlier) and earlier.leaves.all(away => later.leaves.has(away))
+  })
+}
+
+// Checks each school that has one of the `changed` assignments.
+fn all_covers_fit(state: State, changed: [Assignment]) -> Bool {
+  Set.of(changed.map(held => (held.year, held.school))).all(((year, school)) => {
+    covers.are_within_leaves(state.roster(year, school).map(((_, held)) => held))
   })
 }
 

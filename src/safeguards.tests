@@ -4,6 +4,7 @@ import ./access { Rank }
 import ./allotment { Allotment }
 import ./assignment { Fte, Share }
 import ./formula { Band, Students }
+import ./leave { Leave }
 import ./period { Period }
 import ./policy { Policy }
 import ./schedule { Schedule }
@@ -202,4 +203,72 @@ fn end_first(edit state: State) {
 
 fn convert_some(edit state: State) {
   change_oak(edit state, row => row.conversions.shift("aide", whole_year, 0.5))
+}
+
+fn short_leave() -> Leave {
+  Leave { id: "away", fte: 0.4, period: Period { first: 2, last: 7 } }
+}
+
+fn half_cover() -> Assignment {
+  Assignment {
+    id: "c",
+    year: "y",
+    school: "oak",
+    role: "teacher",
+    fund: none,
+    fte: 0.2,
+    period: short_leave().period,
+    covers: "away",
+  }
+}
+
+// Oak's teacher is on leave, and its coach covers half of that.
+fn during_leave(make_edit: fn(edit State)) -> Text {
+  var before = one_school()
+  change_schedule(edit before, "e0", it => it.set_leaves(0, [short_leave()]))
+  change_schedule(edit before, "e1", it => { expect it.add(half_cover()) is none })
+  broken_from(before, "olga", :office, make_edit)
+}
+
+fn change_schedule(edit state: State, employee: Code, change: fn(edit Schedule)) {
+  expect state.employees.update(employee, row => change(edit row.schedule))
+}
+
+fn with_cover(new: Assignment) -> Text {
+  during_leave(state => change_schedule(edit state, "e1", it => { expect it.add(new) is none }))
+}
+
+test "a new cover has to fit its leave, and have its post's school, role and fund" {
+  second = Assignment { ..half_cover(), id: "d" }
+  expect with_cover(second) == ""
+  for bad in [
+    Assignment { ..second, fte: 0.21 },
+    Assignment { ..second, period: Period { first: 1, last: 2 } },
+    Assignment { ..second, period: Period { first: 8, last: 8 } },
+    Assignment { ..second, covers: "another" },
+    Assignment { ..second, year: "z" },
+    Assignment { ..second, school: "elm" },
+    Assignment { ..second, role: "aide" },
+    Assignment { ..second, fund: "title-1" },
+  ] {
+    expect with_cover(bad).contains("covers stay within")
+  }
+}
+
+test "a leave isn't ended without its covers" {
+  (way, ends_covers) = (each(0..4), each(false, true))
+  broken = during_leave(state => {
+    change_schedule(edit state, "e0", it => match way {
+      0 => it.set_leaves(0, [])
+      1 => it.set_leaves(0, [Leave { ..short_leave(), fte: 0.19 }])
+      2 => it.end(0, 6)
+      else => it.cancel(0)
+    })
+
+    if ends_covers {
+      state.end_covers(Ending.of_leave(half_cover(), "away", none))
+    }
+  })
+
+  expect if ends_covers { broken == "" } else { broken.contains("covers stay within") }
 }
