@@ -3,9 +3,11 @@
 import json
 import server/scenarios { Reply, TestClient }
 import ./district { District, dates, hire, oak, part, with_district }
+import ./hiring { AssignmentsReply }
 
 type Day = Int where 1 <= it <= 5
 type Worker = Int where 1 <= it <= 6
+type Substitute = Int where 1 <= it <= 8
 type Lower = Int where 0 <= it <= 100
 
 // From the latest recount, so only 0 can be withdrawn.
@@ -34,14 +36,30 @@ type Step =
   | convert(is_tutor: Bool, is_back: Bool, portion: Portion, a: Day, b: Day)
   | recount(Day, Lower)
   | withdraw(places_back: PlacesBack)
+  | leave(u8, Portion, Day, Day)
+  | cover(u8, Substitute, Portion, Day?, Day?)
+  | end_leave(u8, Day)
+  | cancel_leave(u8)
 
-data Held { id: Text, worker: Worker, job: Job, units: Int, first: Day, last: Day }
+data Held {
+  id: Text,
+  worker: Substitute,
+  job: Job,
+  units: Int,
+  first: Day,
+  last: Day,
+  covers: Text? = none,
+}
+
+// `held` is the id of its assignment.
+data Away { id: Text, held: Text, units: Int, first: Day, last: Day }
 
 data Count { from: Day, posts: Int }
 
 // The arrays are by day. Oak starts with 5 posts, of which 3 are filled.
 data Model {
   held: List<Held> = [],
+  leaves: List<Away> = [],
   counts: List<Count> = [Count { from: 1, posts: 500 }],
   to_aide: [Int; 6] = [0; 6],
   to_tutor: [Int; 6] = [0; 6],
@@ -68,7 +86,7 @@ fn Model.free(self, job: Job, day: Int) -> Int {
     :at_elm => 300
   }
 
-  allowed - @load(day, held => held.job == job)
+  allowed - @load(day, held => held.job == job and held.covers is none)
 }
 
 fn date(day: Day) -> Text { "2027-10-0{day}" }
@@ -154,7 +172,9 @@ fn Model.withdraw(edit self, office: TestClient, number: Int) {
   var next = copy self
   _ = next.counts.pop()
   for day in 1..=5 {
-    used = @load(day, held => held.job is :teacher) + @to_aide[day] + @to_tutor[day]
+    used = @load(day, held => held.job is :teacher and held.covers is none)
+      + @to_aide[day]
+      + @to_tutor[day]
     if used > next.most_posts() {
       expect reply.text_at("error") == "recount_in_use"
       expect reply.text_at("message").contains(date(day))
@@ -166,18 +186,136 @@ fn Model.withdraw(edit self, office: TestClient, number: Int) {
   self = next
 }
 
-// What's vacant, less what's over, by the server's balance.
-fn shown_free(balance: Reply, job: Job, day: Day) -> Int {
-  var at = 0
-  while balance.text_at("{job.pool}.{at}.last_day") < date(day) { at += 1 }
-  [vacant, over] = ["vacant", "over"].map(name => {
-    balance.json_at("{job.pool}.{at}.{name}").replace(".", "").to_int() else panic("not an amount")
-  }) else panic("there are two")
-
-  vacant - over
+fn Model.holder(self, away: Away) -> Held {
+  @held.first_where(held => held.id == away.held) else panic("`settle` removes such a leave")
 }
 
-test "the server agrees with the model" (steps: [Step; 150]) with scenarios {
+fn leaves_path(held: Held) -> Text { "/employees/e{held.worker}/assignments/{held.id}/leaves" }
+
+fn outcome(reply: Reply) -> Text {
+  if reply.status() == 201 { "added" } else { reply.text_at("error") }
+}
+
+fn Model.leave(edit self, office: TestClient, held: Held, portion: Portion, first: Day, last: Day) {
+  expected = if held.covers is not none {
+    "is_cover"
+  } else if first < held.first or last > held.last {
+    "bad_dates"
+  } else if portion.units > held.units {
+    "over_assignment"
+  } else if @leaves.any(
+    away => away.held == held.id and max(away.first, first) <= min(away.last, last)
+  ) {
+    "leave_overlaps"
+  } else {
+    "added"
+  }
+
+  reply =
+    office.post(leaves_path(held), "\{\"fte\":{portion.text}{dates(date(first), date(last))}}")
+  expect outcome(reply) == expected
+  if expected == "added" {
+    @leaves.push(Away { id: reply.text_at("id"), held: held.id, units: portion.units, first, last })
+  }
+}
+
+fn Model.cover(
+  edit self,
+  office: TestClient,
+  away: Away,
+  worker: Substitute,
+  portion: Portion,
+  from: Day?,
+  to: Day?,
+) {
+  (holder, first, last) = (@holder(away), from else away.first, to else away.last)
+  expected = if not (away.first <= first <= last <= away.last) {
+    "bad_dates"
+  } else if worker == holder.worker {
+    "wrong_cover"
+  } else if @most_load(first, last, held => held.covers == away.id) + portion.units > away.units {
+    "over_leave"
+  } else if @most_load(first, last, held => held.worker == worker) + portion.units > 100 {
+    "over_full_time"
+  } else {
+    "added"
+  }
+
+  job = holder.job
+  more = district.covering(away.id)
+    + dates(date(first), date(last))
+    + if job is :coach { `,"fund":"title-1"` } else { "" }
+  reply = hire(office, "e{worker}", [part(job.school, job.role, portion.text, more)])
+  expect outcome(reply) == expected
+  if expected == "added" {
+    id = reply.text_at("assignments.0.id")
+    @held.push(Held { id, worker, job, units: portion.units, first, last, covers: away.id })
+  }
+}
+
+fn Model.most_load(self, first: Day, last: Day, counts: fn(Held) -> Bool) -> Int {
+  var most = 0
+  for day in first..=last { most = max(most, @load(day, counts)) }
+  most
+}
+
+fn Model.end_leave(edit self, office: TestClient, at: Int, day: Day) {
+  away = @leaves[at]
+  form = json.object().put("last_day", date(day)).finish()
+  reply = office.post("{leaves_path(@holder(away))}/{away.id}/end", form)
+  fits = away.first <= day <= away.last
+  expect reply.status() == if fits { 200 } else { 400 }
+  if fits { @leaves[at].last = day }
+}
+
+fn Model.cancel_leave(edit self, office: TestClient, at: Int) {
+  away = @leaves.remove(at)
+  expect office.delete("{leaves_path(@holder(away))}/{away.id}").status() == 204
+}
+
+// After each step, no leave outlasts its assignment, and no cover its leave.
+fn Model.settle(edit self) {
+  @leaves = @leaves.filter_map(away => {
+    held = try @held.first_where(held => held.id == away.held and away.first <= held.last)
+    Away { ..away, last: min(away.last, held.last) }
+  })
+
+  @held = @held.filter_map(held => {
+    id = held.covers else return held
+    away = try @leaves.first_where(away => away.id == id and held.first <= away.last)
+    Held { ..held, last: min(away.last, held.last) }
+  })
+}
+
+fn Model.compare_assignments(self, office: TestClient, worker: Substitute) {
+  listed = json.decode<AssignmentsReply>(office.get("/employees/e{worker}/assignments").body)
+  own = @held.filter(held => held.worker == worker)
+  expect listed.assignments.map(shown => (shown.id, shown.covers, "{shown.last_day}"))
+    == own.map(held => (held.id, held.covers, date(held.last)))
+  for at, held in own {
+    leaves = @leaves.filter(away => away.held == held.id).sorted_by(away => away.first)
+    expect listed.assignments[at].leaves.map(shown => (shown.id, "{shown.last_day}"))
+      == leaves.map(away => (away.id, date(away.last)))
+  }
+}
+
+fn Model.compare_balance(self, balance: Reply, job: Job, day: Day) {
+  var at = 0
+  while balance.text_at("{job.pool}.{at}.last_day") < date(day) { at += 1 }
+  [vacant, over, on_leave, uncovered] = ["vacant", "over", "on_leave", "uncovered"].map(name => {
+    balance.json_at("{job.pool}.{at}.{name}").replace(".", "").to_int() else panic("not an amount")
+  }) else panic("there are four")
+
+  expect vacant - over == @free(job, day)
+  leaves = @leaves.filter(away => @holder(away).job == job and away.first <= day <= away.last)
+  expect on_leave == leaves.sum(away => away.units)
+  expect uncovered == on_leave - @load(day, held => held.job == job and held.covers is not none)
+
+  // Otherwise more people would be at work than there are posts assigned.
+  expect uncovered >= 0
+}
+
+test "the server agrees with the model" (steps: [Step; 250]) with scenarios {
   set_time_limit(5m)
   with_district((District { office, .. }) => {
     _ = office.put("/years/2027/funds/title-1", `{"eligible_roles":["coach"]}`)
@@ -187,9 +325,14 @@ test "the server agrees with the model" (steps: [Step; 150]) with scenarios {
       model.hire(office, Held { id: "", worker, job: :teacher, units: 100, first: 1, last: 5 })
     }
 
-    // Generated steps seldom get as far as a hired aide by themselves.
+    // Generated steps seldom get as far as a hired aide or a cover by themselves.
     model.convert(office, :aide, false, :whole, 1, 5)
     model.hire(office, Held { id: "", worker: 3, job: :aide, units: 100, first: 2, last: 4 })
+
+    for at in [0, 3] {
+      model.leave(office, model.held[at], :most, 2, 4)
+      model.cover(office, model.leaves[model.leaves.size - 1], 8, :third, none, none)
+    }
 
     // Nor do they often fill the posts that a recount has added.
     if each(false, true) {
@@ -211,7 +354,9 @@ test "the server agrees with the model" (steps: [Step; 150]) with scenarios {
         }
         :end(n, day) => model.end(office, Int(n) % model.held.size, day)
         // Most steps would meet an empty school if every cancellation were made.
-        :cancel(n) => if model.held.size > 6 { model.cancel(office, Int(n) % model.held.size) }
+        :cancel(n) => if model.held.count(held => held.covers is none) > 6 {
+          model.cancel(office, Int(n) % model.held.size)
+        }
         :convert(is_tutor, is_back, portion, a, b) => {
           model.convert(
             office,
@@ -224,12 +369,25 @@ test "the server agrees with the model" (steps: [Step; 150]) with scenarios {
         }
         :recount(day, lower) => model.recount(office, day, lower)
         :withdraw(places_back) => model.withdraw(office, model.counts.size - 1 - places_back)
+        :leave(n, portion, a, b) => {
+          model.leave(office, model.held[Int(n) % model.held.size], portion, min(a, b), max(a, b))
+        }
+        :cover(_, _, _, _, _) | :end_leave(_, _) | :cancel_leave(_) if model.leaves.is_empty() => {}
+        :cover(n, worker, portion, from, to) => {
+          model.cover(office, model.leaves[Int(n) % model.leaves.size], worker, portion, from, to)
+        }
+        :end_leave(n, day) => model.end_leave(office, Int(n) % model.leaves.size, day)
+        :cancel_leave(n) => model.cancel_leave(office, Int(n) % model.leaves.size)
       }
+
+      model.settle()
     }
 
     balance = office.get("{oak}/balance")
     for job in Job.all.filter(job => job is not :at_elm) {
-      for day in 1..=5 { expect shown_free(balance, job, day) == model.free(job, day) }
+      for day in 1..=5 { model.compare_balance(balance, job, day) }
     }
+
+    for worker in 1..=8 { model.compare_assignments(office, worker) }
   })
 }
