@@ -142,5 +142,22 @@ pub fn difference(these: [Assignment], those: [Assignment]) -> List<Assignment> 
   proof filter_none(these[..start], held => not those.has(held))
   proof filter_none(these[end..], held => not those.has(held))
   proof filter_join(these[..end], these[end..], held => not those.has(held))
-  these[start..end].filter(held => not those.has(held))
+  missing_from(those, these[start..end])
+}
+
+// A leave's covers can lie far apart in a history, so there may be many candidates. Each is first
+// looked for by its id.
+fn missing_from(all: [Assignment], candidates: [Assignment]) -> List<Assignment> {
+  claim result == candidates.filter(held => not all.has(held))
+
+  ids = Set.of(candidates.map(held => held.id))
+  var places = Map<Text, Size>()
+  for at, held in all {
+    if ids.has(held.id) { places[held.id] = at }
+  }
+
+  candidates.filter(held => {
+    at = places.get(held.id) else return true
+    all[at] != held and not all.has(held)
+  })
 }

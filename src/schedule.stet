@@ -114,6 +114,7 @@ pub fn Schedule.end(edit self, at: Size, last: Day) {
 pub fn Schedule.set_leaves(edit self, at: Size, take leaves: Leaves) {
   require at < @assignments.size
 
+  // allow(slow-guard): there are at most 50 leaves.
   @assignments[at].leaves = leaves
 }
 

@@ -57,3 +57,12 @@ test "a change to a century's assignments is checked without comparing every pai
       and assignment.difference(changed, history).is_empty()
   })
 }
+
+test "covers at both ends of a century are removed without comparing every pair" {
+  history = List.filled_by(100_000, n => Assignment { ..teaching(0.25, 0, 0), id: "{n}" })
+  kept = history[1..99_999]
+  expect tasks.isolated(limits: tasks.Limits { cpu: :total(2s) }, () => {
+    assignment.difference(history, kept) == [history[0], history[99_999]]
+      and assignment.difference(kept, history).is_empty()
+  })
+}
