@@ -28,12 +28,12 @@ def call(method, path, body=None, statuses=(200, 201)):
 
 
 # Other writers wait for a change, so each gets only the server's usual 250 ms.
-def timed(method, path, body=None, **options):
+def timed(method, path, body=None, limit_ms=250, **options):
     began = time.monotonic()
     reply = call(method, path, body, **options)
     ms = (time.monotonic() - began) * 1000
     print(f"{method} {path}: {ms:.0f} ms")
-    assert ms < 250, (method, path, ms)
+    assert ms < limit_ms, (method, path, ms)
     return reply
 
 
@@ -130,7 +130,7 @@ def hire_the_veteran():
         timed("DELETE", f"{VETERAN}/{held['id']}", statuses=[204])
 
 
-def main():
+def with_server(steps):
     global token
     with tempfile.TemporaryDirectory() as data:
         env = dict(os.environ, ADMIN_NAME=ADMIN["name"], ADMIN_PASSWORD=ADMIN["password"], DATA=data)
@@ -140,15 +140,20 @@ def main():
         try:
             assert server.stdout.readline(), "the server didn't start"
             token = call("POST", "/login", ADMIN)["token"]
-            add_history()
-            add_veteran()
-            work_in_the_new_year()
-            assert len(call("GET", VETERAN)["assignments"]) == 30_000
-            become_oaks_principal()
-            hire_the_veteran()
+            steps()
         finally:
             server.kill()
             server.wait()
 
 
-main()
+def main():
+    add_history()
+    add_veteran()
+    work_in_the_new_year()
+    assert len(call("GET", VETERAN)["assignments"]) == 30_000
+    become_oaks_principal()
+    hire_the_veteran()
+
+
+if __name__ == "__main__":
+    with_server(main)

@@ -45,8 +45,8 @@ def hire(employee, role, parts, status=201, **more):
 
 
 # Whose limit a refused hire names.
-def at_limit(employee, parts):
-    refusal = hire(employee, "teacher", parts, 409)
+def at_limit(employee, parts, **more):
+    refusal = hire(employee, "teacher", parts, 409, **more)
     assert refusal["error"] == "too_many"
     [named] = [who for who in ("school", "employee") if who in refusal["message"]]
     return named
@@ -76,6 +76,23 @@ def set_up(bands, roles, funds):
 def convert(direction, role, posts):
     form = {"direction": direction, "role": role, "posts": posts}
     return call("convert", "POST", f"{SCHOOL}/conversions", form)
+
+
+# e0's 1,000 assignments give way to a post with 50 leaves, and 999 covers of those.
+def cover_leaves():
+    for held in call("schedule", "GET", "/employees/e0/assignments")["assignments"]:
+        call("cancel", "DELETE", f"/employees/e0/assignments/{held['id']}", status=204)
+    [held] = hire("e50", "teacher", 1, fte=1)["assignments"]
+    path = f"/employees/e50/assignments/{held['id']}"
+    for n in range(50):
+        date = f"2028-0{1 + n // 10}-1{n % 10}"
+        away = call("leave", "POST", f"{path}/leaves", {"first_day": date, "last_day": date}, 201)
+        for parts in (10, 10 if n else 9):
+            hire(f"e{41 + n % 9}", "teacher", parts, covers=away["id"])
+    assert at_limit("e0", 1, covers=away["id"]) == "school" and at_limit("e0", 1) == "school"
+
+    call("cancel", "DELETE", path, status=204)
+    assert len(call("roster", "GET", f"{SCHOOL}/assignments")["assignments"]) == 4_000
 
 
 def fill(bands, roles, funds):
@@ -124,6 +141,7 @@ def main():
         assert len(call("schedule", "GET", "/employees/e0/assignments")["assignments"]) == 1_000
         assert len(call("allotment", "GET", SCHOOL)["counts"]) == 100
         assert len(call("head counts", "GET", "/years/long/head-counts")["items"]) == 1
+        cover_leaves()
 
         server.terminate()
         assert server.wait(20) == 0, "the server didn't stop cleanly"
