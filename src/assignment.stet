@@ -28,6 +28,8 @@ pub data Assignment {
 // What remains of the assignment and its leaves if `last` is the last day that's worked.
 pub fn Assignment.until(self, last: Day) -> Assignment {
   require @period.first <= last
+  claim result.is_version_of(self)
+  claim result.period.first == @period.first and result.period.last == min(@period.last, last)
 
   Assignment { ..self, period: @period.until(last), leaves: leave.until(@leaves, last) }
 }
@@ -151,8 +153,12 @@ fn missing_from(all: [Assignment], candidates: [Assignment]) -> List<Assignment>
   claim result == candidates.filter(held => not all.has(held))
 
   ids = Set.of(candidates.map(held => held.id))
+  prove every held in candidates { ids.has(held.id) }
   var places = Map<Text, Size>()
   for at, held in all {
+    invariant every seen in all[..at] { places.has(seen.id) or not ids.has(seen.id) }
+    invariant every _, place in places { place < all.size }
+
     if ids.has(held.id) { places[held.id] = at }
   }
 

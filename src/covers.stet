@@ -2,7 +2,7 @@
 import ./assignment { Assignment, Shortfall, daily_loads }
 import ./leave { Leave }
 import ./names { Code }
-import ./period { Day }
+import ./period { Day, Period }
 
 // A leave, with the role and fund of the post that it holds.
 pub data Opening { leave: Leave, role: Code, fund: Code? }
@@ -74,4 +74,25 @@ pub fn Ending.reaches(self, held: Assignment) -> Bool {
 // Whether nothing would remain of it.
 pub fn Ending.removes(self, held: Assignment) -> Bool {
   @reaches(held) and not (@last is some(last) and held.period.first <= last)
+}
+
+spec fn Ending.has_cover(self, held: Assignment) -> Bool {
+  held.year == @year and held.school == @school and held.covers is some(id) and @leaves.has(id)
+}
+
+spec fn Ending.spares(self, held: Assignment) -> Bool {
+  not @has_cover(held) or (@last is some(last) and held.period.first <= last)
+}
+
+spec fn Ending.shortened(self, held: Assignment) -> Assignment {
+  if @has_cover(held) and @last is some(last) and held.period.first <= last < held.period.last {
+    Assignment { ..held, period: Period { first: held.period.first, last } }
+  } else {
+    held
+  }
+}
+
+// What should remain of an employee's assignments.
+pub spec fn Ending.applied_to(self, assignments: [Assignment]) -> [Assignment] {
+  assignments.filter(held => @spares(held)).map(held => @shortened(held))
 }

@@ -13,7 +13,7 @@ import ./period { Day, Period }
 import ./refusals
 import ./schedule { Schedule, max_yearly_assignments }
 import ./staffing { Staffing }
-import ./state { database, Slot, State }
+import ./state { database, Slot, State, revising_narrows }
 
 pub fn add_routes(edit router: http.Router<Text>) {
   router.read("GET /employees/:employee/assignments", list_for_employee)
@@ -126,7 +126,8 @@ fn assignments_for(state: State, writer: Viewer, form: HireForm, ids: [Text]) ->
   require ids.size == form.parts.size
   claim if succeeds {
     every new in result {
-      writer.manages_code(state, new.school) and state.is_in_its_year(new)
+      writer.manages_code(state, new.school)
+        and (new.covers is not none or state.is_in_its_year(new))
     }
   }
 
@@ -166,7 +167,7 @@ fn opening_at(school: Staffing, id: Str) -> Opening {
 }
 
 fn assign(state: State, edit to: Schedule, parts: [Assignment]) {
-  proved require every new in parts { state.is_in_its_year(new) }
+  proved require every new in parts { new.covers is not none or state.is_in_its_year(new) }
   claim if succeeds { to.assignments == old to.assignments + parts }
   claim if succeeds { parts.all(new => state.is_eligible(new)) }
   claim if succeeds {
@@ -266,22 +267,13 @@ fn end(
     var row = state.employee(employee)
     at = find_assignment(state, access.writer_for(tx), row.schedule, id)
     last = form.day_in(row.schedule.assignments[at].period, of: "the assignment's")
-    proof ending_fills_nothing(row.schedule.assignments, at, last)
     ending = Ending.of_all_leaves(row.schedule.assignments[at], last)
+    spec was = row
     row.schedule.end(at, last)
-    state.employees.put(employee, row)
-    state.end_covers(ending)
+    proof revising_narrows(was, row, at)
+    state.save_ending(employee, row, ending)
     http.json_of(200, reply_for(employee, row.schedule.assignments[at]))
   })
-}
-
-proof fn ending_fills_nothing(all: [Assignment], at: Size, last: Day) {
-  require at < all.size and all[at].period.first <= last <= all[at].period.last
-
-  spec ended = all[at].until(last)
-  claim every slot: Slot {
-    slot.taken_by(all.with_item_at(at, ended)) <= slot.taken_by(all)
-  }
 }
 
 fn cancel(caller: SignedIn<Text>, request: Request, employee: Code, id: Str) -> Response {
@@ -290,8 +282,7 @@ fn cancel(caller: SignedIn<Text>, request: Request, employee: Code, id: Str) -> 
     at = find_assignment(state, access.writer_for(tx), row.schedule, id)
     ending = Ending.of_all_leaves(row.schedule.assignments[at], none)
     row.schedule.cancel(at)
-    state.employees.put(employee, row)
-    state.end_covers(ending)
+    state.save_ending(employee, row, ending)
     http.empty(204)
   })
 }

@@ -10,7 +10,7 @@ import ./covers { Ending }
 import ./hiring { EndForm, find_assignment, reply_for_leave }
 import ./leave { Leave, Leaves, max_leaves }
 import ./names { Code }
-import ./state { database }
+import ./state { database, revising_narrows }
 
 pub fn add_routes(edit router: http.Router<Text>) {
   router.write("POST /employees/:employee/assignments/:id/leaves", add)
@@ -36,7 +36,9 @@ fn add(
     at = find_assignment(state, access.writer_for(tx), row.schedule, id)
     held = row.schedule.assignments[at]
     new = leave_for(held, form, tx.new_id())
+    spec was = row
     row.schedule.set_leaves(at, with_leave(held.leaves, new))
+    proof revising_narrows(was, row, at)
     state.employees.put(employee, row)
     http.json_of(201, reply_for_leave(new))
   })
@@ -87,9 +89,10 @@ fn end(
 
     var leaves = held.leaves
     leaves[place].period.last = last
+    spec was = row
     row.schedule.set_leaves(at, leaves)
-    state.employees.put(employee, row)
-    state.end_covers(Ending.of_leave(held, leave, last))
+    proof revising_narrows(was, row, at)
+    state.save_ending(employee, row, Ending.of_leave(held, leave, last))
     http.json_of(200, reply_for_leave(leaves[place]))
   })
 }
@@ -108,9 +111,10 @@ fn cancel(
 
     var leaves = held.leaves
     _ = leaves.remove(find_leave(held, leave))
+    spec was = row
     row.schedule.set_leaves(at, leaves)
-    state.employees.put(employee, row)
-    state.end_covers(Ending.of_leave(held, leave, none))
+    proof revising_narrows(was, row, at)
+    state.save_ending(employee, row, Ending.of_leave(held, leave, none))
     http.empty(204)
   })
 }

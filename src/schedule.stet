@@ -113,6 +113,10 @@ pub fn Schedule.end(edit self, at: Size, last: Day) {
 
 pub fn Schedule.set_leaves(edit self, at: Size, take leaves: Leaves) {
   require at < @assignments.size
+  spec was = (old @assignments)[at]
+  claim @assignments == (old @assignments).with_item_at(at, @assignments[at])
+  claim @assignments[at].is_version_of(was) and @assignments[at].period == was.period
+  claim @assignments[at].leaves == old leaves
 
   // allow(slow-guard): there are at most 50 leaves.
   @assignments[at].leaves = leaves
@@ -129,6 +133,8 @@ pub fn Schedule.cancel(edit self, at: Size) {
 }
 
 pub fn Schedule.end_covers(edit self, ending: Ending) {
+  claim @assignments == ending.applied_to(old @assignments)
+
   @assignments.retain(held => not ending.removes(held))
   last = ending.last else return
   for edit held in @assignments {

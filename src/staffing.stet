@@ -42,6 +42,9 @@ pub fn Staffing.allowed_on(self, pool: Pool, day: Day) -> Fte {
 
 pub fn Staffing.paid_from(self, pool: Pool) -> List<Assignment> {
   claim every day: Day { result.sum(held => held.time_on(day)) == @filled(pool, day) }
+  claim every day: Day {
+    result.sum(held => held.leave_on(day)) == @on_leave(pool, day)
+  }
 
   @assignments.filter(held => held.covers is none and held.pool() == pool)
 }
