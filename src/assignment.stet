@@ -30,6 +30,10 @@ pub fn Assignment.until(self, last: Day) -> Assignment {
   require @period.first <= last
   claim result.is_version_of(self)
   claim result.period.first == @period.first and result.period.last == min(@period.last, last)
+  claim every id: Text, day: Day {
+    leave.time_of(result.leaves, id, day)
+      == if day <= last { leave.time_of(@leaves, id, day) } else { 0 }
+  }
 
   Assignment { ..self, period: @period.until(last), leaves: leave.until(@leaves, last) }
 }
@@ -109,6 +113,10 @@ pub fn daily_loads(assignments: [Assignment], dates: Period) -> List<Fte> {
 
 // The hundredths of a post that its leaves hold on the day.
 pub spec fn Assignment.leave_on(self, day: Int) -> Int { @leaves.sum(away => away.time_on(day)) }
+
+pub proof fn leave_is_within_assignment(held: Assignment, day: Day) {
+  claim held.leave_on(day) <= held.time_on(day)
+}
 
 // The time that's on leave on each of the dates.
 pub fn daily_leave(assignments: [Assignment], dates: Period) -> List<Fte> {

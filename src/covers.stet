@@ -8,6 +8,15 @@ import ./period { Day, Period }
 pub data Opening { leave: Leave, role: Code, fund: Code? }
 
 pub fn find_opening(assignments: [Assignment], id: Str) -> Opening? {
+  claim match result {
+    none => every held in assignments {
+      every away in held.leaves { away.id != id }
+    }
+    some(found) => found.leave.id == id and any held in assignments {
+      held.leaves.has(found.leave) and held.role == found.role and held.fund == found.fund
+    }
+  }
+
   for held in assignments {
     if held.leaves.first_where(away => away.id == id) is some(away) {
       return Opening { leave: away, role: held.role, fund: held.fund }
@@ -17,12 +26,31 @@ pub fn find_opening(assignments: [Assignment], id: Str) -> Opening? {
   none
 }
 
+// The hundredths of a post that the leave has left on the day.
+pub spec fn uncovered(assignments: [Assignment], away: Leave, day: Int) -> Int {
+  away.time_on(day)
+    - assignments.sum(held => if held.covers == away.id { held.time_on(day) } else { 0 })
+}
+
 // Returns the first day on which the leave has too little left for `new`, after its covers among
 // the school's assignments.
 pub fn shortfall(assignments: [Assignment], away: Leave, new: Assignment) -> Shortfall? {
+  claim (result is none) == every day in new.period.first..=new.period.last {
+    new.fte.units <= uncovered(assignments, away, day)
+  }
+
+  claim if result is some(short) {
+    new.period.first <= short.day <= new.period.last
+      and short.free.units == uncovered(assignments, away, short.day)
+      and short.free < new.fte
+      and every day in new.period.first..short.day {
+        new.fte.units <= uncovered(assignments, away, day)
+      }
+  }
+
   loads = daily_loads(assignments.filter(held => held.covers == away.id), new.period)
   for day in new.period.first..=new.period.last {
-    free = away.fte - loads[day - new.period.first]
+    free = away.fte_on(day) - loads[day - new.period.first]
     if free < new.fte { return Shortfall { day, free } }
   }
 
@@ -57,6 +85,11 @@ pub fn are_within_leaves(assignments: [Assignment]) -> Bool {
 pub data Ending { year: Code, school: Code, leaves: List<Text>, last: Day? }
 
 pub fn Ending.of_all_leaves(held: Assignment, last: Day?) -> Ending {
+  claim result.year == held.year and result.school == held.school and result.last == last
+  claim every id: Text, day: Day {
+    result.leaves.has(id) or leave.time_of(held.leaves, id, day) == 0
+  }
+
   Ending { year: held.year, school: held.school, leaves: held.leaves.map(away => away.id), last }
 }
 

@@ -13,7 +13,9 @@ import ./period { Day, Period }
 import ./refusals
 import ./schedule { Schedule, max_yearly_assignments }
 import ./staffing { Staffing }
-import ./state { database, Slot, State, revising_narrows }
+import ./state {
+  database, LeaveDay, Slot, State, revising_narrows, totals_follow_row, uncovered_is_free,
+}
 
 pub fn add_routes(edit router: http.Router<Text>) {
   router.read("GET /employees/:employee/assignments", list_for_employee)
@@ -117,7 +119,10 @@ fn hire(caller: SignedIn<Text>, request: Request, employee: Code, form: HireForm
     parts = assignments_for(state, access.writer_for(tx), form, ids)
     var row = state.employee(employee)
     assign(state, edit row.schedule, parts)
+    spec before = state
     state.employees.put(employee, row)
+    proof totals_follow_row(before, state, employee)
+    prove every slot: LeaveDay { slot.on_leave(parts) >= 0 }
     http.json_of(201, AssignmentsReply { assignments: parts.map(new => reply_for(employee, new)) })
   })
 }
@@ -127,6 +132,7 @@ fn assignments_for(state: State, writer: Viewer, form: HireForm, ids: [Text]) ->
   claim if succeeds {
     every new in result {
       writer.manages_code(state, new.school)
+        and new.leaves.is_empty()
         and (new.covers is not none or state.is_in_its_year(new))
     }
   }
@@ -168,10 +174,11 @@ fn opening_at(school: Staffing, id: Str) -> Opening {
 
 fn assign(state: State, edit to: Schedule, parts: [Assignment]) {
   proved require every new in parts { new.covers is not none or state.is_in_its_year(new) }
+  proved require every new in parts { new.leaves.is_empty() }
   claim if succeeds { to.assignments == old to.assignments + parts }
   claim if succeeds { parts.all(new => state.is_eligible(new)) }
   claim if succeeds {
-    state.has_room_for(parts) and state.has_posts_for_aides(parts)
+    state.has_room_for(parts) and state.has_posts_for_aides(parts) and state.has_leave_for(parts)
   }
 
   // Gathering a school's staff is the costly step, so it's done once for each school.
@@ -179,6 +186,8 @@ fn assign(state: State, edit to: Schedule, parts: [Assignment]) {
   for at, new in parts {
     invariant state.has_room_for(parts[..at])
     invariant state.has_posts_for_aides(parts[..at])
+    invariant state.has_leave_for(parts[..at])
+    invariant every key, found in gathered { state.has_leaves(key.0, key.1, found.assignments) }
     invariant every key, found in gathered { state.has_staffing(key.0, key.1, found) }
 
     key = (new.year, new.school)
@@ -191,6 +200,13 @@ fn assign(state: State, edit to: Schedule, parts: [Assignment]) {
     prove every pool: Pool, day: Day {
       slot = Slot { year: new.year, school: new.school, pool, day }
       staffing.filled(pool, day) == state.filled(slot) + slot.taken_by(parts[..at])
+    }
+
+    prove every slot: LeaveDay {
+      if slot.year == new.year and slot.school == new.school {
+        slot.covered(staffing.assignments) == state.covered(slot) + slot.covered(parts[..at])
+          and slot.on_leave(staffing.assignments) == state.on_leave(slot)
+      }
     }
 
     if staffing.assignments.size >= max_school_assignments
@@ -212,7 +228,29 @@ fn assign(state: State, edit to: Schedule, parts: [Assignment]) {
 }
 
 fn check_cover(school: Staffing, substitute: Schedule, new: Assignment, id: Str) {
+  proved require new.covers == id
+  proved require every held in school.assignments {
+    held.year == new.year and held.school == new.school
+  }
+
+  claim if succeeds {
+    every slot: LeaveDay {
+      slot.cover_by(new) == 0
+        or slot.covered(school.assignments) + slot.cover_by(new)
+          <= slot.on_leave(school.assignments)
+    }
+  }
+
   opening = opening_at(school, id)
+  prove every slot: LeaveDay {
+    if slot.cover_by(new) != 0 and new.role == opening.role and new.fund == opening.fund {
+      covers.uncovered(school.assignments, opening.leave, slot.day)
+        <= slot.on_leave(school.assignments) - slot.covered(school.assignments)
+    }
+  } by {
+    uncovered_is_free(school.assignments, opening.leave, slot)
+  }
+
   if new.role != opening.role or new.fund != opening.fund {
     fail error.conflict("a cover needs the held assignment's role and fund", code: "wrong_cover")
   }

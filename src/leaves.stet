@@ -8,9 +8,10 @@ import ./access
 import ./assignment { Assignment, Fte }
 import ./covers { Ending }
 import ./hiring { EndForm, find_assignment, reply_for_leave }
-import ./leave { Leave, Leaves, max_leaves }
+import ./leave { Leave, Leaves, max_leaves, time_of }
 import ./names { Code }
-import ./state { database, revising_narrows }
+import ./period { Day }
+import ./state { LeaveDay, database, revising_narrows, totals_follow_row }
 
 pub fn add_routes(edit router: http.Router<Text>) {
   router.write("POST /employees/:employee/assignments/:id/leaves", add)
@@ -39,12 +40,35 @@ fn add(
     spec was = row
     row.schedule.set_leaves(at, with_leave(held.leaves, new))
     proof revising_narrows(was, row, at)
+    prove every slot: LeaveDay {
+      slot.leave_from(row.schedule.assignments[at]) >= slot.leave_from(was.schedule.assignments[at])
+    }
+
+    prove every slot: LeaveDay {
+      slot.on_leave(row.schedule.assignments) >= slot.on_leave(was.schedule.assignments)
+    }
+
+    spec before = state
     state.employees.put(employee, row)
+    proof totals_follow_row(before, state, employee)
+    prove every slot: LeaveDay { state.covered(slot) <= before.covered(slot) }
+    prove every slot: LeaveDay { state.on_leave(slot) >= before.on_leave(slot) }
     http.json_of(201, reply_for_leave(new))
   })
 }
 
 fn leave_for(held: Assignment, form: LeaveForm, id: Str) -> Leave {
+  spec first = form.first_day?.day_number() else held.period.first
+  spec last = form.last_day?.day_number() else held.period.last
+  spec units = form.fte?.units else held.fte.units
+  claim succeeds
+    == (held.covers is none
+      and held.period.first <= first <= last <= held.period.last
+      and units <= held.fte.units)
+  claim if succeeds {
+    result.period.first == first and result.period.last == last and result.fte.units == units
+  }
+
   if held.covers is not none {
     fail error.conflict("a cover can't have a leave", code: "is_cover")
   }
@@ -59,6 +83,17 @@ fn leave_for(held: Assignment, form: LeaveForm, id: Str) -> Leave {
 }
 
 fn with_leave(leaves: Leaves, new: Leave) -> Leaves {
+  claim succeeds
+    == (leaves.size < 50 and every other in leaves {
+      other.period.last < new.period.first or new.period.last < other.period.first
+    })
+
+  claim if succeeds {
+    every id: Text, day: Day {
+      time_of(result, id, day) == time_of(leaves, id, day) + time_of([new], id, day)
+    }
+  }
+
   if leaves.any(other => other.period.overlaps(new.period)) {
     fail error.conflict("the assignment has another leave on those dates", code: "leave_overlaps")
   }
@@ -111,6 +146,10 @@ fn cancel(
 
     var leaves = held.leaves
     _ = leaves.remove(find_leave(held, leave))
+    prove every other: Text, day: Day {
+      other == leave or time_of(leaves, other, day) == time_of(held.leaves, other, day)
+    }
+
     spec was = row
     row.schedule.set_leaves(at, leaves)
     proof revising_narrows(was, row, at)

@@ -85,6 +85,7 @@ pub spec fn State.has_staffing(self, year: Code, school: Code, found: Staffing) 
 pub fn State.staffing(self, year: Code, school: Code) -> Staffing {
   claim succeeds == (@years.row(year) is not none and @allotments.row((year, school)) is not none)
   claim if succeeds { @has_staffing(year, school, result) }
+  claim if succeeds { @has_leaves(year, school, result.assignments) }
 
   (terms, allotment) = (@policy(year), @allotment(year, school))
   found = Staffing { terms, allotment, assignments: @roster(year, school).map(((_, held)) => held) }
@@ -92,6 +93,15 @@ pub fn State.staffing(self, year: Code, school: Code) -> Staffing {
     found.filled(pool, day) == @filled(Slot { year, school, pool, day })
   } by {
     scan_adds_up(@employees.entries(), Slot { year, school, pool, day })
+  }
+
+  prove every slot: LeaveDay {
+    if slot.year == year and slot.school == school {
+      slot.covered(found.assignments) == @covered(slot)
+        and slot.on_leave(found.assignments) == @on_leave(slot)
+    }
+  } by {
+    scan_has_leaves(@employees.entries(), slot)
   }
 
   found

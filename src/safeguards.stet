@@ -83,6 +83,9 @@ pub State is saved_state.Stored {
     })
 
     tx.guard_rule("a leave's covers stay within it", covers_fit)
+    if not tx.skips_proof {
+      proved require if covers_stay_within(before) { covers_stay_within(after) }
+    }
 
     roles_are_eligible = employees.all_changes(before.employees, (_, was, now) => {
       added(was, now).all(held => after.is_eligible(held) or was_held(was, held))
@@ -149,7 +152,7 @@ spec fn allowances_follow_policy(state: State) -> Bool {
 // `State.rules` shows that every change keeps these true.
 pub proof fn new_district_is_valid() {
   claim funds_pay_only_listed_roles(State {}) and allowances_follow_policy(State {})
-  claim years_are_apart(State {})
+  claim years_are_apart(State {}) and covers_stay_within(State {})
 }
 
 fn continues(earlier: Allowance, later: Allowance) -> Bool {

@@ -1,121 +1,108 @@
-// Keeps covers within their leaves. A leave is in its employee's row, and each cover in its
-// substitute's, so a change that shortens a leave has to end its covers too.
+// What it means for covers to stay within their leaves. None of this runs: safeguards.stet has it
+// proved of every route.
 part of state
 
-// Saves a row whose leaves have been ended or canceled, and does the same to their covers.
-pub fn State.save_ending(edit self, employee: Code, row: Employee, ending: Ending) {
-  proved require is_narrowed(@employees.row(employee), row, ending.school)
-  proved require every slot: Slot {
-    slot.taken_by(row.schedule.assignments)
-      <= slot.taken_by(assignments_of(@employees.row(employee)))
-  }
+// One day of a leave, by its id, from a post with that role and fund.
+pub data LeaveDay { year: Code, school: Code, role: Code, fund: Code?, leave: Text, day: Day }
 
-  claim identical(self, State { ..old self, employees: @employees })
-  claim every slot: Slot { @filled(slot) <= (old self).filled(slot) }
-  claim every code: Code {
-    is_narrowed((old @employees).row(code), @employees.row(code), ending.school)
-  }
+pub spec fn LeaveDay.has_post_of(self, held: Assignment) -> Bool {
+  held.year == @year and held.school == @school and held.role == @role and held.fund == @fund
+}
 
-  @employees.put(employee, row)
-  spec saved = @employees
-  @end_covers(ending)
-  prove every code: Code {
-    is_narrowed((old @employees).row(code), @employees.row(code), ending.school)
-  } by {
-    ending_narrows(ending, (old @employees).row(code), saved.row(code), @employees.row(code))
+pub spec fn LeaveDay.cover_by(self, held: Assignment) -> Int {
+  if @has_post_of(held) and held.covers == @leave { held.time_on(@day) } else { 0 }
+}
+
+pub spec fn LeaveDay.leave_from(self, held: Assignment) -> Int {
+  if @has_post_of(held) { leave.time_of(held.leaves, @leave, @day) } else { 0 }
+}
+
+// These four are in hundredths of a post.
+pub spec fn LeaveDay.covered(self, all: [Assignment]) -> Int { all.sum(held => @cover_by(held)) }
+pub spec fn LeaveDay.on_leave(self, all: [Assignment]) -> Int { all.sum(held => @leave_from(held)) }
+
+pub spec fn State.covered(self, slot: LeaveDay) -> Int {
+  @employees.entries().sum(((_, employee)) => slot.covered(employee.schedule.assignments))
+}
+
+pub spec fn State.on_leave(self, slot: LeaveDay) -> Int {
+  @employees.entries().sum(((_, employee)) => slot.on_leave(employee.schedule.assignments))
+}
+
+// Nothing is on leave on another date, or from another school, role or fund, so this rules out
+// covers of those too.
+pub spec fn covers_stay_within(state: State) -> Bool {
+  every slot: LeaveDay { state.covered(slot) <= state.on_leave(slot) }
+}
+
+pub spec fn State.has_leave_for(self, parts: [Assignment]) -> Bool {
+  every slot: LeaveDay {
+    slot.covered(parts) == 0 or @covered(slot) + slot.covered(parts) <= @on_leave(slot)
   }
 }
 
-fn State.end_covers(edit self, ending: Ending) {
-  claim identical(self, State { ..old self, employees: @employees })
-  claim every slot: Slot { @filled(slot) == (old self).filled(slot) }
-  claim every code: Code {
-    is_ended(ending, (old @employees).row(code), @employees.row(code))
-  }
-
-  // Most assignments have no leaves, and ending one needn't gather its school's staff.
-  if ending.leaves.is_empty() { return }
-
-  substitutes = @substitutes_for(ending)
-  for done, substitute in substitutes {
-    invariant every slot: Slot { @filled(slot) == (old self).filled(slot) }
-    invariant every code: Code {
-      if substitutes[done..].has(code) {
-        @employees.row(code) == (old @employees).row(code)
-      } else {
-        is_ended(ending, (old @employees).row(code), @employees.row(code))
-      }
-    }
-
-    @end_covers_by(substitute, ending)
-  }
-}
-
-fn State.end_covers_by(edit self, substitute: Code, ending: Ending) {
-  claim identical(self, State { ..old self, employees: @employees })
-  claim @employees.differs_only_at(old @employees, substitute)
-  claim is_ended(ending, (old @employees).row(substitute), @employees.row(substitute))
-  claim every slot: Slot { @filled(slot) == (old self).filled(slot) }
-
-  proof covers_fill_nothing(ending, assignments_of(@employees.row(substitute)))
-  _ = @employees.update(substitute, row => row.schedule.end_covers(ending))
-}
-
-fn State.substitutes_for(self, ending: Ending) -> List<Code> {
-  claim every i in 0..result.size, j in 0..i { result[i] != result[j] }
-  claim every code: Code {
-    result.has(code) or is_ended(ending, @employees.row(code), @employees.row(code))
-  }
-
-  found = @staff_of(ending.year, ending.school).filter(code => {
-    @employees.read(code, row => row.schedule.assignments.any(held => ending.reaches(held)))
-      else panic("the index has only employees")
-  })
-
-  prove every code: Code {
-    if @employees.row(code) is some(row)
-        and row.schedule.assignments.any(held => ending.reaches(held)) {
-      row.held_at(ending.year, ending.school).size > 0 and found.has(code)
+// Whether `found` has all of the school's leaves and covers, and no other school's.
+pub spec fn State.has_leaves(self, year: Code, school: Code, found: [Assignment]) -> Bool {
+  every held in found { held.year == year and held.school == school } and every slot: LeaveDay {
+    if slot.year == year and slot.school == school {
+      slot.covered(found) == @covered(slot) and slot.on_leave(found) == @on_leave(slot)
     }
   }
-
-  found
 }
 
-spec fn is_ended(ending: Ending, was: Employee?, now: Employee?) -> Bool {
-  earlier = was else return now is none
-  now is some(later)
-    and later.name == earlier.name
-    and later.schedule.assignments == ending.applied_to(earlier.schedule.assignments)
+proof fn scan_has_leaves(rows: [(Code, Employee)], slot: LeaveDay) {
+  spec found = scan(rows, slot.year, slot.school)
+  claim found.sum(((_, held)) => slot.cover_by(held))
+    == rows.sum(((_, employee)) => slot.covered(employee.schedule.assignments))
+  claim found.sum(((_, held)) => slot.leave_from(held))
+    == rows.sum(((_, employee)) => slot.on_leave(employee.schedule.assignments))
+
+  if rows.size > 0 { scan_has_leaves(rows[..rows.size - 1], slot) }
 }
 
-// Only the employee's assignments at the school have changed, and none is new or longer.
-pub spec fn is_narrowed(was: Employee?, now: Employee?, school: Code) -> Bool {
-  (earlier, later) = (assignments_of(was), assignments_of(now))
-  was?.name == now?.name
-    and every held in earlier { held.school == school or later.has(held) }
-    and every held in later { held.school == school or earlier.has(held) }
-    and every held in later { was_held(was, held) }
+pub spec fn LeaveDay.is_ended_by(self, ending: Ending) -> Bool {
+  @year == ending.year
+    and @school == ending.school
+    and ending.leaves.has(@leave)
+    and not (ending.last is some(last) and @day <= last)
 }
 
-proof fn ending_narrows(ending: Ending, was: Employee?, saved: Employee?, now: Employee?) {
-  require is_narrowed(was, saved, ending.school) and is_ended(ending, saved, now)
-  claim is_narrowed(was, now, ending.school)
+// No cover is gained, and no leave is lost but what `ending` says.
+pub spec fn ends_only(ending: Ending, was: [Assignment], now: [Assignment]) -> Bool {
+  every slot: LeaveDay {
+    slot.covered(now) <= slot.covered(was)
+      and (slot.is_ended_by(ending) or slot.on_leave(now) >= slot.on_leave(was))
+  }
 }
 
-proof fn covers_fill_nothing(ending: Ending, all: [Assignment]) {
-  claim every slot: Slot { slot.taken_by(ending.applied_to(all)) == slot.taken_by(all) }
+// What one of the school's leaves has left is also free by the definitions above.
+pub proof fn uncovered_is_free(all: [Assignment], away: Leave, slot: LeaveDay) {
+  claim if away.id == slot.leave
+      and any held in all { held.leaves.has(away) and slot.has_post_of(held) } {
+    covers.uncovered(all, away, slot.day) <= slot.on_leave(all) - slot.covered(all)
+  }
+
+  sum_le(
+    all,
+    held => slot.cover_by(held),
+    held => if held.covers == slot.leave { held.time_on(slot.day) } else { 0 },
+  )
+  prove every held in all { slot.leave_from(held) <= slot.on_leave(all) }
+  prove every held in all {
+    if held.leaves.has(away) {
+      away.time_on(slot.day) <= leave.time_of(held.leaves, away.id, slot.day)
+    }
+  }
 }
 
-// What follows when one assignment is shortened, or its leaves are changed.
-pub proof fn revising_narrows(was: Employee, now: Employee, at: Size) {
-  spec earlier = was.schedule.assignments
-  spec later = now.schedule.assignments
+// Saving one row moves the district's totals by as much as the row's own.
+pub proof fn totals_follow_row(was: State, now: State, code: Code) {
+  require now.employees.differs_only_at(was.employees, code)
 
-  require now.name == was.name and at < earlier.size and later.size == earlier.size
-  require later == earlier.with_item_at(at, later[at])
-  require later[at].is_version_of(earlier[at]) and earlier[at].period.contains(later[at].period)
-
-  claim is_narrowed(was, now, earlier[at].school)
-  claim every slot: Slot { slot.taken_by(later) <= slot.taken_by(earlier) }
+  spec earlier = assignments_of(was.employees.row(code))
+  spec later = assignments_of(now.employees.row(code))
+  claim every slot: LeaveDay {
+    now.covered(slot) - was.covered(slot) == slot.covered(later) - slot.covered(earlier)
+      and now.on_leave(slot) - was.on_leave(slot) == slot.on_leave(later) - slot.on_leave(earlier)
+  }
 }
