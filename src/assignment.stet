@@ -165,7 +165,6 @@ fn missing_from(all: [Assignment], candidates: [Assignment]) -> List<Assignment>
   var places = Map<Text, Size>()
   for at, held in all {
     invariant every seen in all[..at] { places.has(seen.id) or not ids.has(seen.id) }
-    invariant every _, place in places { place < all.size }
 
     if ids.has(held.id) { places[held.id] = at }
   }

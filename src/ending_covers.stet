@@ -53,8 +53,6 @@ fn State.end_covers(edit self, ending: Ending) {
 
   substitutes = @substitutes_for(ending)
   for done, substitute in substitutes {
-    invariant has_less_cover(old self, self)
-    invariant every slot: Slot { @filled(slot) == (old self).filled(slot) }
     invariant every code: Code {
       if substitutes[done..].has(code) {
         @employees.row(code) == (old @employees).row(code)

@@ -186,7 +186,6 @@ fn assign(state: State, edit to: Schedule, parts: [Assignment]) {
   for at, new in parts {
     invariant state.has_room_for(parts[..at])
     invariant state.has_posts_for_aides(parts[..at])
-    invariant state.has_leave_for(parts[..at])
     invariant every key, found in gathered { state.has_leaves(key.0, key.1, found.assignments) }
     invariant every key, found in gathered { state.has_staffing(key.0, key.1, found) }
 

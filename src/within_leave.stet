@@ -82,12 +82,6 @@ pub proof fn uncovered_is_free(all: [Assignment], away: Leave, slot: LeaveDay) {
     covers.uncovered(all, away, slot.day) <= slot.on_leave(all) - slot.covered(all)
   }
 
-  sum_le(
-    all,
-    held => slot.cover_by(held),
-    held => if held.covers == slot.leave { held.time_on(slot.day) } else { 0 },
-  )
-  prove every held in all { slot.leave_from(held) <= slot.on_leave(all) }
   prove every held in all {
     if held.leaves.has(away) {
       away.time_on(slot.day) <= leave.time_of(held.leaves, away.id, slot.day)
