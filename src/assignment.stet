@@ -160,6 +160,8 @@ pub fn difference(these: [Assignment], those: [Assignment]) -> List<Assignment> 
 fn missing_from(all: [Assignment], candidates: [Assignment]) -> List<Assignment> {
   claim result == candidates.filter(held => not all.has(held))
 
+  if candidates.is_empty() { return [] }
+
   ids = Set.of(candidates.map(held => held.id))
   prove every held in candidates { ids.has(held.id) }
   var places = Map<Text, Size>()
