@@ -1,6 +1,6 @@
 # School staffing allotments
 
-An HTTP service for one school district. It turns enrollment into each school's allowance of staff positions, and checks hires, split assignments, conversions and midyear vacancies against it. After the fall head count, it shows gains, protected losses and how many more students would earn another post. NOTES.md has the finer rules.
+An HTTP service for one school district. It turns enrollment into each school's allowance of staff positions, and checks hires, split assignments, conversions, leaves and midyear vacancies against it. After the fall head count, it shows gains, protected losses and how many more students would earn another post. NOTES.md has the finer rules.
 
 ## Running it
 
@@ -27,6 +27,14 @@ api PUT /employees/e17 '{"name":"Fay Ng"}'
 api POST /employees/e17/assignments '{"year":"2027","parts":[{"school":"oak","role":"teacher","fte":0.6},
   {"school":"oak","role":"reading-coach","fund":"title-1","fte":0.4}]}'
 api POST $OAK/conversions '{"direction":"to_aide","role":"aide","posts":1}'
+
+# Tom's post is held while he's on leave, and Sue covers it without taking another.
+new_id() { sed 's/.*"id":"\([^"]*\)".*/\1/'; }
+api PUT /employees/t1 '{"name":"Tom Ek"}'
+api PUT /employees/s1 '{"name":"Sue Oda"}'
+HELD=$(api POST /employees/t1/assignments '{"year":"2027","parts":[{"school":"oak","role":"teacher","fte":1}]}' | new_id)
+LEAVE=$(api POST /employees/t1/assignments/$HELD/leaves '{"first_day":"2028-01-10","last_day":"2028-03-31"}' | new_id)
+api POST /employees/s1/assignments '{"year":"2027","parts":[{"school":"oak","role":"teacher","fte":1,"covers":"'$LEAVE'"}]}'
 
 # The fall count earns only 7 posts, so Oak is cut by 1 and 2 are protected.
 api POST $OAK/recounts '{"first_day":"2027-10-01","students":{"k-2":78,"3-5":70}}'
@@ -60,25 +68,41 @@ An account is a `principal`, `office` staff or an `admin`, and each may do all t
 | `PUT …`, `DELETE …` | office | Gives a school its allotment, from the projected `students` by band, or withdraws it |
 | `PUT …/grants/:fund` | office | `fte`, the school's positions from that fund |
 | `GET …` | principal | The school's counts and grants |
-| `POST /employees/:employee/assignments` | principal | `year` and `parts`, each with `school`, `role`, `fte`, `fund?`, `first_day?` and `last_day?`. All are saved, or none |
-| `POST /employees/:employee/assignments/:id/end` | principal | `last_day`. The post is vacant from the next day |
-| `DELETE /employees/:employee/assignments/:id` | principal | Cancels an assignment |
-| `GET /employees/:employee/assignments`, `GET …/assignments` | principal | An employee's or a school's assignments |
+| `POST /employees/:employee/assignments` | principal | `year` and `parts`, each with `school`, `role`, `fte`, `fund?`, `first_day?`, `last_day?` and `covers?`. All are saved, or none |
+| `POST /employees/:employee/assignments/:id/end` | principal | `last_day`. The post is vacant from the next day, and its leaves and their covers end too |
+| `DELETE /employees/:employee/assignments/:id` | principal | Cancels an assignment, with its leaves and their covers |
+| `POST /employees/:employee/assignments/:id/leaves` | principal | `first_day?`, `last_day?` and `fte?`, which default to the assignment's. Returns the leave, with its `id` |
+| `POST /employees/:employee/assignments/:id/leaves/:leave/end` | principal | `last_day`. Covers that ran past it end on it, and later ones are removed |
+| `DELETE /employees/:employee/assignments/:id/leaves/:leave` | principal | Cancels a leave and its covers |
+| `GET /employees/:employee/assignments`, `GET …/assignments` | principal | An employee's or a school's assignments, each with its `leaves` in date order, and for a cover the leave that it `covers` |
 | `POST …/conversions` | principal | `direction` (`to_aide` or `to_teaching`), `role`, `posts` of teaching time, `first_day?` and `last_day?` |
-| `GET …/balance` | principal | What's `allowed`, `assigned`, `vacant` and `over` through the year, for teaching, each aide role and each fund |
+| `GET …/balance` | principal | What's `allowed`, `assigned`, `vacant`, `over`, `on_leave` and `uncovered` through the year, for teaching, each aide role and each fund |
 | `POST …/recounts`, `POST …/recounts/preview` | office | `first_day` and `students`. Returns the head-count report. A preview saves nothing |
 | `DELETE …/recounts/:number` | office | Withdraws the latest recount, by its place in `counts`, where the first recount is 1. Returns the head-count report. Gets 409 `not_latest` for an earlier one, and `recount_in_use` if the other counts never gave the posts that are in use |
 | `GET …/head-count`, `GET /years/:year/head-counts` | principal | `gain` and `cut` against the projection, `protected` posts, and `students_for_next_post`, both in all and by band |
 
 Dates include both ends, and default to the year's. Amounts have two decimal places. The district's lists take `?limit=` and `?from=`, and return `items` and the `next` page's `from`. A write that repeats an `Idempotency-Key` header is done once. A change that doesn't fit gets 409, as in `{"error":"over_full_time","message":"the employee has only 0.40 free on 2027-12-17"}`.
 
+### Leave and cover
+
+During a leave, the post is held: the assignment still counts in full toward the school's allowance and the employee's full time. A leave has to be within its assignment's dates (`bad_dates`) and time (`over_assignment`), and share no date with another (`leave_overlaps`). An assignment has at most 50 (`too_many`), and a cover has none (`is_cover`).
+
+A part whose `covers` is a leave's id makes a cover, whose dates default to the leave's. It uses the held post, so `assigned` leaves it out, and even a school that's full or over can hire it. It counts toward the substitute's full time and both yearly limits. It's refused for the first of these that applies:
+
+1. 404, if the part's school has no such leave that year.
+2. 400 `bad_dates`, if its dates are reversed or outside the leave's.
+3. 409 `wrong_cover`, if its role or fund isn't the held assignment's, or the leave is the substitute's own.
+4. 409 `over_leave`, if the leave's covers would add up to more than the leave on any date.
+5. 409 `over_full_time`.
+
 ## What's proved, checked and tested
 
 The proofs assume that the store's library works as it says, and that signing in finds the right account and rank.
 
 **Proved of every route,** including any that's added later (src/safeguards.stet, and the claims on `Schedule` and `Allowance`)
-- No employee's assignments add up to more than full time on any date, across all schools and years.
-- No hire, conversion or grant takes a school over its allowance on any date, or further over. Only a recount or its withdrawal can, and no aide is hired on a date when it has. This counts every employee's assignments, by definitions that the routes don't use (src/within_allowance.stet).
+- No employee's assignments add up to more than full time on any date, across all schools and years. That counts held posts and covers.
+- On every date, a leave's covers add up to no more than the leave, so none outlasts it. A cover has the held assignment's year, school, role and fund (src/within_leave.stet). This relies on the store's never giving two leaves the same id.
+- No hire, conversion or grant takes a school over its allowance on any date, or further over. Only a recount or its withdrawal can, and no aide is hired on a date when it has. This counts every employee's assignments but covers, and held posts in full, by definitions that the routes don't use (src/within_allowance.stet).
 - A restricted fund only pays for the roles that it lists for that year, whether it's an assignment or the fund that changes.
 - A recount lowers no date's posts by more than the year's protected limit, and neither do several together. That's also so among the counts that remain after a withdrawal.
 - When a recount is withdrawn, the teachers paid from the school's teaching posts and its converted time add up, on every date, to no more than the most posts that a remaining count gave.
@@ -86,30 +110,35 @@ The proofs assume that the store's library works as it says, and that signing in
 - No two years share a date.
 - A principal changes only their own schools' assignments and conversions, and no allowance, grant, fund, year or school.
 
-Each change is also checked against these rules as it's saved, apart from full time, the size of a cut and the years' dates, and isn't saved if it fails. That a school is never removed is only checked in that way.
+Each change is also checked against these rules as it's saved, apart from full time, the size of a cut and the years' dates, and isn't saved if it fails. That a school is never removed is only checked in that way. Whenever an assignment is made, changed or loaded, its leaves are checked to be within its dates and time, and to share no date. From that, it's proved that they never add up to more than the assignment.
 
 **Proved of the functions that the routes call**
 - A school's assignments for a year are all found, once each, and no other school's or year's are.
-- A school has room for a hire exactly when that much of its funding is vacant on each date, and, for aide time, its teaching posts aren't over. An employee has room exactly when it keeps them within full time.
-- Ending an assignment frees just its time, from the next day. Canceling one frees all of its time. Neither changes another assignment.
+- A school has room for an ordinary hire exactly when that much of its funding is vacant on each date, and, for aide time, its teaching posts aren't over. An employee has room exactly when it keeps them within full time.
+- Ending an assignment frees just its time, from the next day. Canceling one frees all of its time. Neither changes another assignment, apart from its leaves' covers.
+- A leave is accepted exactly when it meets the conditions above, and has the dates and time that were sent, or else the assignment's. Changing an assignment's leaves changes nothing else about it, so no post is created or given up.
+- A leave has room for a cover exactly when that much of it is uncovered on each date. Otherwise, the date that's found is the first with too little, along with what's free on it.
+- Ending leaves' covers shortens those that ran past the last day, and removes those that would start after it, or all of them for a cancellation. It changes no other assignment, and nothing that's `assigned`.
 - A conversion moves exactly the teaching time that it's given, on just its dates, in either direction. It's refused exactly when that time isn't vacant, or, going back, wasn't converted or pays an aide.
 - Whatever has been converted, a school's teaching time and its converted time add up to its allowance, and its aide time is at most the converted time at the year's ratio.
 - A count earns the fewest classes that seat each band at the year's class size, or the minimum. A school holds exactly that, unless the limit protects more. A recount adds the students and the date that it's given.
 - A withdrawal removes just the recount that it names, which is the latest, and leaves the conversions and grants as they were. The date that's found to be in use is the first on which the remaining counts fall short.
 - In a head-count report, `gain` or `cut` is the difference between the posts held and those projected, and `protected` is the posts held beyond those earned.
 - `students_for_next_post` would raise the allowance, and no fewer students would. That's so for each band, and for the count's bands together. It ignores a band's limit of 100,000 students.
-- A balance has a list for teaching, for each aide role and for each grant. Each covers just the year's dates, with the right `allowed`, `assigned`, `vacant` and `over` for each date.
+- A balance has a list for teaching, for each aide role and for each grant. Each covers just the year's dates, with the right `allowed`, `assigned`, `vacant`, `over`, `on_leave` and `uncovered` for each date.
 - When a principal reads an allotment, a balance, a head count, or a school's or an employee's assignments, neither the reply nor a refusal depends on another school's allotment or assignments (src/privacy.stet).
 - The permission that can remove an admin goes only to an admin whose account has the name in the settings, and never for their own account. That the library refuses the removal without it is only tested.
 
 **Only tested**
 - Reading requests, passing the right caller, rows and values to those functions, and saving and sending their answers.
-- That a valid request is accepted. Hires, endings, cancellations, conversions, recounts, withdrawals and balances are compared with a plain model.
+- That a valid request is accepted. Hires, leaves, covers, endings, cancellations, conversions, recounts, withdrawals and balances are compared with a plain model.
+- That nobody covers their own leave, which reason a refused leave or cover is given, and that a leave is ended on the day that was sent.
 - The yearly limits on a school's and an employee's assignments, and which of them a refusal names.
-- That data from before the employee's limit was yearly still opens, and can be changed (test/upgrade.py).
+- That data from before the employee's limit was yearly still opens, and can be changed and given leaves and covers (test/upgrade.py).
 - That with two years at once, no change to one shows in the other (src/two_years.tests).
 - That a principal's lists, and the replies to their writes, don't depend on other schools, beyond what NOTES.md says a refused hire tells (src/privacy.tests). A reply's timing isn't hidden, and can show roughly how many assignments an employee has elsewhere.
-- Accounts, races, and crashes and disk faults during a hire.
+- Accounts, races, and crashes and disk faults during a hire or the ending of a leave.
 - One school at all of its limits at once (test/largest.py), where the slowest request takes about 0.1 s.
 - That hires, balances and funds stay quick with 600,000 assignments from an earlier year (slow/history.py, which the gate doesn't run). A school's requests still take 15 to 60 ms for each million assignments that its staff have ever held.
 - That for an employee with 30 earlier years of 1,000 assignments, a hire or an ending takes about 0.1 s, and their school's balance about 0.01 s (also slow/history.py). A change saves the employee's whole history, so its time grows in step with that. By estimate, the store's 64 MiB for a change would be reached after some 300 such years.
+- That a hire takes about 0.3 s at a school whose 5,000 assignments nearly all have 50 leaves, and that removing 4,999 substitutes' covers takes about 0.03 s (slow/leaves.py, which the gate doesn't run either). Ending or canceling a leave saves the whole history of each substitute whose cover changes, which takes about 0.25 s for 180 with 1,000 assignments each. By hand, 600 of those took 0.6 s. The store allows a change about a second and 64 MiB, so it would refuse a much larger one whole, and some of the covers would have to be canceled first.
