@@ -2,7 +2,7 @@
 
 ## Open questions
 
-None.
+- What should extending a leave do when a substitute isn't free on the added dates? The ticket has every cover that ran to the old last day run to the new one, but that would break rule 1. So the whole extension gets 409 `over_full_time`, and changes nothing. It could instead extend the leave and leave that cover behind, but then the principal might not notice that the class has nobody.
 
 ## What must always hold
 
@@ -16,6 +16,7 @@ None.
 8. Only the admin whom the settings name can remove an admin.
 9. On every date, a leave's covers add up to no more than the leave, and the leave is no more than its assignment. No cover outlasts its leave, and no leave its assignment.
 10. Leave and cover never create a position or give one up, and a cover always has the held assignment's school, role and fund.
+11. Extending a leave never changes a school's `allowed`, `assigned`, `vacant` or `over`.
 
 ## Other rules
 
@@ -24,7 +25,7 @@ None.
 - Aide time is rounded down to a hundredth, from the day's total of converted time.
 - The protected limit is for the year, in whole posts. It's measured from the most posts that any of the school's counts gave, even one of the same date.
 - A cut removes nobody. The school shows as over its allowance, and can't hire from its teaching posts on those dates until it's back within it.
-- A school that's over its teaching allowance on a date can't fill aide time on that date either, though its balance shows unfilled aide time as vacant. It can still end assignments, convert back, use restricted funds, and add leaves and covers.
+- A school that's over its teaching allowance on a date can't fill aide time on that date either, though its balance shows unfilled aide time as vacant. It can still end assignments, convert back, use restricted funds, add leaves and covers, and extend them.
 - A recount applies from its `first_day`, which can't be before the last recount's. It has to name each band that the last count did.
 - Only the latest recount can be withdrawn, and then it's as if it had never been entered. A withdrawal isn't a recount, so it may take back more than the protected limit. It changes no assignment, conversion or grant, so the school may show as over.
 - A withdrawal is refused if, on any date, the teachers paid from the school's teaching posts and its converted time add up to more than the most posts that any remaining count gave. The projection is one of those counts.
@@ -34,9 +35,11 @@ None.
 - A grant can't be lowered below what's assigned from it.
 - A new leave is refused for the first of these that applies: `is_cover`, `bad_dates`, `over_assignment`, `leave_overlaps`, `too_many`. An `fte` above 1 gets `over_assignment` too. Only the leaves that an assignment still has count toward its 50.
 - A cover has to give its `fte`, as any part does. A yearly limit refuses it with `too_many` after its leave and dates are checked, and before `wrong_cover`.
+- An extension takes along every cover whose last day is the leave's, whether it was hired to that day or later ended on it. It doesn't bring back a cover that was removed when the leave was shortened.
+- An extension makes no leave or assignment, so no limit on their number stops it.
 - In a split hire, every part's leave and dates are checked before any part gets a 409.
-- Today's date plays no part, so past dates can be entered, ended and canceled like any others.
-- Any principal can list the district's employees and hire any of them. They see only their own schools' assignments, though a refused hire says how much of the employee's time is free, or that they have reached the year's 1,000 assignments.
+- Today's date plays no part, so past dates can be entered, extended, ended and canceled like any others.
+- Any principal can list the district's employees and hire any of them. They see only their own schools' assignments, though a refused hire says how much of the employee's time is free, or that they have reached the year's 1,000 assignments. A refused extension likewise says how much of a substitute's time is free.
 - An employee's list has every year's assignments, in the order in which they were made. Their earlier years mustn't make this year's work slow.
 - Schools, employees, years and funds are never deleted. Their codes, and those of roles and bands, are 1 to 40 lower-case letters, digits, `-` or `_`.
 - There's no password reset. The admin removes the account and invites the person again, and the office lists them at their schools again.
