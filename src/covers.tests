@@ -1,13 +1,11 @@
 import tasks
-import server/scenarios { Reply }
+import server/scenarios
 import ./district {
   District, add_leave, cover, covering, dates, elm, figures, first_assignment, hire, oak, part,
-  winter, with_full_oak,
+  refusal, winter, with_full_oak,
 }
 
 with scenarios
-
-fn refusal(reply: Reply) -> Text { "{reply.status()} {reply.text_at("error")}" }
 
 test "a full school covers a leave, which takes the substitute's time" {
   with_full_oak((District { pat, eli, .. }) => {

@@ -104,7 +104,7 @@ pub fn with_full_oak(scene: fn(District)) {
       expect people.office.put(school, `{"students":{"lower":110,"upper":95}}`).status() == 200
     }
 
-    for code in ["s1", "s2", "c1", "h1"] {
+    for code in ["s1", "s2", "s3", "c1", "h1"] {
       _ = people.office.put("/employees/{code}", `{"name":"Sam"}`)
     }
 
@@ -143,3 +143,28 @@ pub fn figures(client: TestClient, names: [Str], pool: Str = "teaching") -> List
     (days + names.map(name => balance.json_at("{pool}.{at}.{name}"))).join(" ")
   })
 }
+
+// t1 is away for the winter. s1 covers until February 29, and s2 from March 1. The scene is given
+// the leave's path.
+pub fn with_two_covers(scene: fn(District, Str)) {
+  with_full_oak(people => {
+    away = add_leave(people.pat, "t1")
+    expect hire(people.pat, "s1", [cover(away, "1", `,"last_day":"2028-02-29"`)]).status() == 201
+    expect hire(people.pat, "s2", [cover(away, "1", `,"first_day":"2028-03-01"`)]).status() == 201
+    scene(people, "{first_assignment(people.pat, "t1")}/leaves/{away}")
+  })
+}
+
+pub fn end(client: TestClient, path: Str, last_day: Str) -> Reply {
+  client.post("{path}/end", "\{\"last_day\":\"{last_day}\"}")
+}
+
+pub fn last_days(client: TestClient, employee: Str) -> List<Text> {
+  listed = client.get("/employees/{employee}/assignments")
+  List.filled_by(
+    listed.int_at("assignments.size"),
+    at => listed.text_at("assignments.{at}.last_day"),
+  )
+}
+
+pub fn refusal(reply: Reply) -> Text { "{reply.status()} {reply.text_at("error")}" }

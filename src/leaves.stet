@@ -10,12 +10,14 @@ import ./covers { Ending }
 import ./hiring { EndForm, find_assignment, reply_for_leave }
 import ./leave { Leave, Leaves, max_leaves, time_of }
 import ./names { Code }
-import ./period { Day }
+import ./period { Day, Period }
+import ./refusals
 import ./state { LeaveDay, database, revising_narrows, totals_follow_row }
 
 pub fn add_routes(edit router: http.Router<Text>) {
   router.write("POST /employees/:employee/assignments/:id/leaves", add)
   router.write("POST /employees/:employee/assignments/:id/leaves/:leave/end", end)
+  router.write("POST /employees/:employee/assignments/:id/leaves/:leave/extend", extend)
   router.write("DELETE /employees/:employee/assignments/:id/leaves/:leave", cancel)
 }
 
@@ -94,10 +96,7 @@ fn with_leave(leaves: Leaves, new: Leave) -> Leaves {
     }
   }
 
-  if leaves.any(other => other.period.overlaps(new.period)) {
-    fail error.conflict("the assignment has another leave on those dates", code: "leave_overlaps")
-  }
-
+  if leaves.any(other => other.period.overlaps(new.period)) { fail refusals.leave_overlaps() }
   if leaves.size >= max_leaves {
     fail error.conflict("an assignment has at most {max_leaves} leaves", code: "too_many")
   }
@@ -130,6 +129,59 @@ fn end(
     state.save_ending(employee, row, Ending.of_leave(held, leave, last))
     http.json_of(200, reply_for_leave(leaves[place]))
   })
+}
+
+// The employee is away until `last_day`, which is later than planned.
+fn extend(
+  caller: SignedIn<Text>,
+  request: Request,
+  employee: Code,
+  id: Str,
+  leave: Str,
+  form: EndForm,
+) -> Response {
+  database.write(request, caller, (state, tx) => {
+    var row = state.employee(employee)
+    at = find_assignment(state, access.writer_for(tx), row.schedule, id)
+    held = row.schedule.assignments[at]
+    place = find_leave(held, leave)
+    leaves = with_extended(held, place, form.last_day.day_number())
+
+    row.schedule.set_leaves(at, leaves)
+    state.employees.put(employee, row)
+    http.json_of(200, reply_for_leave(leaves[place]))
+  })
+}
+
+// The assignment's leaves, once the one at `place` runs to `last`.
+fn with_extended(held: Assignment, place: Size, last: Day) -> Leaves {
+  require place < held.leaves.size
+  spec was = held.leaves[place]
+  claim succeeds
+    == (was.period.last <= last <= held.period.last and every other in held.leaves {
+      other.period.last <= was.period.last or last < other.period.first
+    })
+
+  claim if succeeds {
+    result == held.leaves.with_item_at(place, Leave {
+      ..was,
+      period: Period { first: was.period.first, last },
+    })
+  }
+
+  error.check(
+    held.leaves[place].period.last <= last <= held.period.last,
+    "the last day can't be before the leave's or after the assignment's",
+    code: "bad_dates",
+  )
+
+  if held.leaves.get(place + 1) is some(next) and next.period.first <= last {
+    fail refusals.leave_overlaps()
+  }
+
+  var leaves = held.leaves
+  leaves[place].period.last = last
+  leaves
 }
 
 fn cancel(

@@ -77,6 +77,7 @@ fn set_up_school(name: Str) -> Customer {
   away = district.add_leave(principal, employee, `,"fte":0.1`)
   _ = admin.put("/employees/{employee}-sub", `{"name":"Sam"}`)
   _ = hire(principal, "{employee}-sub", [part(name, "teacher", "0.01", district.covering(away))])
+  _ = principal.post("{held}/leaves/{away}/extend", `{"last_day":"2028-04-28"}`)
   _ = principal.post("{held}/leaves/{away}/end", `{"last_day":"2028-01-14"}`)
   _ = principal.post("{held}/end", `{"last_day":"2028-01-14"}`)
   recount = district.recount_form("2027-10-01", 0).replace(`"lower"`, "\"{name}-band\":0,\"lower\"")

@@ -37,6 +37,7 @@ const skipped_writes = [
 // the first test sends them itself, for both Elm's leave and Oak's.
 const sent_by_hand = [
   "POST /employees/:employee/assignments/:id/leaves/:leave/end",
+  "POST /employees/:employee/assignments/:id/leaves/:leave/extend",
   "DELETE /employees/:employee/assignments/:id/leaves/:leave",
 ]
 
@@ -82,6 +83,9 @@ fn staff_elm(eli: TestClient) {
   expect hire(eli, "e3", [substitute]).status() == 201
   expect hire(eli, "e3", [substitute]).text_at("error") == "over_leave"
   expect eli.post("{path}/leaves/{away}/end", `{"last_day":"2028-01-11"}`).status() == 200
+  extend = "{path}/leaves/{away}/extend"
+  expect eli.post(extend, `{"last_day":"2028-01-10"}`).text_at("error") == "bad_dates"
+  expect eli.post(extend, `{"last_day":"2028-01-20"}`).status() == 200
   expect eli.delete("{path}/leaves/{away}").status() == 204
   expect eli.post("{path}/end", `{"last_day":"2028-02-01"}`).status() == 200
   expect eli.delete(path).status() == 204
@@ -113,6 +117,7 @@ test "a principal's replies don't depend on other schools, or on whether they ex
     away = hired.text_at("assignments.0.leaves.0.id")
     expect eli.post("{hidden}/leaves", `{}`).status() == 404
     expect eli.post("{hidden}/leaves/{away}/end", `{"last_day":"2028-01-11"}`).status() == 404
+    expect eli.post("{hidden}/leaves/{away}/extend", `{"last_day":"2028-01-14"}`).status() == 404
     expect eli.delete("{hidden}/leaves/{away}").status() == 404
     for school in ["oak", "elm"] {
       expect hire(eli, "e3", [part(school, "teacher", "0.1", covering(away))]).status() == 404

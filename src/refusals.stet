@@ -24,6 +24,10 @@ pub fn over_leave(shortfall: Shortfall) -> error.Error {
   error.conflict("the leave has only {shortfall.free} free on {date}", code: "over_leave")
 }
 
+pub fn leave_overlaps() -> error.Error {
+  error.conflict("the assignment has another leave on those dates", code: "leave_overlaps")
+}
+
 pub fn not_returnable(shortfall: Shortfall) -> error.Error {
   date = in_words(shortfall.day)
   error.conflict("only {shortfall.free} can be converted back on {date}", code: "not_returnable")

@@ -1,34 +1,12 @@
 // Coming back from a leave, or leaving for good.
 import tasks
-import server/scenarios { Reply, TestClient }
+import server/scenarios
 import ./district {
-  District, add_leave, cover, figures, first_assignment, hire, oak, part, with_full_oak,
+  District, add_leave, cover, end, figures, first_assignment, hire, last_days, oak, part,
+  with_full_oak, with_two_covers,
 }
 
 with scenarios
-
-// t1 is away for the winter. s1 covers until February 29, and s2 from March 1. The scene is given
-// the leave's path.
-fn with_two_covers(scene: fn(District, Str)) {
-  with_full_oak(people => {
-    away = add_leave(people.pat, "t1")
-    expect hire(people.pat, "s1", [cover(away, "1", `,"last_day":"2028-02-29"`)]).status() == 201
-    expect hire(people.pat, "s2", [cover(away, "1", `,"first_day":"2028-03-01"`)]).status() == 201
-    scene(people, "{first_assignment(people.pat, "t1")}/leaves/{away}")
-  })
-}
-
-fn end(client: TestClient, path: Str, last_day: Str) -> Reply {
-  client.post("{path}/end", "\{\"last_day\":\"{last_day}\"}")
-}
-
-fn last_days(client: TestClient, employee: Str) -> List<Text> {
-  listed = client.get("/employees/{employee}/assignments")
-  List.filled_by(
-    listed.int_at("assignments.size"),
-    at => listed.text_at("assignments.{at}.last_day"),
-  )
-}
 
 test "ending or canceling a leave does the same to its covers, and frees the substitutes" {
   with_two_covers((District { office, pat, eli }, away) => {
