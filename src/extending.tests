@@ -1,8 +1,8 @@
 // Leaves that run longer than planned.
-import server/scenarios { Reply, TestClient }
+import server/scenarios { Reply, TestClient, kill, start }
 import ./district {
-  District, add_leave, cover, dates, figures, first_assignment, hire, leave_form, oak, refusal,
-  with_full_oak,
+  District, add_leave, cover, dates, end, figures, first_assignment, hire, last_days, leave_form,
+  oak, part, refusal, with_full_oak, with_two_covers,
 }
 
 with scenarios
@@ -55,5 +55,111 @@ test "a leave is extended by its own school, within its assignment and up to the
     expect extended.status() == 200 and extended.text_at("last_day") == "2028-04-30"
     expect pat.get("/employees/t1/assignments").json_at("assignments.0.leaves")
       == "[{extended.body},{may.body}]"
+    expect last_days(pat, "s1") == ["2028-04-30"]
+  })
+}
+
+test "a cover is extended with its leave, and both outlast a restart" {
+  with_full_oak((District { pat, .. }) => {
+    away = add_leave(pat, "t1")
+    hired = hire(pat, "s1", [cover(away, "1")])
+    extended = extend(pat, path_of(pat, away), "2028-04-28")
+    expect extended.status() == 200
+    expect extended.body == "\{\"id\":\"{away}\",\"fte\":1.00{dates("2028-01-10", "2028-04-28")}}"
+    if each(false, true) {
+      kill()
+      start([])
+    }
+
+    expect pat.get("/employees/t1/assignments").json_at("assignments.0.leaves")
+      == "[{extended.body}]"
+    expect pat.get("/employees/s1/assignments").body
+      == hired.body.replace("2028-03-31", "2028-04-28")
+    expect figures(pat, ["assigned", "on_leave", "uncovered"]) == [
+      "2027-08-16 2028-01-09 10.00 0.00 0.00",
+      "2028-01-10 2028-04-28 10.00 1.00 0.00",
+      "2028-04-29 2028-06-09 10.00 0.00 0.00",
+    ]
+  })
+}
+
+test "a cover that ended before the leave did stays as it is" {
+  with_full_oak((District { pat, .. }) => {
+    away = add_leave(pat, "t1")
+    _ = hire(pat, "s1", [cover(away, "1", `,"last_day":"2028-02-29"`)])
+    _ = hire(pat, "s2", [cover(away, "0.6", `,"first_day":"2028-03-01"`)])
+    _ = hire(pat, "s3", [cover(away, "0.4", dates("2028-03-01", "2028-03-30"))])
+    expect extend(pat, path_of(pat, away), "2028-04-28").status() == 200
+    expect ["s1", "s2", "s3"].flat_map(code => last_days(pat, code))
+      == ["2028-02-29", "2028-04-28", "2028-03-30"]
+    expect figures(pat, ["uncovered"]).filter(shown => not shown.ends_with(" 0.00"))
+      == ["2028-03-31 2028-04-28 0.40"]
+  })
+}
+
+test "a school that's over its allowance extends a leave, and is no further over" {
+  with_full_oak((District { office, pat, .. }) => {
+    fall_count = `{"first_day":"2027-10-01","students":{"lower":78,"upper":70}}`
+    expect office.post("{oak}/recounts", fall_count).status() == 201
+    away = add_leave(pat, "t1")
+    for code in ["s1", "s2"] { _ = hire(pat, code, [cover(away, "0.5")]) }
+
+    expect extend(pat, path_of(pat, away), "2028-04-28").status() == 200
+    for code in ["s1", "s2"] { expect last_days(pat, code) == ["2028-04-28"] }
+    expect figures(pat, ["allowed", "assigned", "vacant", "over", "uncovered"]) == [
+      "2027-08-16 2027-09-30 10.00 10.00 0.00 0.00 0.00",
+      "2027-10-01 2028-01-09 9.00 10.00 0.00 1.00 0.00",
+      "2028-01-10 2028-04-28 9.00 10.00 0.00 1.00 0.00",
+      "2028-04-29 2028-06-09 9.00 10.00 0.00 1.00 0.00",
+    ]
+  })
+}
+
+test "a shortened leave is extended with the cover that it kept, and ends with its assignment" {
+  with_two_covers((District { pat, .. }, away) => {
+    expect end(pat, away, "2028-02-15").status() == 200
+    expect extend(pat, away, "2028-03-31").status() == 200
+    expect last_days(pat, "s1") == ["2028-03-31"] and last_days(pat, "s2").is_empty()
+
+    ended = end(pat, first_assignment(pat, "t1"), "2028-03-10")
+    expect ended.text_at("leaves.0.last_day") == "2028-03-10"
+    expect last_days(pat, "s1") == ["2028-03-10"]
+    expect refusal(extend(pat, away, "2028-03-11")) == "400 bad_dates"
+  })
+}
+
+test "a substitute's other assignments stay as they are, though they end on the same day" {
+  with_full_oak((District { office, .. }) => {
+    (away, other) = (add_leave(office, "t1"), add_leave(office, "t2"))
+    at_elm = part("elm", "teacher", "0.2", district.winter)
+    _ = hire(office, "s1", [cover(away, "0.3"), cover(other, "0.3"), at_elm, cover(away, "0.2")])
+    expect extend(office, path_of(office, away), "2028-04-01").status() == 200
+    expect last_days(office, "s1") == ["2028-04-01", "2028-03-31", "2028-03-31", "2028-04-01"]
+  })
+}
+
+test "an extension that would take a substitute over full time is refused whole" {
+  with_full_oak((District { office, pat, eli }) => {
+    away = add_leave(pat, "t1")
+    path = path_of(pat, away)
+    _ = pat.post("{first_assignment(pat, "t1")}/leaves", `{"first_day":"2028-05-01"}`)
+    _ = hire(pat, "s1", [cover(away, "0.4")])
+
+    // Either of s2's covers would fit by itself, and both do until April 16.
+    _ = hire(pat, "s2", [cover(away, "0.3"), cover(away, "0.3")])
+    _ = hire(eli, "s2", [part("elm", "teacher", "0.4", `,"first_day":"2028-04-01"`)])
+    _ = hire(eli, "s2", [part("elm", "teacher", "0.01", dates("2028-04-17", "2028-04-17"))])
+    before = office.get("{oak}/assignments").body
+    for last in ["2028-04-17", "2028-04-28"] {
+      refused = extend(pat, path, last)
+      expect refusal(refused) == "409 over_full_time"
+      expect refused.text_at("message") == "a substitute has only 0.59 free on 2028-04-17"
+    }
+
+    expect refusal(extend(pat, path, "2028-05-01")) == "409 leave_overlaps"
+    expect office.get("{oak}/assignments").body == before
+
+    expect extend(pat, path, "2028-04-16").status() == 200
+    expect last_days(pat, "s2") == ["2028-04-16", "2028-04-16"]
   })
 }

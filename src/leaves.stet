@@ -7,6 +7,7 @@ import server/verbs { Verbs }
 import ./access
 import ./assignment { Assignment, Fte }
 import ./covers { Ending }
+import ./extension { Extension }
 import ./hiring { EndForm, find_assignment, reply_for_leave }
 import ./leave { Leave, Leaves, max_leaves, time_of }
 import ./names { Code }
@@ -145,10 +146,14 @@ fn extend(
     at = find_assignment(state, access.writer_for(tx), row.schedule, id)
     held = row.schedule.assignments[at]
     place = find_leave(held, leave)
-    leaves = with_extended(held, place, form.last_day.day_number())
+    (away, last) = (held.leaves[place], form.last_day.day_number())
+    leaves = with_extended(held, place, last)
+    if last > away.period.last {
+      row.schedule.set_leaves(at, leaves)
+      state.employees.put(employee, row)
+      state.extend_covers(Extension.of(held, away, last))
+    }
 
-    row.schedule.set_leaves(at, leaves)
-    state.employees.put(employee, row)
     http.json_of(200, reply_for_leave(leaves[place]))
   })
 }

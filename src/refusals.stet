@@ -8,6 +8,11 @@ pub fn over_full_time(shortfall: Shortfall) -> error.Error {
   error.conflict("the employee has only {shortfall.free} free on {date}", code: "over_full_time")
 }
 
+pub fn substitute_over_full_time(shortfall: Shortfall) -> error.Error {
+  date = in_words(shortfall.day)
+  error.conflict("a substitute has only {shortfall.free} free on {date}", code: "over_full_time")
+}
+
 pub fn over_allowance(shortfall: Shortfall) -> error.Error {
   date = in_words(shortfall.day)
   reason: Sentence = if shortfall.free < 0 {

@@ -2,6 +2,7 @@
 import server/store
 import ./assignment { Assignment, Fte, Share, Shortfall, daily_loads, load_on }
 import ./covers { Ending }
+import ./extension { Extension }
 import ./leave { Leaves }
 import ./names { Code }
 import ./period { Day, Period }
@@ -68,6 +69,17 @@ spec fn time_in(spans: [Span], day: Day) -> Int { spans.sum(span => span.time_on
 
 pub fn Schedule.count_in(self, year: Code) -> Int { @assignments.count(held => held.year == year) }
 
+// Returns the first of the dates on which the employee has less than `wanted` free.
+fn Schedule.shortfall(self, dates: Period, wanted: Fte) -> Shortfall? {
+  loads = daily_loads(@assignments, dates)
+  for day in dates.first..=dates.last {
+    free = full_time - loads[day - dates.first]
+    if wanted > free { return Shortfall { day, free } }
+  }
+
+  none
+}
+
 // Adds the assignment, unless it would take the employee over full time.
 pub fn Schedule.add(edit self, take new: Assignment) -> Shortfall? {
   require @count_in(new.year) < max_yearly_assignments
@@ -77,11 +89,7 @@ pub fn Schedule.add(edit self, take new: Assignment) -> Shortfall? {
 
   claim @assignments == if result is none { old @assignments + [old new] } else { old @assignments }
 
-  loads = daily_loads(@assignments, new.period)
-  for day in new.period.first..=new.period.last {
-    free = full_time - loads[day - new.period.first]
-    if new.fte > free { return Shortfall { day, free } }
-  }
+  if @shortfall(new.period, new.fte) is some(short) { return short }
 
   // Without this step, the claim on Schedule takes a long search.
   prove every day in new.period.first..=new.period.last {
@@ -140,4 +148,16 @@ pub fn Schedule.end_covers(edit self, ending: Ending) {
   for edit held in @assignments {
     if ending.reaches(held) { held.period.last = last }
   }
+}
+
+// Lengthens the covers that the extension reaches, unless together they would take the employee
+// over full time.
+pub fn Schedule.extend_covers(edit self, extension: Extension) -> Shortfall? {
+  if @shortfall(extension.added, extension.time_in(@assignments)) is some(short) { return short }
+
+  for edit held in @assignments {
+    if extension.reaches(held) { held.period.last = extension.added.last }
+  }
+
+  none
 }

@@ -1,5 +1,5 @@
 // The stored data. safeguards.stet has the rules that every change to it has to pass.
-part ending_covers, rosters, safeguards, within_allowance, within_leave
+part ending_covers, extending_covers, rosters, safeguards, within_allowance, within_leave
 
 import error
 import server/saved_state { Tx }
@@ -10,10 +10,12 @@ import ./allowance { Allowance }
 import ./assignment { Assignment, Pool, load_on }
 import ./conversions { Conversions }
 import ./covers { Ending }
+import ./extension { Extension }
 import ./leave { Leave }
 import ./names { Code, Name }
 import ./period { Day }
 import ./policy { Policy }
+import ./refusals
 import ./schedule { Schedule }
 import ./staffing { Staffing }
 
