@@ -1,4 +1,5 @@
 // Leaves that run longer than planned.
+import tasks
 import server/scenarios { Reply, TestClient, kill, start }
 import ./district {
   District, add_leave, cover, dates, end, figures, first_assignment, hire, last_days, leave_form,
@@ -161,5 +162,44 @@ test "an extension that would take a substitute over full time is refused whole"
 
     expect extend(pat, path, "2028-04-16").status() == 200
     expect last_days(pat, "s2") == ["2028-04-16", "2028-04-16"]
+  })
+}
+
+test "when a substitute's cover is extended as another school hires them, only one gets them" {
+  with_two_covers((District { office, pat, eli }, away) => {
+    at_elm = part("elm", "teacher", "1", `,"first_day":"2028-04-01"`)
+    replies = simulate(only: [], () => tasks.map_index(2, i => {
+      if i == 0 { extend(pat, away, "2028-04-28") } else { hire(eli, "s2", [at_elm]) }
+    }))
+
+    statuses = replies.map(reply => reply.status())
+    if statuses == [200, 409] {
+      expect last_days(office, "s2") == ["2028-04-28"]
+    } else {
+      expect statuses == [409, 201] and last_days(office, "s2") == ["2028-03-31", "2028-06-09"]
+    }
+  })
+}
+
+test "a cover that's hired while its leave is extended runs to the new last day" {
+  with_full_oak((District { office, pat, .. }) => {
+    away = add_leave(pat, "t1")
+    path = path_of(pat, away)
+    replies = simulate(only: [], () => tasks.map_index(2, i => {
+      if i == 0 { hire(pat, "s1", [cover(away, "1")]) } else { extend(office, path, "2028-04-28") }
+    }))
+
+    expect replies.map(reply => reply.status()) == [201, 200]
+    expect last_days(pat, "s1") == ["2028-04-28"]
+  })
+}
+
+test "whatever fails, a leave and its cover are extended together or not at all" {
+  set_time_limit(5m)
+  with_two_covers((District { pat, .. }, away) => {
+    reply = simulate(() => extend(pat, away, "2028-04-28"))
+    last = pat.get("/employees/t1/assignments").text_at("assignments.0.leaves.0.last_day")
+    expect last == "2028-04-28" or (last == "2028-03-31" and reply.end is not :status(200))
+    expect last_days(pat, "s1") == ["2028-02-29"] and last_days(pat, "s2") == [last]
   })
 }

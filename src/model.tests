@@ -39,6 +39,7 @@ type Step =
   | leave(u8, Portion, Day, Day)
   | cover(u8, Substitute, Portion, Day?, Day?)
   | end_leave(u8, Day)
+  | extend_leave(u8, Day)
   | cancel_leave(u8)
 
 data Held {
@@ -268,6 +269,31 @@ fn Model.end_leave(edit self, office: TestClient, at: Int, day: Day) {
   if fits { @leaves[at].last = day }
 }
 
+fn Model.extend_leave(edit self, office: TestClient, at: Int, day: Day) {
+  away = @leaves[at]
+  var next = copy self
+  next.leaves[at].last = day
+  for edit held in next.held {
+    if held.covers == away.id and held.last == away.last { held.last = day }
+  }
+
+  others = @leaves.filter(other => other.held == away.held and other.id != away.id)
+  expected = if day < away.last or day > @holder(away).last {
+    "bad_dates"
+  } else if others.any(other => max(other.first, away.first) <= min(other.last, day)) {
+    "leave_overlaps"
+  } else if next.held.any(one => next.most_load(1, 5, held => held.worker == one.worker) > 100) {
+    "over_full_time"
+  } else {
+    "extended"
+  }
+
+  form = json.object().put("last_day", date(day)).finish()
+  reply = office.post("{leaves_path(@holder(away))}/{away.id}/extend", form)
+  expect expected == if reply.status() == 200 { "extended" } else { reply.text_at("error") }
+  if expected == "extended" { self = next }
+}
+
 fn Model.cancel_leave(edit self, office: TestClient, at: Int) {
   away = @leaves.remove(at)
   expect office.delete("{leaves_path(@holder(away))}/{away.id}").status() == 204
@@ -334,6 +360,9 @@ test "the server agrees with the model" (steps: [Step; 250]) with scenarios {
       model.cover(office, model.leaves[model.leaves.size - 1], 8, :third, none, none)
     }
 
+    // Or as far as a substitute who is busy once their cover ends.
+    model.hire(office, Held { id: "", worker: 8, job: :at_elm, units: 70, first: 5, last: 5 })
+
     // Nor do they often fill the posts that a recount has added.
     if each(false, true) {
       model.recount(office, 2, 100)
@@ -372,11 +401,13 @@ test "the server agrees with the model" (steps: [Step; 250]) with scenarios {
         :leave(n, portion, a, b) => {
           model.leave(office, model.held[Int(n) % model.held.size], portion, min(a, b), max(a, b))
         }
-        :cover(_, _, _, _, _) | :end_leave(_, _) | :cancel_leave(_) if model.leaves.is_empty() => {}
+        :cover(_, _, _, _, _) | :end_leave(_, _) | :extend_leave(_, _) | :cancel_leave(_)
+          if model.leaves.is_empty() => {}
         :cover(n, worker, portion, from, to) => {
           model.cover(office, model.leaves[Int(n) % model.leaves.size], worker, portion, from, to)
         }
         :end_leave(n, day) => model.end_leave(office, Int(n) % model.leaves.size, day)
+        :extend_leave(n, day) => model.extend_leave(office, Int(n) % model.leaves.size, day)
         :cancel_leave(n) => model.cancel_leave(office, Int(n) % model.leaves.size)
       }
 

@@ -154,5 +154,13 @@ test "a hire tells how much of an employee's time is free, and not what fills th
 
     expect hire(eli, "e1", [part("elm", "teacher", "0.41")]).text_at("error") == "over_full_time"
     expect hire(eli, "e1", [part("elm", "teacher", "0.1")]).status() == 201
+
+    // So does the extension of a leave that they cover.
+    _ = hire(eli, "e2", [part("elm", "teacher", "1")])
+    away = add_leave(eli, "e2")
+    from_april = part("elm", "teacher", "0.1", `,"first_day":"2028-04-01"`)
+    _ = hire(eli, "e1", [part("elm", "teacher", "0.21", covering(away)), from_april])
+    extend = "{district.first_assignment(eli, "e2")}/leaves/{away}/extend"
+    expect eli.post(extend, `{"last_day":"2028-04-28"}`).text_at("error") == "over_full_time"
   })
 }

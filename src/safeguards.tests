@@ -255,6 +255,22 @@ test "a new cover has to fit its leave, and have its post's school, role and fun
   }
 }
 
+test "a cover isn't extended without its leave" {
+  (held, with_leave) = (half_cover(), each(false, true))
+  broken = during_leave(state => {
+    longer = Leave { ..short_leave(), period: Period { first: 2, last: 8 } }
+    if with_leave {
+      change_schedule(edit state, "e0", it => it.set_leaves(0, [longer]))
+    }
+
+    change_schedule(edit state, "e1", it => {
+      expect it.extend_covers(Extension.of(held, short_leave(), 8)) is none
+    })
+  })
+
+  expect if with_leave { broken == "" } else { broken.contains("covers stay within") }
+}
+
 test "a leave isn't ended without its covers" {
   (way, ends_covers) = (each(0..4), each(false, true))
   broken = during_leave(state => {
