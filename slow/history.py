@@ -8,6 +8,7 @@ import datetime, http.client, json, os, subprocess, tempfile, time
 ADMIN = {"name": "admin", "password": "a long password"}
 OAK = "/years/new/schools/oak"
 ROLES = [f"r{n}".rjust(40, "x") for n in range(100)]
+SPRING = {"first_day": "2028-03-01", "last_day": "2028-06-09"}
 SUBSTITUTES = 600
 VETERAN = "/employees/veteran/assignments"
 
@@ -130,6 +131,20 @@ def hire_the_veteran():
         timed("DELETE", f"{VETERAN}/{held['id']}", statuses=[204])
 
 
+# The veteran has all 100 of a leave's covers. Saving looks for each in the whole history, as it does
+# when they're ended, so this is only held to the store's limit of about a second.
+def extend_the_veteran():
+    teacher = {"school": "oak", "role": "teacher", "fte": 1}
+    hired = call("POST", "/employees/e0/assignments", {"year": "new", "parts": [teacher | SPRING]})
+    leaves = f"/employees/e0/assignments/{hired['assignments'][0]['id']}/leaves"
+    away = call("POST", leaves, {"last_day": SPRING["first_day"]})["id"]
+    for _ in range(10):
+        call("POST", VETERAN, {"year": "new", "parts": [teacher | {"fte": 0.01, "covers": away}] * 10})
+    timed("POST", f"{leaves}/{away}/extend", {"last_day": SPRING["last_day"]}, limit_ms=1_000)
+    last = call("GET", f"{OAK}/balance")["teaching"][-1]
+    assert last["on_leave"] == 1 and last["uncovered"] == 0
+
+
 def with_server(steps):
     global token
     with tempfile.TemporaryDirectory() as data:
@@ -153,6 +168,7 @@ def main():
     assert len(call("GET", VETERAN)["assignments"]) == 30_000
     become_oaks_principal()
     hire_the_veteran()
+    extend_the_veteran()
 
 
 if __name__ == "__main__":

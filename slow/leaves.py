@@ -7,7 +7,7 @@ from concurrent.futures import ThreadPoolExecutor
 from history import OAK, add_school, add_substitute, add_year, call, one_day, with_server
 import history
 
-FIRST_DAY = "2030-01-01"
+FIRST_DAY, LAST_DAY = "2030-01-01", "2032-01-01"
 
 
 # The store stops a change after about a second.
@@ -50,10 +50,25 @@ def most_leaves():
     assert timed("GET", f"{school}/balance")["teaching"][0]["uncovered"] == 49.9
     roster = call("GET", f"{school}/assignments")["assignments"]
     assert sum(len(listed["leaves"]) for listed in roster) == 4_990 * 50
+    timed("POST", f"{held}/leaves/{away['id']}/extend", {"last_day": LAST_DAY})
     timed("POST", f"{held}/leaves/{away['id']}/end", {"last_day": away["first_day"]})
     timed("DELETE", f"{held}/leaves/{away['id']}", statuses=[204])
     timed("POST", f"{held}/leaves", one_day(FIRST_DAY, 730))
     timed("DELETE", held, statuses=[204])
+
+
+# At that school, 100 assignments give way to a leave's 100 substitutes, which is the most that can
+# run to its last day.
+def most_extended():
+    for listed in call("GET", "/years/long/schools/away/assignments")["assignments"][:100]:
+        call("DELETE", f"/employees/{listed['employee']}/assignments/{listed['id']}", statuses=[204])
+    [held] = hire(call, "late", [teacher("away", 1)])
+    away = call("POST", f"{held}/leaves", {"last_day": FIRST_DAY})["id"]
+    for n in range(100):
+        hire(call, f"c{n}", [teacher("away", covers=away)])
+    timed("POST", f"{held}/leaves/{away}/extend", {"last_day": LAST_DAY})
+    last = call("GET", "/years/long/schools/away/balance")["teaching"][-1]
+    assert last["on_leave"] == 1 and last["uncovered"] == 0
 
 
 # Each of a school's other 4,999 assignments is a different substitute's cover of one leave.
@@ -78,14 +93,25 @@ def longest_histories(substitutes):
     for n in range(substitutes):
         add_substitute(n)
         hire(call, f"e{n}", [teacher("oak", 1, covers=away) | one_day("2027-08-16", n)], "new")
+
+    # The first 100 also cover Tom's leave, to its last day.
+    [other] = hire(call, "tom", [teacher("oak", 1)], "new")
+    short = call("POST", f"{other}/leaves", one_day("2028-03-01", 0))["id"]
+    for n in range(100):
+        hire(call, f"e{n}", [teacher("oak", covers=short)], "new")
+
     history.become_oaks_principal()
+    timed("POST", f"{other}/leaves/{short}/extend", {"last_day": "2028-06-09"})
+    assert call("GET", f"{OAK}/balance")["teaching"][-1]["uncovered"] == 1  # only Fay's leave
+    call("DELETE", other, statuses=[204])
     timed("DELETE", f"{held}/leaves/{away}", statuses=[204])
     assert not any("covers" in listed for listed in call("GET", f"{OAK}/assignments")["assignments"])
 
 
 def main():
-    add_year("long", FIRST_DAY, "2032-01-01")
+    add_year("long", FIRST_DAY, LAST_DAY)
     most_leaves()
+    most_extended()
     most_substitutes()
     longest_histories(180)
 

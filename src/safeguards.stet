@@ -76,13 +76,16 @@ pub State is saved_state.Stored {
       proved require only_recounts_cut_staff(before, after)
     }
 
-    covers_fit = employees.all_changes(before.employees, (_, was, now) => {
+    // An extension changes many substitutes' rows, and their school is checked just once.
+    var to_check = List<Assignment>()
+    _ = employees.all_changes(before.employees, (_, was, now) => {
       hired = added(was, now).filter(new => new.covers is not none and not was_held(was, new))
       lost = added(now, was).filter(earlier => not keeps_leaves(now, earlier))
-      all_covers_fit(after, hired + lost)
+      to_check.append(hired + lost)
+      true
     })
 
-    tx.guard_rule("a leave's covers stay within it", covers_fit)
+    tx.guard_rule("a leave's covers stay within it", all_covers_fit(after, to_check))
     if not tx.skips_proof {
       proved require if covers_stay_within(before) { covers_stay_within(after) }
     }

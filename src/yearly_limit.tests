@@ -84,7 +84,8 @@ test "covers count toward an employee's 1,000" {
   set_time_limit(5m)
   with_district((District { pat, .. }) => {
     _ = hire(pat, "e2", [part("oak", "teacher", "1")])
-    extra = district.cover(district.add_leave(pat, "e2"), "0.01")
+    away = district.add_leave(pat, "e2")
+    extra = district.cover(away, "0.01")
     for day in 0..111 {
       _ = hire(pat, "e1", List.filled(9, one_day("oak", "0.01", 2027, day)))
     }
@@ -92,5 +93,10 @@ test "covers count toward an employee's 1,000" {
     expect hire(pat, "e1", [extra]).status() == 201
     expect is_at_employees_limit(hire(pat, "e1", [extra]))
     expect is_at_employees_limit(hire(pat, "e1", [part("oak", "teacher", "0.01")]))
+
+    // An extension makes no assignment.
+    extend = "{district.first_assignment(pat, "e2")}/leaves/{away}/extend"
+    expect pat.post(extend, `{"last_day":"2028-04-28"}`).status() == 200
+    expect district.last_days(pat, "e1").last() == "2028-04-28"
   })
 }

@@ -91,6 +91,12 @@ def cover_leaves():
             hire(f"e{41 + n % 9}", "teacher", parts, covers=away["id"])
     assert at_limit("e0", 1, covers=away["id"]) == "school" and at_limit("e0", 1) == "school"
 
+    # Neither limit stops an extension.
+    call("extend", "POST", f"{path}/leaves/{away['id']}/extend", {"last_day": LAST_DAY})
+    roster = call("roster", "GET", f"{SCHOOL}/assignments")["assignments"]
+    covered_until = [cover["last_day"] for cover in roster if cover.get("covers") == away["id"]]
+    assert covered_until == [LAST_DAY] * 20
+
     call("cancel", "DELETE", path, status=204)
     assert len(call("roster", "GET", f"{SCHOOL}/assignments")["assignments"]) == 4_000
 
