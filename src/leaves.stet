@@ -149,9 +149,12 @@ fn extend(
     (away, last) = (held.leaves[place], form.last_day.day_number())
     leaves = with_extended(held, place, last)
     if last > away.period.last {
+      // The covers have the held post's role and fund, and get new dates.
+      if not state.is_eligible(held) { panic("an assignment stays eligible for its funding") }
+      spec was = row
       row.schedule.set_leaves(at, leaves)
-      state.employees.put(employee, row)
-      state.extend_covers(Extension.of(held, away, last))
+      proof revising_narrows(was, row, at)
+      state.save_extension(employee, row, Extension.of(held, away, last))
     }
 
     http.json_of(200, reply_for_leave(leaves[place]))

@@ -2,7 +2,7 @@
 import server/store
 import ./assignment { Assignment, Fte, Share, Shortfall, daily_loads, load_on }
 import ./covers { Ending }
-import ./extension { Extension }
+import ./extension { Extension, adds_carried_time }
 import ./leave { Leaves }
 import ./names { Code }
 import ./period { Day, Period }
@@ -71,6 +71,9 @@ pub fn Schedule.count_in(self, year: Code) -> Int { @assignments.count(held => h
 
 // Returns the first of the dates on which the employee has less than `wanted` free.
 fn Schedule.shortfall(self, dates: Period, wanted: Fte) -> Shortfall? {
+  claim (result is none)
+    == every day in dates.first..=dates.last { load_on(@assignments, day) + wanted <= 1 }
+
   loads = daily_loads(@assignments, dates)
   for day in dates.first..=dates.last {
     free = full_time - loads[day - dates.first]
@@ -153,6 +156,11 @@ pub fn Schedule.end_covers(edit self, ending: Ending) {
 // Lengthens the covers that the extension reaches, unless together they would take the employee
 // over full time.
 pub fn Schedule.extend_covers(edit self, extension: Extension) -> Shortfall? {
+  spec longer = extension.applied_to(old @assignments)
+  claim (result is none) == every day: Day { longer.sum(held => held.time_on(day)) <= 100 }
+  claim @assignments == if result is none { longer } else { old @assignments }
+
+  proof adds_carried_time(extension, @assignments)
   if @shortfall(extension.added, extension.time_in(@assignments)) is some(short) { return short }
 
   for edit held in @assignments {

@@ -7,7 +7,7 @@ import server/store
 import ./access { Viewer }
 import ./allotment { Allotment }
 import ./allowance { Allowance }
-import ./assignment { Assignment, Pool, load_on }
+import ./assignment { Assignment, Fte, Pool, load_on }
 import ./conversions { Conversions }
 import ./covers { Ending }
 import ./extension { Extension }
