@@ -36,7 +36,6 @@
 - A new leave is refused for the first of these that applies: `is_cover`, `bad_dates`, `over_assignment`, `leave_overlaps`, `too_many`. An `fte` above 1 gets `over_assignment` too. Only the leaves that an assignment still has count toward its 50.
 - A cover has to give its `fte`, as any part does. A yearly limit refuses it with `too_many` after its leave and dates are checked, and before `wrong_cover`.
 - An extension takes along every cover whose last day is the leave's, whether it was hired to that day or later ended on it. It doesn't bring back a cover that was removed when the leave was shortened.
-- An extension makes no leave or assignment, so no limit on their number stops it.
 - In a split hire, every part's leave and dates are checked before any part gets a 409.
 - Today's date plays no part, so past dates can be entered, extended, ended and canceled like any others.
 - Any principal can list the district's employees and hire any of them. They see only their own schools' assignments, though a refused hire says how much of the employee's time is free, or that they have reached the year's 1,000 assignments. A refused extension likewise says how much of a substitute's time is free.

@@ -73,6 +73,7 @@ An account is a `principal`, `office` staff or an `admin`, and each may do all t
 | `DELETE /employees/:employee/assignments/:id` | principal | Cancels an assignment, with its leaves and their covers |
 | `POST /employees/:employee/assignments/:id/leaves` | principal | `first_day?`, `last_day?` and `fte?`, which default to the assignment's. Returns the leave, with its `id` |
 | `POST /employees/:employee/assignments/:id/leaves/:leave/end` | principal | `last_day`. Covers that ran past it end on it, and later ones are removed |
+| `POST /employees/:employee/assignments/:id/leaves/:leave/extend` | principal | `last_day`. Covers that ran to the old last day run to the new one. Returns the leave |
 | `DELETE /employees/:employee/assignments/:id/leaves/:leave` | principal | Cancels a leave and its covers |
 | `GET /employees/:employee/assignments`, `GET …/assignments` | principal | An employee's or a school's assignments, each with its `leaves` in date order, and for a cover the leave that it `covers` |
 | `POST …/conversions` | principal | `direction` (`to_aide` or `to_teaching`), `role`, `posts` of teaching time, `first_day?` and `last_day?` |
@@ -95,13 +96,20 @@ A part whose `covers` is a leave's id makes a cover, whose dates default to the 
 4. 409 `over_leave`, if the leave's covers would add up to more than the leave on any date.
 5. 409 `over_full_time`.
 
+A leave that runs over can be extended, even at a school that's full, over or at its limits. The leave and its covers keep their ids, and a cover that ended earlier stays as it is. Sending the present last day changes nothing. An extension is refused whole for the first of these that applies:
+
+1. 404, if the assignment has no such leave, or is at another principal's school.
+2. 400 `bad_dates`, if `last_day` is before the leave's or after the assignment's.
+3. 409 `leave_overlaps`, if it would reach another of the assignment's leaves.
+4. 409 `over_full_time`, if a substitute isn't free on the added dates. To extend the leave without them, first end their cover a day early.
+
 ## What's proved, checked and tested
 
 The proofs assume that the store's library works as it says, and that signing in finds the right account and rank.
 
 **Proved of every route,** including any that's added later (src/safeguards.stet, and the claims on `Schedule` and `Allowance`)
 - No employee's assignments add up to more than full time on any date, across all schools and years. That counts held posts and covers.
-- On every date, a leave's covers add up to no more than the leave, so none outlasts it. A cover has the held assignment's year, school, role and fund (src/within_leave.stet). This relies on the store's never giving two leaves the same id.
+- On every date, a leave's covers add up to no more than the leave, so none outlasts it. A cover has the held assignment's year, school, role and fund (src/within_leave.stet). This relies on the store's never giving two leaves the same id. For an extension, that the covers it takes along fit the leave is checked on every call, as is their role's eligibility.
 - No hire, conversion or grant takes a school over its allowance on any date, or further over. Only a recount or its withdrawal can, and no aide is hired on a date when it has. This counts every employee's assignments but covers, and held posts in full, by definitions that the routes don't use (src/within_allowance.stet).
 - A restricted fund only pays for the roles that it lists for that year, whether it's an assignment or the fund that changes.
 - A recount lowers no date's posts by more than the year's protected limit, and neither do several together. That's also so among the counts that remain after a withdrawal.
@@ -119,6 +127,8 @@ Each change is also checked against these rules as it's saved, apart from full t
 - A leave is accepted exactly when it meets the conditions above, and has the dates and time that were sent, or else the assignment's. Changing an assignment's leaves changes nothing else about it, so no post is created or given up.
 - A leave has room for a cover exactly when that much of it is uncovered on each date. Otherwise, the date that's found is the first with too little, along with what's free on it.
 - Ending leaves' covers shortens those that ran past the last day, and removes those that would start after it, or all of them for a cancellation. It changes no other assignment, and nothing that's `assigned`.
+- A leave's new last day is accepted exactly when it's from the present one to the assignment's, and reaches no other leave. Nothing else about the assignment's leaves changes.
+- Extending a leave's covers moves the last day of just those that ran to the leave's old one. A substitute's are refused exactly when that would take them over full time. Saving an extension changes no allowance and nothing that's `assigned`, and so nothing that's `vacant` or `over`.
 - A conversion moves exactly the teaching time that it's given, on just its dates, in either direction. It's refused exactly when that time isn't vacant, or, going back, wasn't converted or pays an aide.
 - Whatever has been converted, a school's teaching time and its converted time add up to its allowance, and its aide time is at most the converted time at the year's ratio.
 - A count earns the fewest classes that seat each band at the year's class size, or the minimum. A school holds exactly that, unless the limit protects more. A recount adds the students and the date that it's given.
@@ -131,14 +141,15 @@ Each change is also checked against these rules as it's saved, apart from full t
 
 **Only tested**
 - Reading requests, passing the right caller, rows and values to those functions, and saving and sending their answers.
-- That a valid request is accepted. Hires, leaves, covers, endings, cancellations, conversions, recounts, withdrawals and balances are compared with a plain model.
-- That nobody covers their own leave, which reason a refused leave or cover is given, and that a leave is ended on the day that was sent.
+- That a valid request is accepted. Hires, leaves, covers, extensions, endings, cancellations, conversions, recounts, withdrawals and balances are compared with a plain model.
+- That nobody covers their own leave, which reason a refused leave, cover or extension is given, that a refused extension saves nothing, and that a leave is ended on the day that was sent.
 - The yearly limits on a school's and an employee's assignments, and which of them a refusal names.
 - That data from before the employee's limit was yearly still opens, and can be changed and given leaves and covers (test/upgrade.py).
 - That with two years at once, no change to one shows in the other (src/two_years.tests).
-- That a principal's lists, and the replies to their writes, don't depend on other schools, beyond what NOTES.md says a refused hire tells (src/privacy.tests). A reply's timing isn't hidden, and can show roughly how many assignments an employee has elsewhere.
-- Accounts, races, and crashes and disk faults during a hire or the ending of a leave.
+- That a principal's lists, and the replies to their writes, don't depend on other schools, beyond what NOTES.md says a refused hire or extension tells (src/privacy.tests). A reply's timing isn't hidden, and can show roughly how many assignments an employee has elsewhere.
+- Accounts, races, and crashes and disk faults during a hire, or the ending or extension of a leave.
 - One school at all of its limits at once (test/largest.py), where the slowest request takes about 0.1 s.
 - That hires, balances and funds stay quick with 600,000 assignments from an earlier year (slow/history.py, which the gate doesn't run). A school's requests still take 15 to 60 ms for each million assignments that its staff have ever held.
 - That for an employee with 30 earlier years of 1,000 assignments, a hire or an ending takes about 0.1 s, and their school's balance about 0.01 s (also slow/history.py). A change saves the employee's whole history, so its time grows in step with that. By estimate, the store's 64 MiB for a change would be reached after some 300 such years.
 - That a hire takes about 0.3 s at a school whose 5,000 assignments nearly all have 50 leaves, and that removing 4,999 substitutes' covers takes about 0.03 s (slow/leaves.py, which the gate doesn't run either). Ending or canceling a leave saves the whole history of each substitute whose cover changes, which takes about 0.25 s for 180 with 1,000 assignments each. By hand, 600 of those took 0.6 s. The store allows a change about a second and 64 MiB, so it would refuse a much larger one whole, and some of the covers would have to be canceled first.
+- That an extension with the most covers, 100, takes about as long as ending them (both slow scripts). On a machine about half as fast as the one above, that's 0.04 s at the school with the most leaves, 0.3 s for substitutes with 1,000 assignments each, and 0.5 s for one with 30,000.
