@@ -101,7 +101,7 @@ A leave that runs over can be extended, even at a school that's full, over or at
 1. 404, if the assignment has no such leave, or is at another principal's school.
 2. 400 `bad_dates`, if `last_day` is before the leave's or after the assignment's.
 3. 409 `leave_overlaps`, if it would reach another of the assignment's leaves.
-4. 409 `over_full_time`, if a substitute isn't free on the added dates. To extend the leave without them, first end their cover a day early.
+4. 409 `over_full_time`, if a substitute isn't free on the added dates. To extend the leave without them, first end their cover a day early, or cancel it.
 
 ## What's proved, checked and tested
 
