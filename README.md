@@ -105,13 +105,13 @@ A leave that runs over can be extended, even at a school that's full, over or at
 
 ## What's proved, checked and tested
 
-The proofs assume that the store's library works as it says, and that signing in finds the right account and rank.
+The proofs assume that the store's library works as it says and never gives two leaves the same id, and that signing in finds the right account and rank.
 
 **Proved of every route,** including any that's added later (src/safeguards.stet, and the claims on `Schedule` and `Allowance`)
 - No employee's assignments add up to more than full time on any date, across all schools and years. That counts held posts and covers.
-- On every date, a leave's covers add up to no more than the leave, so none outlasts it. A cover has the held assignment's year, school, role and fund (src/within_leave.stet). This relies on the store's never giving two leaves the same id. For an extension, that the covers it takes along fit the leave is checked on every call, as is their role's eligibility.
-- No hire, conversion or grant takes a school over its allowance on any date, or further over. Only a recount or its withdrawal can, and no aide is hired on a date when it has. This counts every employee's assignments but covers, and held posts in full, by definitions that the routes don't use (src/within_allowance.stet).
-- A restricted fund only pays for the roles that it lists for that year, whether it's an assignment or the fund that changes.
+- On every date, a leave's covers add up to no more than the leave, so none outlasts it. A cover has the held assignment's year, school, role and fund (src/within_leave.stet). For an extension, the proof rests on a check on every call that the extended covers fit the leave.
+- No hire, conversion or grant takes a school over its allowance on any date, or further over. Only a recount or its withdrawal can. While a school is over its teaching posts, no more of its aide time is filled. Held posts count in full, and covers don't count (src/within_allowance.stet).
+- A restricted fund only pays for the roles that it lists for that year, whether it's an assignment or the fund that changes. For an extension, this too rests on a check on every call.
 - A recount lowers no date's posts by more than the year's protected limit, and neither do several together. That's also so among the counts that remain after a withdrawal.
 - When a recount is withdrawn, the teachers paid from the school's teaching posts and its converted time add up, on every date, to no more than the most posts that a remaining count gave.
 - An allowance that's in use only gains recounts or loses its latest, and isn't replaced or withdrawn. A year's policy doesn't change while a school has an allotment.
@@ -120,19 +120,22 @@ The proofs assume that the store's library works as it says, and that signing in
 
 Each change is also checked against these rules as it's saved, apart from full time, the size of a cut and the years' dates, and isn't saved if it fails. That a school is never removed is only checked in that way. Whenever an assignment is made, changed or loaded, its leaves are checked to be within its dates and time, and to share no date. From that, it's proved that they never add up to more than the assignment.
 
-**Proved of the functions that the routes call**
+**Proved of one step in a request**
+
+Each of these is proved of the function that does that step. That a route takes all of the right steps, with the values that were sent, and refuses nothing else, is only tested.
 - A school's assignments for a year are all found, once each, and no other school's or year's are.
 - A school has room for an ordinary hire exactly when that much of its funding is vacant on each date, and, for aide time, its teaching posts aren't over. An employee has room exactly when it keeps them within full time.
-- Ending an assignment frees just its time, from the next day. Canceling one frees all of its time. Neither changes another assignment, apart from its leaves' covers.
-- A leave is accepted exactly when it meets the conditions above, and has the dates and time that were sent, or else the assignment's. Changing an assignment's leaves changes nothing else about it, so no post is created or given up.
-- A leave has room for a cover exactly when that much of it is uncovered on each date. Otherwise, the date that's found is the first with too little, along with what's free on it.
-- Ending leaves' covers shortens those that ran past the last day, and removes those that would start after it, or all of them for a cancellation. It changes no other assignment, and nothing that's `assigned`.
-- A leave's new last day is accepted exactly when it's from the present one to the assignment's, and reaches no other leave. Nothing else about the assignment's leaves changes.
-- Extending a leave's covers moves the last day of just those that ran to the leave's old one. A substitute's are refused exactly when that would take them over full time. Saving an extension changes no allowance and nothing that's `assigned`, and so nothing that's `vacant` or `over`.
+- Ending an assignment frees just its time, from the next day. Canceling one frees all of its time. The employee's other assignments stay as they are.
+- A leave is accepted exactly when it meets the conditions in "Leave and cover", and has the dates and time that were sent, or else the assignment's. Changing an assignment's leaves changes nothing else about it, so no post is created or given up.
+- A leave has room for a cover exactly when that much of it is uncovered on each date. A refusal is for the first date with too little, and has what's free on it.
+- When a leave's covers are ended on a day, those that ran past it are shortened, and those that would start later are removed. When they're canceled, all are removed. Neither changes another assignment, or what's `assigned`.
+- An extension's last day is accepted exactly when it's no earlier than the leave's, no later than the assignment's, and reaches no other leave. Nothing else about the assignment's leaves changes.
+- When a leave's covers are extended, just those that ran to its old last day move to the new one. A substitute has room for that exactly when it keeps them within full time.
+- Saving an extension changes no school's `allowed`, `assigned`, `vacant` or `over`.
 - A conversion moves exactly the teaching time that it's given, on just its dates, in either direction. It's refused exactly when that time isn't vacant, or, going back, wasn't converted or pays an aide.
 - Whatever has been converted, a school's teaching time and its converted time add up to its allowance, and its aide time is at most the converted time at the year's ratio.
 - A count earns the fewest classes that seat each band at the year's class size, or the minimum. A school holds exactly that, unless the limit protects more. A recount adds the students and the date that it's given.
-- A withdrawal removes just the recount that it names, which is the latest, and leaves the conversions and grants as they were. The date that's found to be in use is the first on which the remaining counts fall short.
+- A withdrawal removes just the recount that it names, which is the latest, and leaves the conversions and grants as they were. The date for `recount_in_use` is the first on which the remaining counts fall short.
 - In a head-count report, `gain` or `cut` is the difference between the posts held and those projected, and `protected` is the posts held beyond those earned.
 - `students_for_next_post` would raise the allowance, and no fewer students would. That's so for each band, and for the count's bands together. It ignores a band's limit of 100,000 students.
 - A balance has a list for teaching, for each aide role and for each grant. Each covers just the year's dates, with the right `allowed`, `assigned`, `vacant`, `over`, `on_leave` and `uncovered` for each date.
@@ -140,7 +143,8 @@ Each change is also checked against these rules as it's saved, apart from full t
 - The permission that can remove an admin goes only to an admin whose account has the name in the settings, and never for their own account. That the library refuses the removal without it is only tested.
 
 **Only tested**
-- Reading requests, passing the right caller, rows and values to those functions, and saving and sending their answers.
+- Reading requests, and saving and sending the answers. That includes that a hire is saved with the school, role, fund, time and dates that were sent.
+- That extending a leave takes its covers along, and that ending a leave or an assignment keeps the covers up to that day. The proofs rule out too much cover, but not too little.
 - That a valid request is accepted. Hires, leaves, covers, extensions, endings, cancellations, conversions, recounts, withdrawals and balances are compared with a plain model.
 - That nobody covers their own leave, which reason a refused leave, cover or extension is given, that a refused extension saves nothing, and that a leave is ended on the day that was sent.
 - The yearly limits on a school's and an employee's assignments, and which of them a refusal names.
