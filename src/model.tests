@@ -36,6 +36,7 @@ type Step =
   | convert(is_tutor: Bool, is_back: Bool, portion: Portion, a: Day, b: Day)
   | recount(Day, Lower)
   | withdraw(places_back: PlacesBack)
+  | project(withdraws_first: Bool, lower: Lower)
   | leave(u8, Portion, Day, Day)
   | cover(u8, Substitute, Portion, Day?, Day?)
   | end_leave(u8, Day)
@@ -148,13 +149,16 @@ fn Model.convert(
   if fits { self = next }
 }
 
+// The upper band always has two classes.
+fn earned(lower: Lower) -> Int { max((lower + 19) / 20 + 2, 3) * 100 }
+
 fn Model.recount(edit self, office: TestClient, from: Day, lower: Lower) {
   reply = office.post("{oak}/recounts", district.recount_form(date(from), lower))
   fits = @counts.all(count => count.from <= from) and @counts.size < 100
   expect reply.status() == if fits { 201 } else { 409 }
   if not fits { return }
 
-  posts = max(max((lower + 19) / 20 + 2, 3) * 100, @most_posts() - 100)
+  posts = max(earned(lower), @most_posts() - 100)
   @counts.push(Count { from, posts })
 }
 
@@ -184,6 +188,27 @@ fn Model.withdraw(edit self, office: TestClient, number: Int) {
   }
 
   expect reply.status() == 200 and reply.int_at("posts") * 100 == next.posts(5)
+  self = next
+}
+
+fn Model.project(edit self, office: TestClient, lower: Lower) {
+  reply = office.put(oak, "\{\"students\":\{\"lower\":{lower},\"upper\":50}}")
+  if @counts.size > 1 {
+    expect district.refusal(reply) == "409 allotment_in_use"
+    return
+  }
+
+  var next = copy self
+  next.counts = [Count { from: 1, posts: earned(lower) }]
+  for day in 1..=5 {
+    if next.free(:teacher, day) < 0 {
+      expect district.refusal(reply) == "409 allotment_in_use"
+      expect reply.text_at("message").contains(date(day))
+      return
+    }
+  }
+
+  expect reply.status() == 200 and reply.int_at("counts.0.posts") * 100 == earned(lower)
   self = next
 }
 
@@ -398,6 +423,14 @@ test "the server agrees with the model" (steps: [Step; 250]) with scenarios {
         }
         :recount(day, lower) => model.recount(office, day, lower)
         :withdraw(places_back) => model.withdraw(office, model.counts.size - 1 - places_back)
+        :project(withdraws_first, lower) => {
+          // Most steps would otherwise meet a school that has a recount.
+          if withdraws_first {
+            for number in reverse 1..model.counts.size { model.withdraw(office, number) }
+          }
+
+          model.project(office, lower)
+        }
         :leave(n, portion, a, b) => {
           model.leave(office, model.held[Int(n) % model.held.size], portion, min(a, b), max(a, b))
         }
