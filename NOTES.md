@@ -17,6 +17,7 @@
 9. On every date, a leave's covers add up to no more than the leave, and the leave is no more than its assignment. No cover outlasts its leave, and no leave its assignment.
 10. Leave and cover never create a position or give one up, and a cover always has the held assignment's school, role and fund.
 11. Extending a leave never changes a school's `allowed`, `assigned`, `vacant` or `over`.
+12. Replacing a projection never leaves a school over its allowance on any date.
 
 ## Other rules
 
@@ -28,9 +29,10 @@
 - A school that's over its teaching allowance on a date can't fill aide time on that date either, though its balance shows unfilled aide time as vacant. It can still end assignments, convert back, use restricted funds, add leaves and covers, and extend them.
 - A recount applies from its `first_day`, which can't be before the last recount's. It has to name each band that the last count did.
 - Only the latest recount can be withdrawn, and then it's as if it had never been entered. A withdrawal isn't a recount, so it may take back more than the protected limit. It changes no assignment, conversion or grant, so the school may show as over.
-- A withdrawal is refused if, on any date, the teachers paid from the school's teaching posts and its converted time add up to more than the most posts that any remaining count gave. The projection is one of those counts.
+- A recount's withdrawal is refused if, on any date, the teachers paid from the school's teaching posts and its converted time add up to more than the most posts that any remaining count gave. The projection is one of those counts.
 - `students_for_next_post` is for a post beyond those that the school holds, so it first has to outgrow its minimum and earn back its protected posts. It counts only the school's own bands, which are those of its last count, even with 0 students.
-- A projection can be replaced or withdrawn, with no protected limit, only while the school has no assignment, conversion or recount for that year. Withdrawing it removes the school's grants too.
+- An allotment can be withdrawn only while the school has no assignment, conversion or recount for that year. That removes the school's grants too.
+- A new projection may name other bands than the old one. At a school that has a recount, it gets `allotment_in_use` before its bands are checked.
 - A year's policy can't change while any school has an allotment for it. Sending the same policy again is accepted, and keeps the saved order of its bands and roles. Years can't overlap, and an assignment lies within one.
 - A grant can't be lowered below what's assigned from it.
 - A new leave is refused for the first of these that applies: `is_cover`, `bad_dates`, `over_assignment`, `leave_overlaps`, `too_many`. An `fte` above 1 gets `over_assignment` too. Only the leaves that an assignment still has count toward its 50.

@@ -65,7 +65,7 @@ An account is a `principal`, `office` staff or an `admin`, and each may do all t
 | `PUT /years/:year` | office | The policy, as above. `class_sizes` is by grade band, and `aide_ratios` by role |
 | `PUT /years/:year/funds/:fund` | office | A restricted fund's `eligible_roles` |
 | `GET /schools`, `/employees`, `/years`, `/years/:year/funds` | principal | Lists of those |
-| `PUT …`, `DELETE …` | office | Gives a school its allotment, from the projected `students` by band, or withdraws it |
+| `PUT …`, `DELETE …` | office | Gives a school its allotment, from the projected `students` by band, replaces that projection, or withdraws the allotment |
 | `PUT …/grants/:fund` | office | `fte`, the school's positions from that fund |
 | `GET …` | principal | The school's counts and grants |
 | `POST /employees/:employee/assignments` | principal | `year` and `parts`, each with `school`, `role`, `fte`, `fund?`, `first_day?`, `last_day?` and `covers?`. All are saved, or none |
@@ -83,6 +83,10 @@ An account is a `principal`, `office` staff or an `admin`, and each may do all t
 | `GET …/head-count`, `GET /years/:year/head-counts` | principal | `gain` and `cut` against the projection, `protected` posts, and `students_for_next_post`, both in all and by band |
 
 Dates include both ends, and default to the year's. Amounts have two decimal places. The district's lists take `?limit=` and `?from=`, and return `items` and the `next` page's `from`. A write that repeats an `Idempotency-Key` header is done once. A change that doesn't fit gets 409, as in `{"error":"over_full_time","message":"the employee has only 0.40 free on 2027-12-17"}`.
+
+### Mending a mistake
+
+**A mistyped projection.** While a school has no recount, send `PUT …` again, and it's as if those figures had been entered first. The protected limit doesn't apply, and later cuts are measured from the new projection. Assignments, leaves, conversions and grants stay as they are. It gets 409 `allotment_in_use` if the school has a recount, or if on any date the teachers paid from its teaching posts and its converted time add up to more than the new projection gives. The message then has the first such date. Held posts count, and covers don't.
 
 ### Leave and cover
 
@@ -110,11 +114,11 @@ The proofs assume that the store's library works as it says and never gives two 
 **Proved of every route,** including any that's added later (src/safeguards.stet, and the claims on `Schedule` and `Allowance`)
 - No employee's assignments add up to more than full time on any date, across all schools and years. That counts held posts and covers.
 - On every date, a leave's covers add up to no more than the leave, so none outlasts it. A cover has the held assignment's year, school, role and fund (src/within_leave.stet). For an extension, the proof rests on a check on every call that the extended covers fit the leave.
-- No hire, conversion or grant takes a school over its allowance on any date, or further over. Only a recount or its withdrawal can. While a school is over its teaching posts, no more of its aide time is filled. Held posts count in full, and covers don't count (src/within_allowance.stet).
+- No hire, conversion, grant or new projection takes a school over its allowance on any date, or further over. Only a recount or its withdrawal can. While a school is over its teaching posts, no more of its aide time is filled. Held posts count in full, and covers don't count (src/within_allowance.stet).
 - A restricted fund only pays for the roles that it lists for that year, whether it's an assignment or the fund that changes. For an extension, this too rests on a check on every call.
 - A recount lowers no date's posts by more than the year's protected limit, and neither do several together. That's also so among the counts that remain after a withdrawal.
-- When a recount is withdrawn, the teachers paid from the school's teaching posts and its converted time add up, on every date, to no more than the most posts that a remaining count gave.
-- An allowance that's in use only gains recounts or loses its latest, and isn't replaced or withdrawn. A year's policy doesn't change while a school has an allotment.
+- When a recount is withdrawn or a projection is replaced, the teachers paid from the school's teaching posts and its converted time add up, on every date, to no more than the most posts that a remaining count gave. So a new projection leaves the school within its teaching posts.
+- An allowance that has a recount only gains recounts or loses its latest, and one that's in use isn't withdrawn. A year's policy doesn't change while a school has an allotment.
 - No two years share a date.
 - A principal changes only their own schools' assignments and conversions, and no allowance, grant, fund, year or school.
 
@@ -135,7 +139,7 @@ Each of these is proved of the function that does that step. That a route takes 
 - A conversion moves exactly the teaching time that it's given, on just its dates, in either direction. It's refused exactly when that time isn't vacant, or, going back, wasn't converted or pays an aide.
 - Whatever has been converted, a school's teaching time and its converted time add up to its allowance, and its aide time is at most the converted time at the year's ratio.
 - A count earns the fewest classes that seat each band at the year's class size, or the minimum. A school holds exactly that, unless the limit protects more. A recount adds the students and the date that it's given.
-- A withdrawal removes just the recount that it names, which is the latest, and leaves the conversions and grants as they were. The date for `recount_in_use` is the first on which the remaining counts fall short.
+- A withdrawal removes just the recount that it names, which is the latest, and leaves the conversions and grants as they were. The date for `recount_in_use`, or for a projection that's too small, is the first on which the remaining counts fall short.
 - In a head-count report, `gain` or `cut` is the difference between the posts held and those projected, and `protected` is the posts held beyond those earned.
 - `students_for_next_post` would raise the allowance, and no fewer students would. That's so for each band, and for the count's bands together. It ignores a band's limit of 100,000 students.
 - A balance has a list for teaching, for each aide role and for each grant. Each covers just the year's dates, with the right `allowed`, `assigned`, `vacant`, `over`, `on_leave` and `uncovered` for each date.
@@ -145,7 +149,7 @@ Each of these is proved of the function that does that step. That a route takes 
 **Only tested**
 - Reading requests, and saving and sending the answers. That includes that a hire is saved with the school, role, fund, time and dates that were sent.
 - That extending a leave takes its covers along, and that ending a leave or an assignment keeps the covers up to that day. The proofs rule out too much cover, but not too little.
-- That a valid request is accepted. Hires, leaves, covers, extensions, endings, cancellations, conversions, recounts, withdrawals and balances are compared with a plain model.
+- That a valid request is accepted. Hires, leaves, covers, extensions, endings, cancellations, conversions, new projections, recounts, withdrawals and balances are compared with a plain model.
 - That nobody covers their own leave, which reason a refused leave, cover or extension is given, that a refused extension saves nothing, and that a leave is ended on the day that was sent.
 - The yearly limits on a school's and an employee's assignments, and which of them a refusal names.
 - That data from before the employee's limit was yearly still opens, and can be changed and given leaves and covers (test/upgrade.py).

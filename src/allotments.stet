@@ -1,5 +1,4 @@
 // The routes with which the office gives a school its positions for a year.
-import error
 import json { Json }
 import time { Date }
 import server/http { Request, Response, SignedIn, Staff }
@@ -10,6 +9,7 @@ import ./allowance { Allowance }
 import ./formula { Enrollment, Posts, Students }
 import ./names { Code }
 import ./period
+import ./refusals
 import ./replies
 import ./state { database, State }
 
@@ -54,31 +54,34 @@ fn project(
     access.writer_for(tx).check_school(state, school)
     terms = state.policy(year)
     former = state.allotments.get((year, school))
-    if former is not none { check_unused(state, year, school) }
-    allotment = Allotment {
-      allowance: Allowance(terms, formula.bands_for(form.students, terms)),
-      grants: former?.grants else Map(),
+
+    // Otherwise a new projection would be a way around the protected limit.
+    if former is some(given) and given.allowance.counts.size > 1 {
+      fail refusals.allotment_in_use("the allotment is in use, so only a recount can change it")
+    }
+
+    allowance = Allowance(terms, formula.bands_for(form.students, terms))
+    allotment = match former {
+      some(given) => Allotment { ..given, allowance }
+      none => Allotment { allowance, grants: Map() }
     }
 
     state.allotments.put((year, school), allotment)
+    if state.staffing(year, school).first_day_beyond_counts() is some(day) {
+      fail refusals.projection_too_small(day)
+    }
+
     replies.saved(former is none, reply_for(allotment))
   })
 }
 
 fn withdraw(caller: Staff<Text>, request: Request, year: Code, school: Code) -> Response {
   database.write(request, caller, (state, _) => {
-    check_unused(state, year, school)
+    if not state.staffing(year, school).is_unused() {
+      fail refusals.allotment_in_use("the allotment is in use, so it can't be withdrawn")
+    }
+
     state.allotments.remove((year, school))
     http.empty(204)
   })
-}
-
-// Otherwise a new projection would be a way around the protected limit.
-fn check_unused(state: State, year: Code, school: Code) {
-  if not state.staffing(year, school).is_unused() {
-    fail error.conflict(
-      "the allotment is in use, so only a recount can change it",
-      code: "allotment_in_use",
-    )
-  }
 }

@@ -77,9 +77,9 @@ test "a hire needs a known employee, a fraction of a post and dates within the y
   })
 }
 
-test "an allotment that has staff can't be replaced or withdrawn" {
+test "an allotment that has staff can't be withdrawn, or replaced by one that's too small" {
   with_district((District { office, pat, .. }) => {
-    fill_oak(pat, 1)
+    fill_oak(pat, 4)
     expect office.put(oak, `{"students":{"lower":1}}`).text_at("error") == "allotment_in_use"
     expect office.delete(oak).text_at("error") == "allotment_in_use"
   })

@@ -1,4 +1,5 @@
 // Replacing a mistyped projection at a school that already has staff.
+import tasks
 import server/scenarios { Reply, TestClient, kill, start }
 import ./district {
   District, add_leave, convert, cover, figures, fill_oak, hire, oak, part, refusal, with_district,
@@ -82,5 +83,18 @@ test "a held post counts against a new projection, and a cover and a grant's tea
 
     expect is_in_use_on(project(office, 100), "2027-08-16")
     expect pat.get(oak).body == replaced.body
+  })
+}
+
+test "when a smaller projection races with a hire that it has no room for, only one is made" {
+  with_59_posts((District { office, pat, .. }) => {
+    fill_oak(pat, 10)
+    extra = part("oak", "teacher", "1")
+    statuses = simulate(only: [], () => tasks.map_index(2, i => {
+      if i == 0 { hire(pat, "e11", [extra]).status() } else { project(office, 110).status() }
+    }))
+
+    expect statuses == [201, 409] or statuses == [409, 200]
+    expect figures(pat, ["over"]) == ["2027-08-16 2028-06-09 0.00"]
   })
 }

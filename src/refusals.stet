@@ -45,6 +45,14 @@ pub fn recount_in_use(day: Day) -> error.Error {
   )
 }
 
+pub fn allotment_in_use(reason: Sentence) -> error.Error {
+  error.conflict(reason, code: "allotment_in_use")
+}
+
+pub fn projection_too_small(day: Day) -> error.Error {
+  allotment_in_use("the school uses more posts on {in_words(day)} than that projection gives it")
+}
+
 // A Sentence can hold numbers, but not a Date.
 fn in_words(day: Day) -> Sentence {
   date = period.date_of(day)

@@ -21,16 +21,17 @@ pub State is saved_state.Stored {
       proved require if years_are_apart(before) { years_are_apart(after) }
     }
 
-    // An Allowance limits its own cuts, so what's left is to keep it from being replaced.
+    // An Allowance limits its own cuts, so what's left is to keep its recounts.
     counts_are_kept = allotments.all_changes(before.allotments, ((year, school), was, now) => {
       earlier = was?.allowance else return true
-      (now?.allowance is some(later)
-          and (continues(earlier, later) or is_withdrawal(earlier, later)))
-        or is_unused(before, year, school)
+      later = now?.allowance else return is_unused(before, year, school)
+      continues(earlier, later)
+        or is_withdrawal(earlier, later)
+        or (earlier.counts.size == 1 and later.counts.size == 1)
     })
 
     kept_counts = tx.keeps_rule(
-      "only a recount or its withdrawal changes an allowance that's in use",
+      "an allowance in use is kept, and only a recount or its withdrawal changes a recounted one",
       counts_are_kept,
     )
     proved require kept_counts
@@ -38,13 +39,16 @@ pub State is saved_state.Stored {
       proved require if allowances_follow_policy(before) { allowances_follow_policy(after) }
     }
 
-    withdrawals_fit = allotments.all_changes(before.allotments, ((year, school), was, now) => {
+    remaining_counts_fit = allotments.all_changes(before.allotments, ((year, school), was, now) => {
       earlier = was?.allowance else return true
       later = now?.allowance else return true
-      not is_withdrawal(earlier, later) or is_within_counts(after, year, school)
+      continues(earlier, later) or is_within_counts(after, year, school)
     })
 
-    tx.guard_rule("no recount is withdrawn while its posts are in use", withdrawals_fit)
+    tx.guard_rule(
+      "no count is withdrawn or replaced while its posts are in use",
+      remaining_counts_fit,
+    )
 
     hires_fit = employees.all_changes(before.employees, (_, was, now) => {
       all_fit(after, added(was, now).filter(new => new.covers is none and not was_held(was, new)))
@@ -55,8 +59,8 @@ pub State is saved_state.Stored {
     staff_stay_paid = allotments.all_changes(before.allotments, ((year, school), was, now) => {
       changed = now else return true  // One that's withdrawn is unused, by the rule on counts.
 
-      // A recount or its withdrawal may cut posts that are filled, so the rest of the change is
-      // judged after it.
+      // The rules above judge the counts, and a recount or its withdrawal may cut posts that are
+      // filled. So the rest of the change is judged with the new counts.
       recounted = Allotment {
         allowance: changed.allowance,
         grants: was?.grants else Map(),
@@ -70,7 +74,7 @@ pub State is saved_state.Stored {
 
     // The three checks above use the routes' own helpers, so they're also proved without them.
     if not tx.skips_proof {
-      proved require withdrawals_stay_within(before, after)
+      proved require lost_counts_are_unused(before, after)
       proved require hires_stay_within(before, after)
       proved require new_aides_are_backed(before, after)
       proved require only_recounts_cut_staff(before, after)

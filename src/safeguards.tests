@@ -131,7 +131,7 @@ fn with_recount(students: Students, change: fn(edit Allotment)) -> Text {
 
 test "one recount is withdrawn at a time, and only if the other counts cover the posts in use" {
   expect with_withdrawals(1, converted: 0.5) == ""
-  expect with_withdrawals(1, converted: 0.51).contains("in use")
+  expect with_withdrawals(1, converted: 0.51).contains("its posts are in use")
   expect with_withdrawals(2, converted: 0).contains("only a recount")
 }
 
@@ -174,9 +174,19 @@ fn with_roles(eligible_roles: Roles) -> Text {
   by_office(state => state.funds.put(("y", "title-1"), Fund { eligible_roles }))
 }
 
-test "what a school has been given isn't replaced" {
+test "a projection is replaced only before a recount, and only if it covers the posts in use" {
+  expect by_office(state => change_oak(edit state, row => row.allowance = allowance_for(1))) == ""
   expect by_office(state => change_oak(edit state, row => row.allowance = allowance_for(0)))
-    .contains("only a recount")
+    .contains("replaced while its posts are in use")
+
+  var recounted = one_school()
+  change_oak(edit recounted, row => row.allowance.recount(5, allowance_for(20).latest().bands))
+  expect broken_from(recounted, "olga", :office, state => {
+    change_oak(edit state, row => row.allowance = allowance_for(40))
+  }).contains("only a recount")
+}
+
+test "what a school has been given isn't taken away" {
   expect by_office(state => state.allotments.remove(("y", "oak"))).contains("only a recount")
   expect by_office(state => state.years.put("y", Policy { ..terms(), protected_limit: 2 }))
     .contains("policy")

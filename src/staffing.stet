@@ -198,7 +198,7 @@ pub proof fn conversions_create_nothing(school: Staffing, day: Day) {
   }
 }
 
-// Whether the office may still replace or withdraw the allotment.
+// Whether the office may still withdraw the allotment.
 pub fn Staffing.is_unused(self) -> Bool {
   claim if result {
     @assignments.size == 0 and @allotment.allowance.counts.size == 1

@@ -62,12 +62,14 @@ spec fn cut_by_recount(before: State, after: State, slot: Slot) -> Int {
   max(was.posts_on(slot.day) - now.posts_on(slot.day), 0) * 100
 }
 
-// A school that has lost a count uses, on each date, no more posts than one of its others gave.
-spec fn withdrawals_stay_within(before: State, after: State) -> Bool {
+// A school whose recount is withdrawn, or whose projection is replaced, uses on each date no more
+// posts than one of the counts that it's left with gave.
+spec fn lost_counts_are_unused(before: State, after: State) -> Bool {
   every year: Code, school: Code, day: Day {
     if before.allotments.row((year, school)) is some(was)
         and after.allotments.row((year, school)) is some(now)
-        and now.allowance.counts.size < was.allowance.counts.size
+        and (now.allowance.counts.size < was.allowance.counts.size
+          or now.allowance.counts[0] != was.allowance.counts[0])
         and after.years.row(year) is some(terms)
         and terms.period.first <= day <= terms.period.last {
       teachers = after.filled(Slot { year, school, pool: :teaching, day })

@@ -117,6 +117,11 @@ def fill(bands, roles, funds):
     assert at_limit("e0", 1) == "employee" and at_limit("e0", 2) == "school"
     hire("e51", codes("r", 1)[0], 1, fund=funds[0])
 
+    fewest = {"students": {band: 0 for band in bands}}
+    assert FIRST_DAY in call("project", "PUT", SCHOOL, fewest, 409)["message"]
+    for students in (99_999, 100_000):
+        call("project", "PUT", SCHOOL, {"students": {band: students for band in bands}})
+
     recount = {"first_day": LAST_DAY, "students": {band: 0 for band in bands}}
     call("preview", "POST", f"{SCHOOL}/recounts/preview", recount)
     for _ in range(99):
