@@ -1,7 +1,7 @@
 import json
 import tasks
-import server/scenarios { TestClient, anonymous, start }
-import ./district { add_account, put_school, with_server }
+import server/scenarios { Reply, TestClient, anonymous, kill, start }
+import ./district { District, add_account, put_school, refusal, with_district, with_server }
 
 with scenarios
 
@@ -66,6 +66,57 @@ test "the admin whom the settings name removes one who has left" {
     // The old settings don't bring them back.
     start(["ADMIN_NAME=admin", "ADMIN_PASSWORD=admin password"])
     expect anonymous().post("/login", "name=admin&password=admin+password", :form).status() == 401
+  })
+}
+
+data Invited { id: Text, code: Text }
+
+fn invite_as(admin: TestClient, name: Str, rank: Str) -> Invited {
+  reply = admin.post("/accounts", json.object().put("name", name).put("rank", rank).finish())
+  Invited { id: reply.text_at("id"), code: reply.text_at("code") }
+}
+
+fn join_as(name: Str, code: Str) -> Reply {
+  form = json.object().put("code", code).put("password", "{name} password")
+  anonymous().post("/join", form.finish())
+}
+
+test "removing an admin voids every unused code, and keeps those accounts" {
+  with_district((District { pat, eli, .. }) => {
+    (admin, admin_id) = name_admin("admin")
+    kim = invite_as(admin, "kim", "office")
+    (second, _) = name_admin("second")
+    lee = invite_as(second, "lee", "principal")
+    _ = put_school(second, "oak", [lee.id])
+    expect second.delete("/accounts/{admin_id}").status() == 204
+    if each(false, true) {
+      kill()
+      start([])
+    }
+
+    listed = second.get("/accounts").body
+    for (name, invited, rank) in [("kim", kim, "office"), ("lee", lee, "principal")] {
+      expect refusal(join_as(name, invited.code)) == "403 bad_code"
+      expect listed.contains(
+        "\"{invited.id}\",\"name\":\"{name}\",\"rank\":\"{rank}\",\"has_joined\":false"
+      )
+    }
+
+    for client in [pat, eli] { expect client.get("/schools").status() == 200 }
+    expect join_as("lee", invite_as(second, "lee", "principal").code).status() == 204
+    expect district.log_in("lee").get("{district.oak}/balance").status() == 200
+  })
+}
+
+test "a refused removal, or removing a principal, voids no other code" {
+  with_server(() => {
+    (admin, _) = name_admin("admin")
+    eli_id = add_account(admin, "eli", "principal")
+    kim = invite_as(admin, "kim", "office")
+    (second, second_id) = name_admin("second")
+    expect admin.delete("/accounts/{second_id}").status() == 403
+    expect second.delete("/accounts/{eli_id}").status() == 204
+    expect join_as("kim", kim.code).status() == 204
   })
 }
 
