@@ -120,6 +120,93 @@ test "a refused removal, or removing a principal, voids no other code" {
   })
 }
 
+type Person = kim | lee | max
+
+// A number picks one of the admins, or of the codes, that there are by then.
+type AccountStep =
+  | add_admin
+  | invite(by: u8, person: Person, is_office: Bool)
+  | join(code: u8)
+  | remove_person(Person)
+  | remove_admin(is_by_named: Bool, whom: u8)
+
+// `works` is whether the code should still open that person's account.
+data Handed { person: Person, code: Text, works: Bool }
+
+test "a code works until it's used or replaced, or its account or an admin is removed" (
+  steps: [AccountStep; 60],
+) {
+  set_time_limit(2m)
+  with_server(() => {
+    // The last admin is the one whom the settings name.
+    var admins = ["admin", "second", "third"].map(name => name_admin(name))
+    var ids = Map<Person, Text>(), joined = Set<Person>(), handed = List<Handed>()
+    for at, step in steps {
+      match step {
+        :add_admin => admins.push(name_admin("admin{at}"))
+        :invite(by, person, is_office) => if not joined.has(person) {
+          rank = if is_office { "office" } else { "principal" }
+          invited = invite_as(admins[Int(by) % admins.size].0, person.name, rank)
+          for edit earlier in handed {
+            if earlier.person == person { earlier.works = false }
+          }
+
+          ids[person] = invited.id
+          handed.push(Handed { person, code: invited.code, works: true })
+        }
+        :join(n) => if not handed.is_empty() {
+          edit tried = handed[Int(n) % handed.size]
+          expect join_as(tried.person.name, tried.code).status()
+            == if tried.works { 204 } else { 403 }
+          if tried.works { joined.add(tried.person) }
+          tried.works = false
+        }
+        :remove_person(person) => if ids.swap_remove(person) is some(id) {
+          expect admins[0].0.delete("/accounts/{id}").status() == 204
+          _ = joined.swap_remove(person)
+          for edit earlier in handed {
+            if earlier.person == person { earlier.works = false }
+          }
+        }
+        :remove_admin(is_by_named, whom) => {
+          (leaver, named) = (Int(whom) % admins.size, admins.size - 1)
+          caller = if is_by_named { named } else { 0 }
+          is_allowed = caller == named and leaver != named
+          expect admins[caller].0.delete("/accounts/{admins[leaver].1}").status()
+            == if is_allowed { 204 } else { 403 }
+          if is_allowed {
+            _ = admins.remove(leaver)
+            for edit earlier in handed {
+              expect join_as(earlier.person.name, earlier.code).status() == 403
+              earlier.works = false
+            }
+          }
+        }
+      }
+    }
+
+    for last in handed {
+      expect join_as(last.person.name, last.code).status() == if last.works { 204 } else { 403 }
+    }
+  })
+}
+
+test "a code that an admin makes as they're being removed doesn't work" {
+  with_server(() => {
+    ((admin, admin_id), (second, _)) = (name_admin("admin"), name_admin("second"))
+    replies = simulate(only: [], () => tasks.map_index(2, i => if i == 0 {
+      admin.post("/accounts", `{"name":"kim","rank":"office"}`)
+    } else {
+      second.delete("/accounts/{admin_id}")
+    }))
+
+    expect replies[0].status() is 201 | 401 and replies[1].status() == 204
+    if replies[0].status() == 201 {
+      expect refusal(join_as("kim", replies[0].text_at("code"))) == "403 bad_code"
+    }
+  })
+}
+
 test "the right to remove an admin follows the running server's settings" {
   with_server(() => {
     (admin, admin_id) = name_admin("admin")
