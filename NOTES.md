@@ -18,6 +18,7 @@
 10. Leave and cover never create a position or give one up, and a cover always has the held assignment's school, role and fund.
 11. Extending a leave never changes a school's `allowed`, `assigned`, `vacant` or `over`.
 12. Replacing a projection never leaves a school over its allowance on any date.
+13. Once an admin is removed, no invitation code from before then works.
 
 ## Other rules
 
@@ -45,6 +46,7 @@
 - Schools, employees, years and funds are never deleted. Their codes, and those of roles and bands, are 1 to 40 lower-case letters, digits, `-` or `_`.
 - There's no password reset. The admin removes the account and invites the person again, and the office lists them at their schools again.
 - The admin whom `ADMIN_NAME` names in the running server's settings may remove any other admin. If it's unset, or names an account that isn't an admin, nobody may. Nobody can remove their own account.
+- No number of invitations stops an admin from being removed.
 - Inviting a name again before it has joined replaces its code and rank, and keeps its schools.
 - A year has at most 731 days, 50 bands and 10 aide roles, and a band at most 100,000 students. Each year, a school has at most 5,000 assignments, 100 grants and 100 counts. An employee has at most 1,000 assignments in each year, across all schools, with no limit over the years. A hire has at most 10 parts.
 - A hire that's refused with `too_many` says whether the school or the employee has reached its limit. If both have, it names the school, even if that's the school of a later part.

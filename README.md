@@ -46,7 +46,8 @@ api GET $OAK/balance
 1. Restart the server on the same `DATA`, with the new admin's `ADMIN_NAME` and `ADMIN_PASSWORD`. Use a name that no account has and no admin has had, since the settings never promote an account or bring back one that was removed. Or name another current admin, who keeps their own password.
 2. Log in as that admin, and find the old one's `id` with `GET /accounts`.
 3. Send `DELETE /accounts/:id`. The old admin has full access until then, and afterwards their tokens and password get 401.
-4. Remove any other account or invitation in that list that you don't recognize, since those that the old admin made still work.
+4. That also voids every unused invitation code, whoever made it, so each gets 403 `bad_code`. Those accounts stay listed, with their ranks and schools. Invite again each one that you still want, and hand over the new code.
+5. Check each account that has already joined. It may be the old admin's even if it has a colleague's name, since whoever makes a code can use it. If that colleague didn't choose its password, remove it and invite them again.
 
 ## Routes
 
@@ -58,7 +59,7 @@ An account is a `principal`, `office` staff or an `admin`, and each may do all t
 | `POST /join` | anyone | An invitation's `code`, and the `password` to set |
 | `POST /password`, `POST /logout` | principal | `old_password` and `password`, for the first |
 | `POST /accounts` | admin | `name`, `rank`. Returns an `id`, and a `code` to hand over, which works once within a week |
-| `DELETE /accounts/:id` | admin | Removes an account, and ends its sessions. Only the admin whom `ADMIN_NAME` names can remove another admin, and nobody can remove themselves |
+| `DELETE /accounts/:id` | admin | Removes an account, and ends its sessions. Removing an admin also voids every unused code. Only the admin whom `ADMIN_NAME` names can remove another admin, and nobody can remove themselves |
 | `GET /accounts` | office | Everyone's id and rank |
 | `PUT /schools/:school` | office | `name`, and `principals`, which is a list of account ids |
 | `PUT /employees/:employee` | office | `name` |
@@ -155,6 +156,7 @@ Each of these is proved of the function that does that step. That a route takes 
 - That data from before the employee's limit was yearly still opens, and can be changed and given leaves and covers (test/upgrade.py).
 - That with two years at once, no change to one shows in the other (src/two_years.tests).
 - That a principal's lists, and the replies to their writes, don't depend on other schools, beyond what NOTES.md says a refused hire or extension tells (src/privacy.tests). A reply's timing isn't hidden, and can show roughly how many assignments an employee has elsewhere.
+- That no code from before an admin's removal works after it, and that nothing else voids another account's code.
 - Accounts, races, and crashes and disk faults during a hire, or the ending or extension of a leave.
 - One school at all of its limits at once (test/largest.py), where the slowest request takes about 0.1 s.
 - That hires, balances and funds stay quick with 600,000 assignments from an earlier year (slow/history.py, which the gate doesn't run). A school's requests still take 15 to 60 ms for each million assignments that its staff have ever held.

@@ -94,12 +94,12 @@ test "removing an admin voids every unused code, and keeps those accounts" {
       start([])
     }
 
-    listed = second.get("/accounts").body
     for (name, invited, rank) in [("kim", kim, "office"), ("lee", lee, "principal")] {
       expect refusal(join_as(name, invited.code)) == "403 bad_code"
-      expect listed.contains(
-        "\"{invited.id}\",\"name\":\"{name}\",\"rank\":\"{rank}\",\"has_joined\":false"
-      )
+      expect anonymous().post("/login", "name={name}&password={name}+password", :form).status()
+        == 401
+      expect second.get("/accounts").body
+        .contains("\"{invited.id}\",\"name\":\"{name}\",\"rank\":\"{rank}\",\"has_joined\":false")
     }
 
     for client in [pat, eli] { expect client.get("/schools").status() == 200 }
@@ -204,6 +204,52 @@ test "a code that an admin makes as they're being removed doesn't work" {
     if replies[0].status() == 201 {
       expect refusal(join_as("kim", replies[0].text_at("code"))) == "403 bad_code"
     }
+  })
+}
+
+test "a code that's being used as an admin is removed doesn't join afterwards" {
+  with_server(() => {
+    (admin, admin_id) = name_admin("admin")
+    kim = invite_as(admin, "kim", "office")
+    (second, _) = name_admin("second")
+    has_joined = simulate(only: [], () => tasks.map_index(2, i => {
+      if i == 0 { return join_as("kim", kim.code).status() == 204 }
+      expect second.delete("/accounts/{admin_id}").status() == 204
+      not second.get("/accounts").body.contains(`"has_joined":false`)
+    }))
+
+    expect has_joined[0] == has_joined[1]
+  })
+}
+
+test "a void code gets 403 with any password, and doesn't use up the next code's tries" {
+  with_server(() => {
+    (admin, admin_id) = name_admin("admin")
+    void = invite_as(admin, "kim", "office")
+    (second, _) = name_admin("second")
+    expect second.delete("/accounts/{admin_id}").status() == 204
+    weak = json.object().put("code", void.code).put("password", "x").finish()
+    expect refusal(anonymous().post("/join", weak)) == "403 bad_code"
+    for _ in 0..70 { expect refusal(join_as("kim", void.code)) == "403 bad_code" }
+    expect join_as("kim", invite_as(second, "kim", "office").code).status() == 204
+  })
+}
+
+test "a void code doesn't work even as its account is invited again" {
+  with_server(() => {
+    (admin, admin_id) = name_admin("admin")
+    void = invite_as(admin, "kim", "office")
+    (second, _) = name_admin("second")
+    expect second.delete("/accounts/{admin_id}").status() == 204
+    replies = simulate(only: [], () => tasks.map_index(2, i => if i == 0 {
+      join_as("kim", void.code)
+    } else {
+      second.post("/accounts", `{"name":"kim","rank":"office"}`)
+    }))
+
+    expect refusal(replies[0]) == "403 bad_code"
+    expect refusal(join_as("kim", void.code)) == "403 bad_code"
+    expect join_as("kim", replies[1].text_at("code")).status() == 204
   })
 }
 

@@ -7,7 +7,8 @@ pub State is saved_state.Stored {
 
   fn rules(before: State, after: State, edit tx: Tx) {
     // A new table has to be listed here.
-    State { schools, years, funds, allotments, employees } = after
+    State { schools, years, funds, allotments, employees, admins_removed: _, invitations: _ } =
+      after
 
     schools_stay = schools.all_changes(before.schools, (_, _, school) => school is not none)
     tx.guard_rule("a school is never removed", schools_stay)
@@ -239,6 +240,8 @@ fn is_own_staffing(before: State, after: State, writer: Viewer) -> Bool {
   after.schools.all_changes(before.schools, (_, _, _) => false)
     and after.years.all_changes(before.years, (_, _, _) => false)
     and after.funds.all_changes(before.funds, (_, _, _) => false)
+    and after.admins_removed == before.admins_removed
+    and after.invitations.all_changes(before.invitations, (_, _, _) => false)
     and after.allotments.all_changes(before.allotments, ((_, school), was, now) => {
       writer.manages_code(before, school)
         and was?.allowance == now?.allowance

@@ -199,10 +199,12 @@ test "a principal changes only their own schools' staffing" {
   expect broken_by("pat", :principal, state => convert_some(edit state)) == ""
   expect broken_by("eli", :principal, state => convert_some(edit state)).contains("their own")
 
-  expect broken_by("pat", :principal, state => match each(0..4) {
+  expect broken_by("pat", :principal, state => match each(0..6) {
     0 => change_oak(edit state, row => row.grants["title-1"] = 9)
     1 => change_oak(edit state, row => row.allowance.recount(5, allowance_for(99).latest().bands))
     2 => state.funds.put(("y", "title-2"), Fund { eligible_roles: ["nurse"] })
+    3 => state.admins_removed += 1
+    4 => state.invitations.put([0; 32], 1)
     else => assign(edit state, "teacher", none, 0.5)  // This adds an employee.
   }).contains("their own")
 }

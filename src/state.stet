@@ -84,6 +84,11 @@ pub type State {
   pub funds: store.Table<(Code, Code), Fund> = store.Table(),            // by year and fund
   pub allotments: store.Table<(Code, Code), Allotment> = store.Table(),  // by year and school
   pub employees: Employees = store.Table(),
+  pub admins_removed: Int = 0,
+
+  // What `admins_removed` was as each code was made, by its hash. A code that's older than this
+  // table has no row.
+  pub invitations: store.Table<[u8; 32], Int> = store.Table(),
 }
 
 pub State is store.Tables
