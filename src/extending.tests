@@ -165,6 +165,25 @@ test "an extension that would take a substitute over full time is refused whole"
   })
 }
 
+test "a refused extension names the substitute who is busy first, and not the other school" {
+  with_full_oak((District { office, pat, eli }) => {
+    (from, message) = each(
+      ("2028-04-17", "the substitute s2 has only 0.00 free on 2028-04-10"),
+      ("2028-04-10", "the substitute s1 has only 0.40 free on 2028-04-10"),
+    )
+
+    away = add_leave(pat, "t1")
+    for code in ["s2", "s1"] { expect hire(pat, code, [cover(away, "0.5")]).status() == 201 }
+    _ = hire(eli, "s1", [part("elm", "teacher", "0.6", dates(from, "2028-06-09"))])
+    _ = hire(eli, "s2", [part("elm", "teacher", "1", dates("2028-04-10", "2028-06-09"))])
+    before = office.get("{oak}/assignments").body
+    refused = extend(pat, path_of(pat, away), "2028-04-28")
+    expect refusal(refused) == "409 over_full_time" and refused.text_at("message") == message
+    expect office.get("{oak}/assignments").body == before
+    expect extend(pat, path_of(pat, away), "2028-04-09").status() == 200
+  })
+}
+
 test "when a substitute's cover is extended as another school hires them, only one gets them" {
   with_two_covers((District { office, pat, eli }, away) => {
     at_elm = part("elm", "teacher", "1", `,"first_day":"2028-04-01"`)
