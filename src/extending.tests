@@ -184,6 +184,43 @@ test "a refused extension names the substitute who is busy first, and not the ot
   })
 }
 
+type AprilDay = Int where 1 <= it <= 4
+type Tenths = Int where 7 <= it <= 9
+
+// A substitute's day at Elm, in April.
+data AtElm { day: AprilDay, tenths: Tenths }
+
+test "a refusal is for the first date that anyone lacks, and the first in the list who lacks it" (
+  elsewhere: [AtElm; 4],
+  stays_on: [Bool; 4],
+) {
+  with_full_oak((District { office, pat, eli }) => {
+    (away, codes) = (add_leave(pat, "t1"), ["s_", "s2", "s10", "s-"])
+    for at, code in codes {
+      _ = office.put("/employees/{code}", `{"name":"Sam"}`)
+      until = if stays_on[at] { "2028-03-31" } else { "2028-03-30" }
+      expect hire(pat, code, [cover(away, "0.25", dates("2028-01-10", until))]).status() == 201
+      (date, fte) = ("2028-04-0{elsewhere[at].day}", "0.{elsewhere[at].tenths}")
+      expect hire(eli, code, [part("elm", "teacher", fte, dates(date, date))]).status() == 201
+    }
+
+    (listed, reply) = (pat.get("/employees"), extend(pat, path_of(pat, away), "2028-04-03"))
+    for day in 1..=3 {
+      for place in 0..listed.int_at("items.size") {
+        at = codes.find(listed.text_at("items.{place}.employee")) else continue
+        free = 100 - elsewhere[at].tenths * 10
+        if stays_on[at] and elsewhere[at].day == day and free < 25 {
+          expect reply.text_at("message")
+            == "the substitute {codes[at]} has only 0.{free} free on 2028-04-0{day}"
+          return
+        }
+      }
+    }
+
+    expect reply.status() == 200
+  })
+}
+
 test "when a substitute's cover is extended as another school hires them, only one gets them" {
   with_two_covers((District { office, pat, eli }, away) => {
     at_elm = part("elm", "teacher", "1", `,"first_day":"2028-04-01"`)

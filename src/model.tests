@@ -316,7 +316,22 @@ fn Model.extend_leave(edit self, office: TestClient, at: Int, day: Day) {
   form = json.object().put("last_day", date(day)).finish()
   reply = office.post("{leaves_path(@holder(away))}/{away.id}/extend", form)
   expect expected == if reply.status() == 200 { "extended" } else { reply.text_at("error") }
-  if expected == "extended" { self = next }
+  if expected == "extended" { self = copy next }
+  if expected == "over_full_time" { expect reply.text_at("message") == @first_busy(next) }
+}
+
+// What a refusal should say of the first date and worker that `extended` has over full time.
+fn Model.first_busy(self, extended: Model) -> Text {
+  for day in 1..=5 {
+    for worker in 1..=8 {
+      if extended.load(day, held => held.worker == worker) > 100 {
+        free = 100 - @load(day, held => held.worker == worker)
+        return "the substitute e{worker} has only 0.{free.zero_pad(2)} free on {date(day)}"
+      }
+    }
+  }
+
+  panic("someone is over full time")
 }
 
 fn Model.cancel_leave(edit self, office: TestClient, at: Int) {
