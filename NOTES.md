@@ -2,7 +2,7 @@
 
 ## Open questions
 
-- What should extending a leave do when a substitute isn't free on the added dates? The ticket has every cover that ran to the old last day run to the new one, but that would break rule 1. So the whole extension gets 409 `over_full_time`, and changes nothing. It could instead extend the leave and leave that cover behind, but then the principal might not notice that the class has nobody.
+None.
 
 ## What must always hold
 
@@ -41,7 +41,7 @@
 - An extension takes along every cover whose last day is the leave's, whether it was hired to that day or later ended on it. It doesn't bring back a cover that was removed when the leave was shortened.
 - In a split hire, every part's leave and dates are checked before any part gets a 409.
 - Today's date plays no part, so past dates can be entered, extended, ended and canceled like any others.
-- Any principal can list the district's employees and hire any of them. They see only their own schools' assignments, though a refused hire says how much of the employee's time is free, or that they have reached the year's 1,000 assignments. A refused extension likewise says how much of a substitute's time is free.
+- Any principal can list the district's employees and hire any of them. They see only their own schools' assignments, though a refused hire says how much of the employee's time is free, or that they have reached the year's 1,000 assignments. A refused extension likewise says which substitute isn't free, and how much of their time is.
 - An employee's list has every year's assignments, in the order in which they were made. Their earlier years mustn't make this year's work slow.
 - Schools, employees, years and funds are never deleted. Their codes, and those of roles and bands, are 1 to 40 lower-case letters, digits, `-` or `_`.
 - There's no password reset. The admin removes the account and invites the person again, and the office lists them at their schools again.

@@ -106,7 +106,7 @@ A leave that runs over can be extended, even at a school that's full, over or at
 1. 404, if the assignment has no such leave, or is at another principal's school.
 2. 400 `bad_dates`, if `last_day` is before the leave's or after the assignment's.
 3. 409 `leave_overlaps`, if it would reach another of the assignment's leaves.
-4. 409 `over_full_time`, if a substitute isn't free on the added dates. To extend the leave without them, first end their cover a day early, or cancel it.
+4. 409 `over_full_time`, if a substitute isn't free on the added dates, as in "the substitute s2 has only 0.00 free on 2028-04-10". If several aren't, it's for the earliest date, and on a tie for the code that's first in the list of employees. To extend the leave without them, first end their cover a day early, or cancel it.
 
 ## What's proved, checked and tested
 
@@ -151,7 +151,7 @@ Each of these is proved of the function that does that step. That a route takes 
 - Reading requests, and saving and sending the answers. That includes that a hire is saved with the school, role, fund, time and dates that were sent.
 - That extending a leave takes its covers along, and that ending a leave or an assignment keeps the covers up to that day. The proofs rule out too much cover, but not too little.
 - That a valid request is accepted. Hires, leaves, covers, extensions, endings, cancellations, conversions, new projections, recounts, withdrawals and balances are compared with a plain model.
-- That nobody covers their own leave, which reason a refused leave, cover or extension is given, that a refused extension saves nothing, and that a leave is ended on the day that was sent.
+- That nobody covers their own leave, which reason a refused leave, cover or extension is given, which substitute and date a refused extension names, that it saves nothing, and that a leave is ended on the day that was sent.
 - The yearly limits on a school's and an employee's assignments, and which of them a refusal names.
 - That data from before the employee's limit was yearly still opens, and can be changed and given leaves and covers (test/upgrade.py).
 - That with two years at once, no change to one shows in the other (src/two_years.tests).

@@ -7,6 +7,7 @@ limits src/main.stet
   // `including` lets an operator link a subfolder to another disk, which they name in MORE_DATA.
   may edit ($DATA or data) including $MORE_DATA
   only src/access may use members.allowed_by_app
+  only src/refusals may use error.any_text
   nobody may use saved_state.Tx.skip_proof
   // These copy many rows at once, and an employee's has their whole history. Use `Table.read`.
   nobody may use store.Iter.to_list, store.Iter.to_map, store.Iter.values, store.Table.get_all

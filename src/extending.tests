@@ -154,7 +154,7 @@ test "an extension that would take a substitute over full time is refused whole"
     for last in ["2028-04-17", "2028-04-28"] {
       refused = extend(pat, path, last)
       expect refusal(refused) == "409 over_full_time"
-      expect refused.text_at("message") == "a substitute has only 0.59 free on 2028-04-17"
+      expect refused.text_at("message") == "the substitute s2 has only 0.59 free on 2028-04-17"
     }
 
     expect refusal(extend(pat, path, "2028-05-01")) == "409 leave_overlaps"

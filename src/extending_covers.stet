@@ -60,6 +60,7 @@ fn State.extend_covers(edit self, extension: Extension) -> Fte {
   }
 
   substitutes = @substitutes_kept_by(extension)
+  @check_free(substitutes, extension)
   var carried = Fte(0)
   for done, substitute in substitutes {
     invariant has_more_cover(old self, self, extension, carried.units)
@@ -77,26 +78,30 @@ fn State.extend_covers(edit self, extension: Extension) -> Fte {
   carried
 }
 
+// A refusal is for the earliest date, and on a tie for the first code.
+fn State.check_free(self, substitutes: [Code], extension: Extension) {
+  busy = substitutes.filter_map(code => {
+    short = @employees.read(code, row => row.schedule.shortfall_for(extension))
+      else panic("the index has only employees")
+    (code, try short)
+  })
+
+  if busy.min_by(((code, short)) => (short.day, code[..])) is some((code, short)) {
+    fail refusals.substitute_over_full_time(code, short)
+  }
+}
+
 fn State.extend_covers_by(edit self, substitute: Code, extension: Extension) -> Fte {
   claim identical(self, State { ..old self, employees: @employees })
   claim @employees.differs_only_at(old @employees, substitute)
-  claim if succeeds {
-    is_extended(extension, (old @employees).row(substitute), @employees.row(substitute))
-  }
-
-  claim if succeeds {
-    every slot: Slot { @filled(slot) == (old self).filled(slot) }
-  }
-
-  claim if succeeds { has_more_cover(old self, self, extension, result.units) }
+  claim is_extended(extension, (old @employees).row(substitute), @employees.row(substitute))
+  claim every slot: Slot { @filled(slot) == (old self).filled(slot) }
+  claim has_more_cover(old self, self, extension, result.units)
 
   var row = @employees.get(substitute) else panic("the index has only employees")
   proof extension_adds_only_cover(extension, row.schedule.assignments)
   carried = extension.time_in(row.schedule.assignments)
-  if row.schedule.extend_covers(extension) is some(short) {
-    fail refusals.substitute_over_full_time(short)
-  }
-
+  if row.schedule.extend_covers(extension) is not none { panic("the substitute was found free") }
   @employees.put(substitute, row)
   proof totals_follow_row(old self, self, substitute)
   carried

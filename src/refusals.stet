@@ -1,6 +1,7 @@
 // The errors for changes that don't fit. Each says from which date, and how much is free on it.
 import error { Sentence }
 import ./assignment { Shortfall }
+import ./names { Code }
 import ./period { Day }
 
 pub fn over_full_time(shortfall: Shortfall) -> error.Error {
@@ -8,9 +9,10 @@ pub fn over_full_time(shortfall: Shortfall) -> error.Error {
   error.conflict("the employee has only {shortfall.free} free on {date}", code: "over_full_time")
 }
 
-pub fn substitute_over_full_time(shortfall: Shortfall) -> error.Error {
-  date = in_words(shortfall.day)
-  error.conflict("a substitute has only {shortfall.free} free on {date}", code: "over_full_time")
+pub fn substitute_over_full_time(substitute: Code, shortfall: Shortfall) -> error.Error {
+  // A Code is safe to log and to send, and any principal may list the employees' codes.
+  (who, date) = (error.any_text("the substitute {substitute}"), in_words(shortfall.day))
+  error.conflict("{who} has only {shortfall.free} free on {date}", code: "over_full_time")
 }
 
 pub fn over_allowance(shortfall: Shortfall) -> error.Error {

@@ -153,6 +153,11 @@ pub fn Schedule.end_covers(edit self, ending: Ending) {
   }
 }
 
+// Returns the first added date on which the employee isn't free for the covers that it reaches.
+pub fn Schedule.shortfall_for(self, extension: Extension) -> Shortfall? {
+  @shortfall(extension.added, extension.time_in(@assignments))
+}
+
 // Lengthens the covers that the extension reaches, unless together they would take the employee
 // over full time.
 pub fn Schedule.extend_covers(edit self, extension: Extension) -> Shortfall? {
@@ -161,7 +166,7 @@ pub fn Schedule.extend_covers(edit self, extension: Extension) -> Shortfall? {
   claim @assignments == if result is none { longer } else { old @assignments }
 
   proof adds_carried_time(extension, @assignments)
-  if @shortfall(extension.added, extension.time_in(@assignments)) is some(short) { return short }
+  if @shortfall_for(extension) is some(short) { return short }
 
   for edit held in @assignments {
     if extension.reaches(held) { held.period.last = extension.added.last }
