@@ -64,3 +64,31 @@ test "a school's staffing takes no memory for its staff's earlier years" {
 
   expect found == substitutes
 }
+
+const decade_of_days = 7_000
+
+// Twenty substitutes have each worked at Oak for ten years. Their two days in the new year were
+// entered before and after all of those.
+fn long_serving() -> State {
+  var state = State {}, schedule = Schedule()
+  add_year(edit state, "new", Period { first: decade_of_days, last: decade_of_days + 9 })
+  work_a_day(edit schedule, "new", decade_of_days)
+  for day in 0..decade_of_days { work_a_day(edit schedule, "y{day / 700}", day) }
+  work_a_day(edit schedule, "new", decade_of_days + 1)
+  for n in 0..20 {
+    state.employees.put("e{n}", Employee { name: "Sam", schedule })
+  }
+
+  state
+}
+
+// Searching the earlier years would take several times this limit, and the rest takes under a
+// tenth.
+const quick = tasks.Limits { cpu: :total(1s) }
+
+test "a school's staffing takes no time for its staff's earlier years" {
+  state = long_serving()
+  tasks.isolated(limits: quick, () => {
+    for _ in 0..2_000 { expect state.staffing("new", "oak").assignments.size == 40 }
+  })
+}
