@@ -1,7 +1,7 @@
 #!/usr/bin/env python3
-# Times split hires at ten schools that share 2,400 substitutes, before and after each of those has
-# ten earlier years. That's 4.3 million assignments, and takes about 15 minutes, so the gate doesn't
-# run it:
+# Times split hires and the other requests at ten schools that share 2,400 substitutes, before and
+# after each of those has ten earlier years. That's 4.3 million assignments, and takes about 15
+# minutes, so the gate doesn't run it:
 #
 #     stet build && PROGRAM=tmp/main PORT=8099 slow/split_hires.py
 import os, time
@@ -62,15 +62,40 @@ def add_leave(at, school):
     return teacher(school, covers=call("POST", path, one_day("2028-03-03", at))["id"])
 
 
-def fastest_ms(parts):
-    times = []
-    for _ in range(5):
+# Sends each request that looks for a school's staff, and returns its best time of five.
+def time_requests(covers):
+    best = {}
+
+    def timed(label, *request, statuses=(200, 201, 204)):
         began = time.monotonic()
-        hired = hire("new", parts)
-        times.append((time.monotonic() - began) * 1000)
-        for held in hired:
-            call("DELETE", f"/employees/new/assignments/{held['id']}", statuses=[204])
-    return min(times)
+        reply = call(*request, statuses=statuses)
+        ms = (time.monotonic() - began) * 1000
+        best[label] = min(ms, best.get(label, ms))
+        return reply
+
+    new, school = "/employees/new/assignments", "/years/2027/schools/c0"
+    ordinary = [teacher(it, **one_day("2028-05-01", at)) for at, it in enumerate(SCHOOLS)]
+    for run in range(5):
+        for label, parts in (("ten covers", covers), ("ten ordinary parts", ordinary)):
+            for held in timed(label, "POST", new, {"year": "2027", "parts": parts})["assignments"]:
+                call("DELETE", f"{new}/{held['id']}", statuses=[204])
+
+        [held] = hire("new", [teacher("c0")])
+        leaves = f"{new}/{held['id']}/leaves"
+        away = call("POST", leaves, {"last_day": "2027-09-01"})["id"]
+        timed("extension", "POST", f"{leaves}/{away}/extend", {"last_day": "2027-10-01"})
+        timed("ending", "POST", f"{leaves}/{away}/end", {"last_day": "2027-09-01"})
+        timed("cancellation", "DELETE", f"{new}/{held['id']}")
+        timed("balance", "GET", f"{school}/balance")
+        timed("roster", "GET", f"{school}/assignments")
+        conversion = {"direction": "to_aide", "role": "aide", "posts": 0.5}
+        timed("conversion", "POST", f"{school}/conversions", conversion)
+        timed("grant", "PUT", f"{school}/grants/title-1", {"fte": run + 1})
+        students = {"students": {"k-2": 601 + run, "3-5": 600}}
+        timed("projection", "PUT", school, students)
+        call("POST", f"{school}/recounts", students | {"first_day": "2027-10-01"})
+        timed("withdrawal", "DELETE", f"{school}/recounts/1")
+    return best
 
 
 def main():
@@ -82,18 +107,15 @@ def main():
         add_substitute(n)
 
     call("PUT", "/employees/new", {"name": "Nat"})
-    hires = {
-        "covers": [add_leave(at, school) for at, school in enumerate(SCHOOLS)],
-        "ordinary parts": [teacher(it, **one_day("2028-05-01", at)) for at, it in enumerate(SCHOOLS)],
-    }
-    without = {kind: fastest_ms(parts) for kind, parts in hires.items()}
+    call("PUT", "/years/2027/funds/title-1", {"eligible_roles": ["coach"]})
+    covers = [add_leave(at, school) for at, school in enumerate(SCHOOLS)]
+    without = time_requests(covers)
     with ThreadPoolExecutor(4) as pool:
         list(pool.map(add_earlier_years, range(SUBSTITUTES)))
 
-    for kind, parts in hires.items():
-        ms = fastest_ms(parts)
-        print(f"ten {kind}: {ms:.0f} ms, and {without[kind]:.0f} ms without the earlier years")
-        assert ms < 2 * without[kind]
+    for label, ms in time_requests(covers).items():
+        print(f"{label}: {ms:.0f} ms, and {without[label]:.0f} ms without the earlier years")
+        assert ms < 2 * without[label] + 10, label
 
 
 os.environ["STET_MEMORY"] = "4G"

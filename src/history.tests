@@ -4,7 +4,10 @@ import tasks
 import ./allotment { Allotment }
 import ./allowance { Allowance }
 import ./assignment { Assignment }
+import ./covers { Ending }
+import ./extension { Extension }
 import ./formula { Band }
+import ./leave { Leave }
 import ./names { Code }
 import ./period { Day, Period }
 import ./policy { Policy }
@@ -82,13 +85,46 @@ fn long_serving() -> State {
   state
 }
 
-// Searching the earlier years would take several times this limit, and the rest takes under a
-// tenth.
-const quick = tasks.Limits { cpu: :total(1s) }
+// A test counts steps for this, so it doesn't depend on the machine.
+const quick = tasks.Limits { cpu: :total(50ms) }
 
 test "a school's staffing takes no time for its staff's earlier years" {
   state = long_serving()
   tasks.isolated(limits: quick, () => {
-    for _ in 0..2_000 { expect state.staffing("new", "oak").assignments.size == 40 }
+    for _ in 0..500 { expect state.staffing("new", "oak").assignments.size == 40 }
   })
+}
+
+test "nor does finding the covers of a leave that's extended or ended" {
+  dates = Period { first: decade_of_days + 5, last: decade_of_days + 9 }
+  away = Leave { id: "away", fte: 1, period: dates.until(dates.first) }
+  held = Assignment {
+    id: "held",
+    year: "new",
+    school: "oak",
+    role: "teacher",
+    fund: none,
+    fte: 1,
+    period: dates,
+    leaves: [away],
+  }
+
+  var before = long_serving()
+  before.employees.put("tom", employee_with(held))
+  longer = Assignment { ..held, leaves: [Leave { ..away, period: dates }] }
+  tasks.isolated(limits: quick, () => {
+    var state = copy before
+    for _ in 0..500 {
+      state.save_extension("tom", employee_with(longer), Extension.of(held, away, dates.last))
+      state.save_ending("tom", employee_with(held), Ending.of_leave(held, away.id, dates.first))
+    }
+
+    expect state.employee("tom").schedule.assignments == [held]
+  })
+}
+
+fn employee_with(held: Assignment) -> Employee {
+  var schedule = Schedule()
+  expect schedule.add(held) is none
+  Employee { name: "Sam", schedule }
 }
