@@ -84,8 +84,7 @@ fn State.substitutes_for(self, ending: Ending) -> List<Code> {
   }
 
   found = @staff_of(ending.year, ending.school).filter(code => {
-    @employees.read(code, row => row.schedule.assignments.any(held => ending.reaches(held)))
-      else panic("the index has only employees")
+    @held_by(code, (ending.year, ending.school)).any(held => ending.reaches(held))
   })
 
   prove every code: Code {

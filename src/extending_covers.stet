@@ -114,8 +114,7 @@ fn State.substitutes_kept_by(self, extension: Extension) -> List<Code> {
   }
 
   found = @staff_of(extension.year, extension.school).filter(code => {
-    @employees.read(code, row => row.schedule.assignments.any(held => extension.reaches(held)))
-      else panic("the index has only employees")
+    @held_by(code, (extension.year, extension.school)).any(held => extension.reaches(held))
   })
 
   prove every code: Code {

@@ -30,22 +30,24 @@ fn State.staff_of(self, year: Code, school: Code) -> List<Code> {
   found
 }
 
+// The row has the employee's whole history, so it's read where it is, and isn't searched.
+fn State.held_by(self, employee: Code, year_and_school: (Code, Code)) -> List<Assignment> {
+  @employees.read(employee, row => row.schedule.held_at(year_and_school))
+    else panic("the index has only employees")
+}
+
 // A school's assignments for a year, each with its employee.
 pub fn State.roster(self, year: Code, school: Code) -> List<(Code, Assignment)> {
   claim result == scan(@employees.entries(), year, school)
 
   proof others_add_nothing(@employees.entries(), year, school)
   spec staff = staff_in(@employees.entries(), year, school)
+  key = (year, school)
   var roster = List<(Code, Assignment)>()
   for done, code in @staff_of(year, school) {
     invariant roster == scan(staff[..done], year, school)
 
-    // The row has the employee's whole history, so it's read where it is.
-    here = @employees.read(code, employee => {
-      employee.schedule.assignments.filter(held => held.year == year and held.school == school)
-    }) else panic("the index has only employees")
-
-    roster.append(here.map(held => (code, held)))
+    roster.append(@held_by(code, key).map(held => (code, held)))
   }
 
   roster

@@ -1,19 +1,30 @@
 // All of one employee's assignments, in every school and year.
-import server/store
 import ./assignment { Assignment, Fte, Share, Shortfall, daily_loads, load_on }
 import ./covers { Ending }
 import ./extension { Extension, adds_carried_time }
 import ./leave { Leaves }
 import ./names { Code }
 import ./period { Day, Period }
+import ./places { Places }
 
 pub const full_time: Fte = 1
 pub const max_yearly_assignments = 1_000
 
-pub type Schedule { pub readonly assignments: List<Assignment> = [] }
+pub type Schedule { pub readonly assignments: List<Assignment> = [], places: Places = Map() }
   claim is_within_full_time(@assignments)
+  claim places.are_right(@places, @assignments)
 
-pub Schedule is store.Row
+// The places aren't saved, but worked out again when a row is loaded.
+pub data SavedSchedule { assignments: List<Assignment> = [] }
+
+pub Schedule is StandIn {
+  fn stand_in(self) -> SavedSchedule { SavedSchedule { assignments: @assignments } }
+
+  fn from_stand_in(take saved: SavedSchedule) -> Schedule? {
+    if not is_within_full_time(saved.assignments) { return none }
+    Schedule { places: places.of(saved.assignments), assignments: saved.assignments }
+  }
+}
 
 pub fn Schedule.new() -> Schedule { Schedule {} }
 
@@ -25,8 +36,8 @@ pub proof fn never_over_full_time(schedule: Schedule, day: Day) {
   }) <= 100
 }
 
-// This is tested whenever a row is saved or read, so it makes one pass in order of date. A load
-// only rises on an assignment's first day, and at most 100 are open at once.
+// This is tested whenever a row is loaded, so it makes one pass in order of date. A
+// load only rises on an assignment's first day, and at most 100 are open at once.
 fn is_within_full_time(assignments: [Assignment]) -> Bool {
   claim result == every day: Day { assignments.sum(held => held.time_on(day)) <= 100 }
 
@@ -69,6 +80,13 @@ spec fn time_in(spans: [Span], day: Day) -> Int { spans.sum(span => span.time_on
 
 pub fn Schedule.count_in(self, year: Code) -> Int { @assignments.count(held => held.year == year) }
 
+// The assignments at a school, whose key is a year and its code. It doesn't look at any others.
+pub fn Schedule.held_at(self, key: (Code, Code)) -> List<Assignment> {
+  claim result == @assignments.filter(held => held.year == key.0 and held.school == key.1)
+
+  (@places.get(key) else return []).map(at => @assignments[at])
+}
+
 // Returns the first of the dates on which the employee has less than `wanted` free.
 fn Schedule.shortfall(self, dates: Period, wanted: Fte) -> Shortfall? {
   claim (result is none)
@@ -99,6 +117,7 @@ pub fn Schedule.add(edit self, take new: Assignment) -> Shortfall? {
     @assignments.sum(other => other.fte_on(day).units) + new.fte.units <= 100
   }
 
+  @places.get_or_insert((new.year, new.school), []).push(@assignments.size)
   @assignments.push(new)
   none
 }
@@ -120,6 +139,7 @@ pub fn Schedule.end(edit self, at: Size, last: Day) {
   }
 
   @assignments[at] = @assignments[at].until(last)
+  proof places.stay_put(old @assignments, @assignments)
 }
 
 pub fn Schedule.set_leaves(edit self, at: Size, take leaves: Leaves) {
@@ -131,6 +151,7 @@ pub fn Schedule.set_leaves(edit self, at: Size, take leaves: Leaves) {
 
   // allow(slow-guard): there are at most 50 leaves.
   @assignments[at].leaves = leaves
+  proof places.stay_put(old @assignments, @assignments)
 }
 
 pub fn Schedule.cancel(edit self, at: Size) {
@@ -141,16 +162,20 @@ pub fn Schedule.cancel(edit self, at: Size) {
   }
 
   _ = @assignments.remove(at)
+  @places = places.of(@assignments)
 }
 
 pub fn Schedule.end_covers(edit self, ending: Ending) {
   claim @assignments == ending.applied_to(old @assignments)
 
   @assignments.retain(held => not ending.removes(held))
-  last = ending.last else return
-  for edit held in @assignments {
-    if ending.reaches(held) { held.period.last = last }
+  if ending.last is some(last) {
+    for edit held in @assignments {
+      if ending.reaches(held) { held.period.last = last }
+    }
   }
+
+  @places = places.of(@assignments)
 }
 
 // Returns the first added date on which the employee isn't free for the covers that it reaches.
@@ -172,5 +197,6 @@ pub fn Schedule.extend_covers(edit self, extension: Extension) -> Shortfall? {
     if extension.reaches(held) { held.period.last = extension.added.last }
   }
 
+  proof places.stay_put(old @assignments, @assignments)
   none
 }
