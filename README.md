@@ -89,9 +89,13 @@ Dates include both ends, and default to the year's. Amounts have two decimal pla
 
 **A mistyped projection.** While a school has no recount, send `PUT …` again, and it's as if those figures had been entered first. The protected limit doesn't apply, and later cuts are measured from the new projection. Assignments, leaves, conversions and grants stay as they are. It gets 409 `allotment_in_use` if the school has a recount, or if on any date the teachers paid from its teaching posts and its converted time add up to more than the new projection gives. The message then has the first such date. Held posts count, and covers don't.
 
+**A mistyped recount whose posts are in use.** Withdrawing it gets 409 `recount_in_use`. Cancel those hires first, withdraw it and enter the right recount, and make the hires again afterwards. Canceling a hire also cancels its leaves and their covers, so enter those again too.
+
+**A wrong ending at a school that's over.** The school can't hire the person back while it's over. The office can mend that by withdrawing the recount, hiring them again from the next day, and entering the recount again.
+
 ### Leave and cover
 
-During a leave, the post is held: the assignment still counts in full toward the school's allowance and the employee's full time. A leave has to be within its assignment's dates (`bad_dates`) and time (`over_assignment`), and share no date with another (`leave_overlaps`). An assignment has at most 50 (`too_many`), and a cover has none (`is_cover`).
+During a leave, the post is held: the assignment still counts in full toward the school's allowance and the employee's full time. A leave has to be within its assignment's dates (`bad_dates`) and time (`over_assignment`), and share no date with another (`leave_overlaps`). An assignment has at most 50 (`too_many`), and a cover has none (`is_cover`). A leave is from one assignment, so it doesn't stop its employee from working or covering elsewhere, within their full time.
 
 A part whose `covers` is a leave's id makes a cover, whose dates default to the leave's. It uses the held post, so `assigned` leaves it out, and even a school that's full or over can hire it. It counts toward the substitute's full time and both yearly limits. It's refused for the first of these that applies:
 

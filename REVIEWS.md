@@ -1,5 +1,7 @@
 # Reviews
 
+The owner has since decided every question below. The first review's 1, 4 and 5 and the second's bug are mended, and the other rules stay. README.md and NOTES.md say what holds today.
+
 ## 2027-01-08, at 5039197
 
 **No bug found.** All of this was tried on the built server:

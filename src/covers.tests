@@ -148,3 +148,11 @@ test "when two substitutes are hired for one leave at once, only one gets it" {
     expect statuses.sorted() == [201, 409]
   })
 }
+
+test "a leave from one assignment doesn't stop its employee from covering another's" {
+  with_full_oak((District { pat, eli, .. }) => {
+    expect hire(eli, "h1", [part("elm", "teacher", "0.5")]).status() == 201
+    _ = add_leave(eli, "h1")
+    expect hire(pat, "h1", [cover(add_leave(pat, "t1"), "0.5")]).status() == 201
+  })
+}

@@ -114,6 +114,36 @@ test "a withdrawal may leave a school over, as a cut does" {
   })
 }
 
+test "a wrong ending at a school that's over is mended by withdrawing the recount for a moment" {
+  with_ten_posts((District { office, pat, .. }) => {
+    fill_oak(pat, 10)
+    report = recount(office, "2027-10-01", 78, 70)
+    balance = pat.get("{oak}/balance").body
+    expect district.end(pat, district.first_assignment(pat, "e1"), "2028-01-31").status() == 200
+    rest = part("oak", "teacher", "1", dates("2028-02-01", "2028-06-09"))
+    expect hire(pat, "e1", [rest]).text_at("error") == "over_allowance"
+
+    expect withdraw(office, 1).status() == 200 and hire(office, "e1", [rest]).status() == 201
+    expect recount(office, "2027-10-01", 78, 70).body == report.body
+    expect pat.get("{oak}/balance").body == balance
+  })
+}
+
+test "a mistyped recount is mended by canceling the hire from its posts, and making it again" {
+  with_ten_posts((District { office, pat, .. }) => {
+    fill_oak(pat, 10)
+    _ = recount(office, "2027-10-01", 1100, 95)
+    extra = part("oak", "teacher", "1", dates("2027-10-01", "2028-06-09"))
+    expect hire(pat, "e11", [extra]).status() == 201
+    expect is_in_use_on(withdraw(office, 1), "2027-10-01")
+
+    expect pat.delete(district.first_assignment(pat, "e11")).status() == 204
+    expect withdraw(office, 1).status() == 200
+    expect recount(office, "2027-10-01", 130, 95).int_at("posts") == 11
+    expect hire(pat, "e11", [extra]).status() == 201
+  })
+}
+
 test "a withdrawn recount doesn't count for bands, the limit of counts or the projection" {
   with_district((District { office, .. }) => {
     (elm, admin) = (district.elm, district.log_in("admin"))
