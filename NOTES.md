@@ -42,7 +42,7 @@ None.
 - In a split hire, every part's leave and dates are checked before any part gets a 409.
 - Today's date plays no part, so past dates can be entered, extended, ended and canceled like any others.
 - Any principal can list the district's employees and hire any of them. They see only their own schools' assignments, though a refused hire says how much of the employee's time is free, or that they have reached the year's 1,000 assignments. A refused extension likewise says which substitute isn't free, and how much of their time is.
-- An employee's list has every year's assignments, in the order in which they were made. Their earlier years mustn't make this year's work slow.
+- An employee's list has every year's assignments, in the order in which they were made. Their earlier years mustn't make this year's work slow, including other employees' hires at their schools.
 - Schools, employees, years and funds are never deleted. Their codes, and those of roles and bands, are 1 to 40 lower-case letters, digits, `-` or `_`.
 - There's no password reset. The admin removes the account and invites the person again, and the office lists them at their schools again.
 - The admin whom `ADMIN_NAME` names in the running server's settings may remove any other admin. If it's unset, or names an account that isn't an admin, nobody may. Nobody can remove their own account.

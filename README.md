@@ -163,7 +163,8 @@ Each of these is proved of the function that does that step. That a route takes 
 - That no code from before an admin's removal works after it, and that nothing else voids another account's code.
 - Accounts, races, and crashes and disk faults during a hire, or the ending or extension of a leave.
 - One school at all of its limits at once (test/largest.py), where the slowest request takes about 0.1 s.
-- That hires, balances and funds stay quick with 600,000 assignments from an earlier year (slow/history.py, which the gate doesn't run). A school's requests still take 15 to 60 ms for each million assignments that its staff have ever held.
-- That for an employee with 30 earlier years of 1,000 assignments, a hire or an ending takes about 0.1 s, and their school's balance about 0.01 s (also slow/history.py). A change saves the employee's whole history, so its time grows in step with that. By estimate, the store's 64 MiB for a change would be reached after some 300 such years.
-- That a hire takes about 0.3 s at a school whose 5,000 assignments nearly all have 50 leaves, and that removing 4,999 substitutes' covers takes about 0.03 s (slow/leaves.py, which the gate doesn't run either). Ending or canceling a leave saves the whole history of each substitute whose cover changes, which takes about 0.25 s for 180 with 1,000 assignments each. By hand, 600 of those took 0.6 s. The store allows a change about a second and 64 MiB, so it would refuse a much larger one whole, and some of the covers would have to be canceled first.
+- That hires, balances and funds stay quick with 600,000 assignments from an earlier year (slow/history.py, which the gate doesn't run).
+- That other employees' earlier years add little to a school's requests (slow/split_hires.py, which the gate doesn't run either). Where ten schools share 2,400 substitutes, a hire with a cover or an ordinary part at each takes 0.05 to 0.2 s, and a request about one of the schools at most about 0.02 s. With 4.3 million earlier assignments among those substitutes, that's less than twice as long as with none. The time grows with the staff that each of a hire's schools has that year.
+- That for an employee with 30 earlier years of 1,000 assignments, a hire or an ending takes 0.1 to 0.2 s, and their school's balance about 0.01 s (also slow/history.py). A change saves the employee's whole history, so its time grows in step with that. By estimate, the store's 64 MiB for a change would be reached after some 300 such years.
+- That a hire takes about 0.3 s at a school whose 5,000 assignments nearly all have 50 leaves, and that removing 4,999 substitutes' covers takes about 0.03 s (slow/leaves.py, also outside the gate). Ending or canceling a leave saves the whole history of each substitute whose cover changes, which takes about 0.25 s for 180 with 1,000 assignments each. By hand, 600 of those took 0.6 s. The store allows a change about a second and 64 MiB, so it would refuse a much larger one whole, and some of the covers would have to be canceled first.
 - That an extension with the most covers, 100, takes about as long as ending them (both slow scripts). On a machine about half as fast as the one above, that's 0.04 s at the school with the most leaves, 0.3 s for substitutes with 1,000 assignments each, and 0.5 s for one with 30,000.
