@@ -9,16 +9,15 @@ None.
 1. No employee is assigned more than full time on any date, across all schools, however many years they have worked. Held posts and covers both count.
 2. Restricted positions pay only for eligible roles.
 3. Converting positions back and forth never creates extra ones.
-4. A recount never cuts a school by more than the district's protected limit.
-5. No hire or conversion takes a school over its allowance on any date.
-6. A principal sees and changes only their own schools, and only the district office sets allowances.
-7. Withdrawing a recount never leaves a school using more posts than its remaining counts ever gave it, and among those counts no cut is larger than the protected limit.
-8. Only the admin whom the settings name can remove an admin.
-9. On every date, a leave's covers add up to no more than the leave, and the leave is no more than its assignment. No cover outlasts its leave, and no leave its assignment.
-10. Leave and cover never create a position or give one up, and a cover always has the held assignment's school, role and fund.
-11. Extending a leave never changes a school's `allowed`, `assigned`, `vacant` or `over`.
-12. Replacing a projection never leaves a school over its allowance on any date.
-13. Once an admin is removed, no invitation code from before then works.
+4. A recount never cuts a school by more than the district's protected limit. That's also so among the counts that remain when one is withdrawn.
+5. No hire, conversion, grant or new projection takes a school over its allowance on any date.
+6. Withdrawing a recount never leaves a school using more posts than its remaining counts ever gave it.
+7. On every date, a leave's covers add up to no more than the leave, and the leave is no more than its assignment. No cover outlasts its leave, and no leave its assignment.
+8. A cover always has the held assignment's school, role and fund.
+9. Leave and cover never create a position or give one up, so no change to them, including an extension, changes a school's `allowed`, `assigned`, `vacant` or `over`.
+10. A principal sees and changes only their own schools, and only the district office sets allowances.
+11. Only the admin whom the settings name can remove an admin.
+12. Once an admin is removed, no invitation code from before then works.
 
 ## Other rules
 
@@ -26,26 +25,24 @@ None.
 - Teaching posts pay for the role `teacher`. Any other role is paid by aide time that was converted for that role, or by a restricted fund. Restricted positions can't be converted, last the whole year, and aren't changed by a recount.
 - Aide time is rounded down to a hundredth, from the day's total of converted time.
 - The protected limit is for the year, in whole posts. It's measured from the most posts that any of the school's counts gave, even one of the same date.
-- A cut removes nobody. The school shows as over its allowance, and can't hire from its teaching posts on those dates until it's back within it.
-- A school that's over its teaching allowance on a date can't fill aide time on that date either, though its balance shows unfilled aide time as vacant. It can still end assignments, convert back, use restricted funds, add leaves and covers, and extend them.
+- A cut removes nobody. On a date when a school is over its teaching allowance, it can't hire from its teaching posts or fill aide time, though its balance shows unfilled aide time as vacant. It can still end assignments, convert back, use restricted funds, add leaves and covers, and extend them.
 - A recount applies from its `first_day`, which can't be before the last recount's. It has to name each band that the last count did.
-- Only the latest recount can be withdrawn, and then it's as if it had never been entered. A withdrawal isn't a recount, so it may take back more than the protected limit. It changes no assignment, conversion or grant, so the school may show as over.
+- Once a recount is withdrawn, it's as if it had never been entered. A withdrawal isn't a recount, so it may take back more than the protected limit. It changes no assignment, conversion or grant, so the school may show as over.
 - A recount's withdrawal is refused if, on any date, the teachers paid from the school's teaching posts and its converted time add up to more than the most posts that any remaining count gave. The projection is one of those counts.
 - `students_for_next_post` is for a post beyond those that the school holds, so it first has to outgrow its minimum and earn back its protected posts. It counts only the school's own bands, which are those of its last count, even with 0 students.
 - An allotment can be withdrawn only while the school has no assignment, conversion or recount for that year. That removes the school's grants too.
 - A new projection may name other bands than the old one. At a school that has a recount, it gets `allotment_in_use` before its bands are checked.
 - A year's policy can't change while any school has an allotment for it. Sending the same policy again is accepted, and keeps the saved order of its bands and roles. Years can't overlap, and an assignment lies within one.
-- A grant can't be lowered below what's assigned from it.
 - A new leave is refused for the first of these that applies: `is_cover`, `bad_dates`, `over_assignment`, `leave_overlaps`, `too_many`. An `fte` above 1 gets `over_assignment` too. Only the leaves that an assignment still has count toward its 50.
-- A cover has to give its `fte`, as any part does. A yearly limit refuses it with `too_many` after its leave and dates are checked, and before `wrong_cover`.
+- A yearly limit refuses a cover with `too_many` after its leave and dates are checked, and before `wrong_cover`.
 - An extension takes along every cover whose last day is the leave's, whether it was hired to that day or later ended on it. It doesn't bring back a cover that was removed when the leave was shortened.
 - In a split hire, every part's leave and dates are checked before any part gets a 409.
 - Today's date plays no part, so past dates can be entered, extended, ended and canceled like any others.
-- Any principal can list the district's employees and hire any of them. They see only their own schools' assignments, though a refused hire says how much of the employee's time is free, or that they have reached the year's 1,000 assignments. A refused extension likewise says which substitute isn't free, and how much of their time is.
+- Any principal can list the district's employees and hire any of them. Of an employee's work at other schools, they learn only what a refused hire or extension says: how much of the employee's time is free on a date, or that they have reached the year's limit of assignments.
 - An employee's list has every year's assignments, in the order in which they were made. Their earlier years mustn't make this year's work slow, including other employees' hires at their schools.
 - Schools, employees, years and funds are never deleted. Their codes, and those of roles and bands, are 1 to 40 lower-case letters, digits, `-` or `_`.
 - There's no password reset. The admin removes the account and invites the person again, and the office lists them at their schools again.
-- The admin whom `ADMIN_NAME` names in the running server's settings may remove any other admin. If it's unset, or names an account that isn't an admin, nobody may. Nobody can remove their own account.
+- If the running server's `ADMIN_NAME` is unset, or names an account that isn't an admin, nobody may remove an admin.
 - No number of invitations stops an admin from being removed.
 - Inviting a name again before it has joined replaces its code and rank, and keeps its schools.
 - A year has at most 731 days, 50 bands and 10 aide roles, and a band at most 100,000 students. Each year, a school has at most 5,000 assignments, 100 grants and 100 counts. An employee has at most 1,000 assignments in each year, across all schools, with no limit over the years. A hire has at most 10 parts.
