@@ -309,3 +309,29 @@ test "changing a password takes the old one" {
     expect anonymous().post("/login", "name=admin&password=another+password", :form).status() == 200
   })
 }
+
+test "inviting a name again replaces its code and rank, and keeps its schools" {
+  with_district((District { office, .. }) => {
+    admin = district.log_in("admin")
+    first = invite_as(admin, "kim", "office")
+    expect put_school(office, "oak", [first.id]).status() == 200
+    second = invite_as(admin, "kim", "principal")
+    expect second.id == first.id
+    expect refusal(join_as("kim", first.code)) == "403 bad_code"
+    expect join_as("kim", second.code).status() == 204
+
+    kim = district.log_in("kim")
+    expect kim.get("{district.oak}/balance").status() == 200
+    expect kim.get("{district.elm}/balance").status() == 404
+    expect kim.get("/accounts").status() == 403
+  })
+}
+
+test "logging out ends only that session" {
+  with_server(() => {
+    _ = add_account(district.log_in("admin"), "kim", "office")
+    (first, second) = (district.log_in("kim"), district.log_in("kim"))
+    expect first.post("/logout", "").status() == 204
+    expect first.get("/schools").status() == 401 and second.get("/schools").status() == 200
+  })
+}

@@ -1,5 +1,5 @@
 import server/scenarios
-import ./district { District, elm, oak, policy_form, with_district }
+import ./district { District, elm, oak, policy_form, refusal, with_district, with_full_oak }
 
 with scenarios
 
@@ -51,5 +51,20 @@ test "a policy that's in use can be sent again with its bands or roles in anothe
     reply = office.put("/years/2027", policy_form.replace("{first},{second}", "{second},{first}"))
     expect reply.status() == 200 and reply.body == saved
     expect office.get("/years").json_at("items.0") == saved
+  })
+}
+
+test "a new projection may drop a band, and a recount refuses it before its bands are checked" {
+  with_full_oak((District { office, .. }) => {
+    expect office.put(elm, `{"students":{"lower":110}}`).status() == 200
+    report = office.get("{elm}/head-count")
+    expect ["posts", "bands.size", "students_for_next_post"].map(name => report.int_at(name))
+      == [6, 1, 11]
+
+    unknown = `{"students":{"middle":50}}`
+    expect refusal(office.put(elm, unknown)) == "400 unknown_band"
+    counted = office.post("{elm}/recounts", `{"first_day":"2027-10-01","students":{"lower":110}}`)
+    expect counted.status() == 201
+    expect refusal(office.put(elm, unknown)) == "409 allotment_in_use"
   })
 }

@@ -259,3 +259,26 @@ test "whatever fails, a leave and its cover are extended together or not at all"
     expect last_days(pat, "s1") == ["2028-02-29"] and last_days(pat, "s2") == [last]
   })
 }
+
+test "a substitute's cover follows its leave after an earlier one is canceled, and a restart" {
+  with_full_oak((District { office, .. }) => {
+    away = add_leave(office, "t1")
+    expect hire(office, "s1", [cover(away, "0.4")]).status() == 201
+    at_elm = hire(office, "s1", [part("elm", "teacher", "0.5")]).json_at("assignments.0")
+    expect hire(office, "s1", [cover(away, "0.1", `,"first_day":"2028-03-01"`)]).status() == 201
+    expect office.delete(first_assignment(office, "s1")).status() == 204
+    kill()
+    start([])
+
+    expect extend(office, path_of(office, away), "2028-04-28").status() == 200
+    listed = office.get("/employees/s1/assignments")
+    expect listed.json_at("assignments.0") == at_elm
+    expect listed.text_at("assignments.1.first_day") == "2028-03-01"
+    expect last_days(office, "s1") == ["2028-06-09", "2028-04-28"]
+
+    expect end(office, path_of(office, away), "2028-02-29").status() == 200
+    expect office.get("/employees/s1/assignments").json_at("assignments") == "[{at_elm}]"
+    balance = office.get("{district.elm}/balance")
+    expect balance.int_at("teaching.size") == 1 and balance.json_at("teaching.0.assigned") == "0.50"
+  })
+}

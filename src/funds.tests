@@ -1,5 +1,7 @@
 import server/scenarios { TestClient }
-import ./district { District, fill_oak, first_assignment, hire, oak, part, with_district }
+import ./district {
+  District, elm, fill_oak, first_assignment, hire, oak, part, refusal, with_district, with_full_oak,
+}
 
 with scenarios
 
@@ -65,5 +67,26 @@ test "only the office makes grants, and they outlast a new projection" {
     expect pat.put("{oak}/grants/title-1", `{"fte":9}`).status() == 403
     expect pat.put(title_one, `{"eligible_roles":["nurse"]}`).status() == 403
     expect office.put(oak, `{"students":{"lower":9}}`).json_at("grants") == `{"title-1":1.50}`
+  })
+}
+
+test "a school has at most 100 grants, which are withdrawn with its allotment" {
+  with_full_oak((District { office, .. }) => {
+    for n in 1..=101 {
+      expect office.put("/years/2027/funds/f{n}", `{"eligible_roles":["coach"]}`).status() == 201
+    }
+
+    for n in 1..=100 {
+      expect office.put("{elm}/grants/f{n}", `{"fte":1}`).status() == 200
+    }
+
+    expect refusal(office.put("{elm}/grants/f101", `{"fte":1}`)) == "409 too_many"
+    expect office.put("{elm}/grants/f2", `{"fte":2}`).status() == 200
+    expect office.put("{elm}/grants/f1", `{"fte":0}`).status() == 200
+    expect office.put("{elm}/grants/f101", `{"fte":1}`).status() == 200
+
+    expect office.delete(elm).status() == 204
+    again = office.put(elm, `{"students":{"lower":110,"upper":95}}`)
+    expect again.status() == 201 and again.json_at("grants") == `{}`
   })
 }

@@ -1,6 +1,8 @@
 import tasks
 import server/scenarios
-import ./district { District, dates, fill_oak, oak, part, with_district }
+import ./district {
+  District, cover, covering, dates, fill_oak, oak, part, refusal, with_district, with_full_oak,
+}
 
 with scenarios
 
@@ -93,5 +95,37 @@ test "when two principals race for one employee, only one gets them" {
     }))
 
     expect statuses.sorted() == [201, 409]
+  })
+}
+
+test "every part's leave and dates are checked before any part gets a 409" {
+  with_full_oak((District { office, .. }) => {
+    no_room = part("oak", "teacher", "1")
+    for (second, expected) in [
+      (part("oak", "teacher", "1", `,"last_day":"2028-06-10"`), "400 bad_dates"),
+      (cover("none", "1"), "404 not_found"),
+      (part("elm", "teacher", "1"), "409 over_allowance"),
+    ] {
+      expect refusal(district.hire(office, "s1", [no_room, second])) == expected
+      expect office.get("/employees/s1/assignments").int_at("assignments.size") == 0
+    }
+  })
+}
+
+test "a school with no allotment refuses a cover at once, and an ordinary part in its turn" {
+  with_full_oak((District { office, .. }) => {
+    expect district.put_school(office, "ash", []).status() == 201
+    (no_room, at_ash) = (part("oak", "teacher", "1"), part("ash", "teacher", "1"))
+    expect refusal(district.hire(office, "s1", [no_room, at_ash])) == "409 over_allowance"
+    expect district.hire(office, "nobody", [at_ash]).text_at("message")
+      == "there's no such employee"
+
+    cover_at_ash = part("ash", "teacher", "1", covering("none"))
+    for refused in [
+      district.hire(office, "s1", [at_ash, no_room]),
+      district.hire(office, "nobody", [no_room, cover_at_ash]),
+    ] {
+      expect refused.text_at("message") == "the school has no allotment for that year"
+    }
   })
 }
