@@ -51,7 +51,7 @@ fn State.end_covers(edit self, ending: Ending) {
   // Most assignments have no leaves, and ending one needn't gather its school's staff.
   if ending.leaves.is_empty() { return }
 
-  substitutes = @substitutes_for(ending)
+  substitutes = @staff_with(ending.year, ending.school, held => ending.reaches(held))
   for done, substitute in substitutes {
     invariant every code: Code {
       if substitutes[done..].has(code) {
@@ -77,40 +77,11 @@ fn State.end_covers_by(edit self, substitute: Code, ending: Ending) {
   _ = @employees.update(substitute, row => row.schedule.end_covers(ending))
 }
 
-fn State.substitutes_for(self, ending: Ending) -> List<Code> {
-  claim every i in 0..result.size, j in 0..i { result[i] != result[j] }
-  claim every code: Code {
-    result.has(code) or is_ended(ending, @employees.row(code), @employees.row(code))
-  }
-
-  found = @staff_of(ending.year, ending.school).filter(code => {
-    @held_by(code, (ending.year, ending.school)).any(held => ending.reaches(held))
-  })
-
-  prove every code: Code {
-    if @employees.row(code) is some(row)
-        and row.schedule.assignments.any(held => ending.reaches(held)) {
-      row.held_at(ending.year, ending.school).size > 0 and found.has(code)
-    }
-  }
-
-  found
-}
-
 spec fn is_ended(ending: Ending, was: Employee?, now: Employee?) -> Bool {
   earlier = was else return now is none
   now is some(later)
     and later.name == earlier.name
     and later.schedule.assignments == ending.applied_to(earlier.schedule.assignments)
-}
-
-// Only the employee's assignments at the school have changed, and none is new or longer.
-pub spec fn is_narrowed(was: Employee?, now: Employee?, school: Code) -> Bool {
-  (earlier, later) = (assignments_of(was), assignments_of(now))
-  was?.name == now?.name
-    and every held in earlier { held.school == school or later.has(held) }
-    and every held in later { held.school == school or earlier.has(held) }
-    and every held in later { was_held(was, held) }
 }
 
 proof fn ending_narrows(ending: Ending, was: Employee?, saved: Employee?, now: Employee?) {
@@ -120,24 +91,6 @@ proof fn ending_narrows(ending: Ending, was: Employee?, saved: Employee?, now: E
 
 proof fn covers_fill_nothing(ending: Ending, all: [Assignment]) {
   claim every slot: Slot { slot.taken_by(ending.applied_to(all)) == slot.taken_by(all) }
-}
-
-// What follows when one assignment is shortened, or its leaves are changed.
-pub proof fn revising_narrows(was: Employee, now: Employee, at: Size) {
-  spec earlier = was.schedule.assignments
-  spec later = now.schedule.assignments
-
-  require now.name == was.name and at < earlier.size and later.size == earlier.size
-  require later == earlier.with_item_at(at, later[at])
-  require later[at].is_version_of(earlier[at]) and earlier[at].period.contains(later[at].period)
-
-  claim is_narrowed(was, now, earlier[at].school)
-  claim every slot: Slot { slot.taken_by(later) <= slot.taken_by(earlier) }
-  claim every slot: LeaveDay { slot.covered(later) <= slot.covered(earlier) }
-  claim every slot: LeaveDay {
-    slot.on_leave(later) - slot.on_leave(earlier)
-      == slot.leave_from(later[at]) - slot.leave_from(earlier[at])
-  }
 }
 
 spec fn has_less_cover(was: State, now: State) -> Bool {

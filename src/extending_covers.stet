@@ -59,7 +59,7 @@ fn State.extend_covers(edit self, extension: Extension) -> Fte {
     }
   }
 
-  substitutes = @substitutes_kept_by(extension)
+  substitutes = @staff_with(extension.year, extension.school, held => extension.reaches(held))
   @check_free(substitutes, extension)
   var carried = Fte(0)
   for done, substitute in substitutes {
@@ -107,26 +107,6 @@ fn State.extend_covers_by(edit self, substitute: Code, extension: Extension) -> 
   carried
 }
 
-fn State.substitutes_kept_by(self, extension: Extension) -> List<Code> {
-  claim every i in 0..result.size, j in 0..i { result[i] != result[j] }
-  claim every code: Code {
-    result.has(code) or is_extended(extension, @employees.row(code), @employees.row(code))
-  }
-
-  found = @staff_of(extension.year, extension.school).filter(code => {
-    @held_by(code, (extension.year, extension.school)).any(held => extension.reaches(held))
-  })
-
-  prove every code: Code {
-    if @employees.row(code) is some(row)
-        and row.schedule.assignments.any(held => extension.reaches(held)) {
-      row.held_at(extension.year, extension.school).size > 0 and found.has(code)
-    }
-  }
-
-  found
-}
-
 spec fn is_extended(extension: Extension, was: Employee?, now: Employee?) -> Bool {
   earlier = was else return now is none
   now is some(later)
@@ -137,13 +117,9 @@ spec fn is_extended(extension: Extension, was: Employee?, now: Employee?) -> Boo
 // Only the employee's assignments at the school have changed, and any that's longer is a cover
 // with the held post's role and fund.
 pub spec fn is_lengthened(was: Employee?, now: Employee?, extension: Extension) -> Bool {
-  (earlier, later) = (assignments_of(was), assignments_of(now))
-  was?.name == now?.name
-    and every held in earlier { held.school == extension.school or later.has(held) }
-    and every held in later { held.school == extension.school or earlier.has(held) }
-    and every held in later {
-      was_held(was, held) or (held.covers is not none and extension.has_post_of(held))
-    }
+  changes_only_at(was, now, extension.school) and every held in assignments_of(now) {
+    was_held(was, held) or (held.covers is not none and extension.has_post_of(held))
+  }
 }
 
 proof fn extension_lengthens(

@@ -6,7 +6,8 @@ import server/http { Request, Response, SignedIn }
 import server/verbs { Verbs }
 import ./access { Viewer }
 import ./assignment { Assignment, Pool, Share }
-import ./covers { Ending, Opening }
+import ./covers { Opening }
+import ./ending { Ending }
 import ./leave { Leave }
 import ./names { Code }
 import ./period { Day, Period }

@@ -4,7 +4,7 @@ import tasks
 import ./allotment { Allotment }
 import ./allowance { Allowance }
 import ./assignment { Assignment }
-import ./covers { Ending }
+import ./ending { Ending }
 import ./extension { Extension }
 import ./formula { Band }
 import ./leave { Leave }

@@ -6,7 +6,7 @@ import server/http { Request, Response, SignedIn }
 import server/verbs { Verbs }
 import ./access
 import ./assignment { Assignment, Fte }
-import ./covers { Ending }
+import ./ending { Ending }
 import ./extension { Extension }
 import ./hiring { EndForm, find_assignment, reply_for_leave }
 import ./leave { Leave, Leaves, max_leaves, time_of }

@@ -36,6 +36,26 @@ fn State.held_by(self, employee: Code, year_and_school: (Code, Code)) -> List<As
     else panic("the index has only employees")
 }
 
+// The employees who have a matching assignment at the school that year, once each.
+fn State.staff_with(self, year: Code, school: Code, matches: fn(Assignment) -> Bool) -> List<Code> {
+  claim every i in 0..result.size, j in 0..i { result[i] != result[j] }
+  claim every code: Code {
+    result.has(code) or every held in assignments_of(@employees.row(code)) {
+      not (held.year == year and held.school == school and matches(held))
+    }
+  }
+
+  key = (year, school)
+  found = @staff_of(year, school).filter(code => @held_by(code, key).any(held => matches(held)))
+  prove every code: Code {
+    if @employees.row(code) is some(row) and row.held_at(year, school).any(held => matches(held)) {
+      row.held_at(year, school).size > 0 and found.has(code)
+    }
+  }
+
+  found
+}
+
 // A school's assignments for a year, each with its employee.
 pub fn State.roster(self, year: Code, school: Code) -> List<(Code, Assignment)> {
   claim result == scan(@employees.entries(), year, school)

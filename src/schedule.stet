@@ -1,6 +1,6 @@
 // All of one employee's assignments, in every school and year.
 import ./assignment { Assignment, Fte, Share, Shortfall, daily_loads, load_on }
-import ./covers { Ending }
+import ./ending { Ending }
 import ./extension { Extension, adds_carried_time }
 import ./leave { Leaves }
 import ./names { Code }

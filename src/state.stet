@@ -1,5 +1,5 @@
 // The stored data. safeguards.stet has the rules that every change to it has to pass.
-part ending_covers, extending_covers, rosters, safeguards, within_allowance, within_leave
+part ending_covers, extending_covers, narrowing, rosters, safeguards, within_allowance, within_leave
 
 import error
 import server/saved_state { Tx }
@@ -9,7 +9,8 @@ import ./allotment { Allotment }
 import ./allowance { Allowance }
 import ./assignment { Assignment, Fte, Pool, load_on }
 import ./conversions { Conversions }
-import ./covers { Ending }
+import ./covers
+import ./ending { Ending }
 import ./extension { Extension }
 import ./leave { Leave }
 import ./names { Code, Name }
