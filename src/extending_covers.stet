@@ -78,8 +78,15 @@ fn State.extend_covers(edit self, extension: Extension) -> Fte {
   carried
 }
 
-// A refusal is for the earliest date, and on a tie for the first code.
+spec fn is_free_for(extension: Extension, substitute: Employee?) -> Bool {
+  substitute is some(row) and row.schedule.has_time_for(extension)
+}
+
+// A refusal is for the earliest date that anyone lacks, and on a tie for the first code. So all of
+// the substitutes are checked before any is changed.
 fn State.check_free(self, substitutes: [Code], extension: Extension) {
+  claim succeeds == every code in substitutes { is_free_for(extension, @employees.row(code)) }
+
   busy = substitutes.filter_map(code => {
     short = @employees.read(code, row => row.schedule.shortfall_for(extension))
       else panic("the index has only employees")
@@ -92,6 +99,7 @@ fn State.check_free(self, substitutes: [Code], extension: Extension) {
 }
 
 fn State.extend_covers_by(edit self, substitute: Code, extension: Extension) -> Fte {
+  proved require is_free_for(extension, @employees.row(substitute))
   claim identical(self, State { ..old self, employees: @employees })
   claim @employees.differs_only_at(old @employees, substitute)
   claim is_extended(extension, (old @employees).row(substitute), @employees.row(substitute))
@@ -101,7 +109,7 @@ fn State.extend_covers_by(edit self, substitute: Code, extension: Extension) -> 
   var row = @employees.get(substitute) else panic("the index has only employees")
   proof extension_adds_only_cover(extension, row.schedule.assignments)
   carried = extension.time_in(row.schedule.assignments)
-  if row.schedule.extend_covers(extension) is not none { panic("the substitute was found free") }
+  row.schedule.extend_covers(extension)
   @employees.put(substitute, row)
   proof totals_follow_row(old self, self, substitute)
   carried

@@ -276,7 +276,9 @@ test "a cover isn't extended without its leave" {
     }
 
     change_schedule(edit state, "e1", it => {
-      expect it.extend_covers(Extension.of(held, short_leave(), 8)) is none
+      one_more_day = Extension.of(held, short_leave(), 8)
+      expect it.shortfall_for(one_more_day) is none
+      it.extend_covers(one_more_day)
     })
   })
 

@@ -178,25 +178,28 @@ pub fn Schedule.end_covers(edit self, ending: Ending) {
   @places = places.of(@assignments)
 }
 
+pub spec fn Schedule.has_time_for(self, extension: Extension) -> Bool {
+  every day: Day {
+    extension.applied_to(@assignments).sum(held => held.time_on(day)) <= 100
+  }
+}
+
 // Returns the first added date on which the employee isn't free for the covers that it reaches.
 pub fn Schedule.shortfall_for(self, extension: Extension) -> Shortfall? {
+  claim (result is none) == @has_time_for(extension)
+
+  proof adds_carried_time(extension, @assignments)
   @shortfall(extension.added, extension.time_in(@assignments))
 }
 
-// Lengthens the covers that the extension reaches, unless together they would take the employee
-// over full time.
-pub fn Schedule.extend_covers(edit self, extension: Extension) -> Shortfall? {
-  spec longer = extension.applied_to(old @assignments)
-  claim (result is none) == every day: Day { longer.sum(held => held.time_on(day)) <= 100 }
-  claim @assignments == if result is none { longer } else { old @assignments }
-
-  proof adds_carried_time(extension, @assignments)
-  if @shortfall_for(extension) is some(short) { return short }
+// Lengthens the covers that the extension reaches.
+pub fn Schedule.extend_covers(edit self, extension: Extension) {
+  proved require @has_time_for(extension)
+  claim @assignments == extension.applied_to(old @assignments)
 
   for edit held in @assignments {
     if extension.reaches(held) { held.period.last = extension.added.last }
   }
 
   proof places.stay_put(old @assignments, @assignments)
-  none
 }
