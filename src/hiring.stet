@@ -1,4 +1,4 @@
-// The routes with which principals assign staff.
+// The route with which principals hire staff and substitutes.
 import error
 import json { Json }
 import time { Date }
@@ -6,96 +6,20 @@ import server/http { Request, Response, SignedIn }
 import server/verbs { Verbs }
 import ./access { Viewer }
 import ./assignment { Assignment, Pool, Share }
+import ./assignment_replies { AssignmentsReply, reply_for }
 import ./covers { Opening }
-import ./ending { Ending }
-import ./leave { Leave }
 import ./names { Code }
-import ./period { Day, Period }
+import ./period { Day }
 import ./refusals
 import ./schedule { Schedule, max_yearly_assignments }
 import ./staffing { Staffing }
-import ./state {
-  database, LeaveDay, Slot, State, revising_narrows, totals_follow_row, uncovered_is_free,
-}
+import ./state { database, LeaveDay, Slot, State, totals_follow_row, uncovered_is_free }
 
 pub fn add_routes(edit router: http.Router<Text>) {
-  router.read("GET /employees/:employee/assignments", list_for_employee)
-  router.read("GET /years/:year/schools/:school/assignments", list_for_school)
   router.write("POST /employees/:employee/assignments", hire)
-  router.write("POST /employees/:employee/assignments/:id/end", end)
-  router.write("DELETE /employees/:employee/assignments/:id", cancel)
 }
 
 const max_school_assignments = 5_000
-
-pub data AssignmentReply is Json {
-  id: Text,
-  employee: Code,
-  year: Code,
-  school: Code,
-  role: Code,
-  fund: Code?,
-  fte: Share,
-  first_day: Date,
-  last_day: Date,
-  leaves: List<LeaveReply>,
-  covers: Text?,
-}
-
-pub data LeaveReply is Json { id: Text, fte: Share, first_day: Date, last_day: Date }
-
-pub data AssignmentsReply is Json { assignments: List<AssignmentReply> }
-
-fn reply_for(employee: Code, held: Assignment) -> AssignmentReply {
-  AssignmentReply {
-    id: held.id,
-    employee,
-    year: held.year,
-    school: held.school,
-    role: held.role,
-    fund: held.fund,
-    fte: held.fte,
-    first_day: held.period.first_day(),
-    last_day: held.period.last_day(),
-    leaves: held.leaves.map(away => reply_for_leave(away)),
-    covers: held.covers,
-  }
-}
-
-pub fn reply_for_leave(away: Leave) -> LeaveReply {
-  LeaveReply {
-    id: away.id,
-    fte: away.fte,
-    first_day: away.period.first_day(),
-    last_day: away.period.last_day(),
-  }
-}
-
-fn list_for_employee(caller: SignedIn<Text>, request: Request, employee: Code) -> AssignmentsReply {
-  database.read(request, state => view_employee(state, access.viewer_for(caller), employee))
-}
-
-pub fn view_employee(state: State, viewer: Viewer, employee: Code) -> AssignmentsReply {
-  all = state.employee(employee).schedule.assignments
-  visible = all.filter(held => viewer.manages_code(state, held.school))
-  AssignmentsReply { assignments: visible.map(held => reply_for(employee, held)) }
-}
-
-fn list_for_school(
-  caller: SignedIn<Text>,
-  request: Request,
-  year: Code,
-  school: Code,
-) -> AssignmentsReply {
-  database.read(request, state => view_school(state, access.viewer_for(caller), year, school))
-}
-
-pub fn view_school(state: State, viewer: Viewer, year: Code, school: Code) -> AssignmentsReply {
-  viewer.check_school(state, school)
-  _ = state.allotment(year, school)
-  roster = state.roster(year, school)
-  AssignmentsReply { assignments: roster.map(((employee, held)) => reply_for(employee, held)) }
-}
 
 // A date that's left out is the year's, or that of the leave that it `covers`. Without a `fund`,
 // the school's own allowance pays.
@@ -278,54 +202,4 @@ fn too_many(state: State, parts: [Assignment]) -> error.Error {
   }
 
   error.conflict(reason, code: "too_many")
-}
-
-pub data EndForm is Json { last_day: Date }
-
-// `of` is what a refusal calls the dates.
-pub fn EndForm.day_in(self, dates: Period, of: error.Sentence) -> Day {
-  last = @last_day.day_number()
-  error.check(
-    dates.first <= last <= dates.last,
-    "the last day has to be one of {of}",
-    code: "bad_dates",
-  )
-  last
-}
-
-// The post is vacant from the day after `last_day`.
-fn end(
-  caller: SignedIn<Text>,
-  request: Request,
-  employee: Code,
-  id: Str,
-  form: EndForm,
-) -> Response {
-  database.write(request, caller, (state, tx) => {
-    var row = state.employee(employee)
-    at = find_assignment(state, access.writer_for(tx), row.schedule, id)
-    last = form.day_in(row.schedule.assignments[at].period, of: "the assignment's")
-    ending = Ending.of_all_leaves(row.schedule.assignments[at], last)
-    spec was = row
-    row.schedule.end(at, last)
-    proof revising_narrows(was, row, at)
-    state.save_ending(employee, row, ending)
-    http.json_of(200, reply_for(employee, row.schedule.assignments[at]))
-  })
-}
-
-fn cancel(caller: SignedIn<Text>, request: Request, employee: Code, id: Str) -> Response {
-  database.write(request, caller, (state, tx) => {
-    var row = state.employee(employee)
-    at = find_assignment(state, access.writer_for(tx), row.schedule, id)
-    ending = Ending.of_all_leaves(row.schedule.assignments[at], none)
-    row.schedule.cancel(at)
-    state.save_ending(employee, row, ending)
-    http.empty(204)
-  })
-}
-
-pub fn find_assignment(state: State, viewer: Viewer, within: Schedule, id: Str) -> Size {
-  within.assignments.find_where(held => held.id == id and viewer.manages_code(state, held.school))
-    else fail error.not_found("there's no such assignment")
 }

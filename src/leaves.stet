@@ -6,13 +6,14 @@ import server/http { Request, Response, SignedIn }
 import server/verbs { Verbs }
 import ./access
 import ./assignment { Assignment, Fte }
+import ./assignment_replies { reply_for_leave }
 import ./ending { Ending }
 import ./extension { Extension }
-import ./hiring { EndForm, find_assignment, reply_for_leave }
 import ./leave { Leave, Leaves, max_leaves, time_of }
 import ./names { Code }
 import ./period { Day, Period }
 import ./refusals
+import ./revision { LastDayForm, find_assignment }
 import ./state { LeaveDay, database, revising_narrows, totals_follow_row }
 
 pub fn add_routes(edit router: http.Router<Text>) {
@@ -113,7 +114,7 @@ fn end(
   employee: Code,
   id: Str,
   leave: Str,
-  form: EndForm,
+  form: LastDayForm,
 ) -> Response {
   database.write(request, caller, (state, tx) => {
     var row = state.employee(employee)
@@ -139,7 +140,7 @@ fn extend(
   employee: Code,
   id: Str,
   leave: Str,
-  form: EndForm,
+  form: LastDayForm,
 ) -> Response {
   database.write(request, caller, (state, tx) => {
     var row = state.employee(employee)

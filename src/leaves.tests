@@ -77,17 +77,3 @@ test "an assignment has at most 50 leaves" {
     expect refused.status() == 409 and refused.text_at("error") == "too_many"
   })
 }
-
-test "ending an assignment shortens a leave that ran past it, and removes a later one" {
-  with_full_oak((District { pat, .. }) => {
-    held = first_assignment(pat, "t1")
-    earlier = pat.post("{held}/leaves", `{"last_day":"2027-09-01"}`)
-    _ = pat.post("{held}/leaves", leave_form(winter))
-    _ = pat.post("{held}/leaves", `{"first_day":"2028-04-01"}`)
-
-    last = each("2028-01-10", "2028-03-10", "2028-03-31")
-    ended = pat.post("{held}/end", "\{\"last_day\":\"{last}\"}")
-    expect ended.int_at("leaves.size") == 2 and ended.json_at("leaves.0") == earlier.body
-    expect ended.text_at("leaves.1.last_day") == last
-  })
-}

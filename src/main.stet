@@ -12,6 +12,7 @@ import server/saved_state
 import ./access { NamedAdmin, Rank }
 import ./accounts
 import ./allotments
+import ./assignment_lists
 import ./balances
 import ./converting
 import ./employees
@@ -22,6 +23,7 @@ import ./privacy
 import ./recounts
 import ./schools
 import ./state { database, Employees }
+import ./vacating
 import ./years
 
 // The employees and their assignments only grow, so nothing walks them all but their paged list.
@@ -33,7 +35,9 @@ fn add_routes(edit router: http.Router<Text>) {
   years.add_routes(edit router)
   allotments.add_routes(edit router)
   employees.add_routes(edit router)
+  assignment_lists.add_routes(edit router)
   hiring.add_routes(edit router)
+  vacating.add_routes(edit router)
   leaves.add_routes(edit router)
   balances.add_routes(edit router)
   funds.add_routes(edit router)

@@ -2,8 +2,8 @@
 // Amounts are in hundredths of a post, and the five days are October 1 to 5.
 import json
 import server/scenarios { Reply, TestClient }
+import ./assignment_replies { AssignmentsReply }
 import ./district { District, dates, hire, oak, part, with_district }
-import ./hiring { AssignmentsReply }
 
 type Day = Int where 1 <= it <= 5
 type Worker = Int where 1 <= it <= 6

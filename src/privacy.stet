@@ -4,8 +4,9 @@ import error
 import ./access { Viewer }
 import ./allotment { Allotment }
 import ./allotments { AllotmentReply }
+import ./assignment_lists
+import ./assignment_replies { AssignmentsReply }
 import ./balances { BalanceReply }
-import ./hiring { AssignmentsReply }
 import ./names { Code }
 import ./recounts { Report }
 import ./schedule { Schedule }
@@ -31,8 +32,8 @@ fn reply_to(state: State, viewer: Viewer, get: Get) -> Outcome {
     :allotment(year, school) => :allotment(allotments.view(state, viewer, year, school))
     :balance(year, school) => :balance(balances.view(state, viewer, year, school))
     :head_count(year, school) => :head_count(recounts.view(state, viewer, year, school))
-    :roster(year, school) => :assignments(hiring.view_school(state, viewer, year, school))
-    :assignments(employee) => :assignments(hiring.view_employee(state, viewer, employee))
+    :roster(year, school) => :assignments(assignment_lists.view_school(state, viewer, year, school))
+    :assignments(employee) => :assignments(assignment_lists.view_employee(state, viewer, employee))
   }
 }
 

@@ -1,4 +1,4 @@
-// Coming back from a leave, or leaving for good.
+// Leaves that end early, or are canceled.
 import tasks
 import server/scenarios
 import ./district {
@@ -34,25 +34,6 @@ test "a cover that starts on the leave's new last day keeps that day" {
 
     expect end(pat, away, "2028-02-29").status() == 200 and last_days(pat, "s2").is_empty()
     expect last_days(pat, "s1") == ["2028-02-29"]
-  })
-}
-
-test "ending or canceling the held assignment does the same to its leaves and their covers" {
-  with_two_covers((District { pat, .. }, _) => {
-    held = first_assignment(pat, "t1")
-    expect end(pat, first_assignment(pat, "s1"), "2028-01-31").status() == 200
-    expect figures(pat, ["vacant", "uncovered"]).filter(shown => not shown.ends_with(" 0.00 0.00"))
-      == ["2028-02-01 2028-02-29 0.00 1.00"]
-
-    expect end(pat, held, "2028-03-10").text_at("leaves.0.last_day") == "2028-03-10"
-    expect last_days(pat, "s1") == ["2028-01-31"] and last_days(pat, "s2") == ["2028-03-10"]
-    expect figures(pat, ["vacant"]).last() == "2028-03-11 2028-06-09 1.00"
-    hired = hire(pat, "s2", [part("oak", "teacher", "1", `,"first_day":"2028-03-11"`)])
-    expect hired.status() == 201
-
-    expect pat.delete(held).status() == 204
-    expect last_days(pat, "s1").is_empty()
-    expect pat.get("/employees/s2/assignments").body == hired.body
   })
 }
 

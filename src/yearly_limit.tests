@@ -2,8 +2,8 @@
 import json
 import time { Date }
 import server/scenarios { Reply, TestClient, kill, start }
+import ./assignment_replies { AssignmentsReply }
 import ./district { District, dates, hire, part, with_district }
-import ./hiring
 import ./period
 
 with scenarios
@@ -45,7 +45,7 @@ test "a substitute works 180 days in each of seven years" {
     }
 
     all = pat.get(listed).body
-    expect json.decode<hiring.AssignmentsReply>(all).assignments.map(held => held.id) == ids
+    expect json.decode<AssignmentsReply>(all).assignments.map(held => held.id) == ids
 
     kill()
     start([])
