@@ -13,8 +13,8 @@ import ./leave { Leave, Leaves, max_leaves, time_of }
 import ./names { Code }
 import ./period { Day, Period }
 import ./refusals
-import ./revision { LastDayForm, find_assignment }
-import ./state { LeaveDay, database, revising_narrows, totals_follow_row }
+import ./revision { LastDayForm, Revision }
+import ./state { LeaveDay, database, totals_follow_row }
 
 pub fn add_routes(edit router: http.Router<Text>) {
   router.write("POST /employees/:employee/assignments/:id/leaves", add)
@@ -37,23 +37,11 @@ fn add(
   form: LeaveForm,
 ) -> Response {
   database.write(request, caller, (state, tx) => {
-    var row = state.employee(employee)
-    at = find_assignment(state, access.writer_for(tx), row.schedule, id)
-    held = row.schedule.assignments[at]
+    found = Revision.find(state, access.writer_for(tx), employee, id)
+    held = found.held()
     new = leave_for(held, form, tx.new_id())
-    spec was = row
-    row.schedule.set_leaves(at, with_leave(held.leaves, new))
-    proof revising_narrows(was, row, at)
-    prove every slot: LeaveDay {
-      slot.leave_from(row.schedule.assignments[at]) >= slot.leave_from(was.schedule.assignments[at])
-    }
-
-    prove every slot: LeaveDay {
-      slot.on_leave(row.schedule.assignments) >= slot.on_leave(was.schedule.assignments)
-    }
-
     spec before = state
-    state.employees.put(employee, row)
+    state.employees.put(employee, found.row_with(with_leave(held.leaves, new)))
     proof totals_follow_row(before, state, employee)
     prove every slot: LeaveDay { state.covered(slot) <= before.covered(slot) }
     prove every slot: LeaveDay { state.on_leave(slot) >= before.on_leave(slot) }
@@ -117,18 +105,14 @@ fn end(
   form: LastDayForm,
 ) -> Response {
   database.write(request, caller, (state, tx) => {
-    var row = state.employee(employee)
-    at = find_assignment(state, access.writer_for(tx), row.schedule, id)
-    held = row.schedule.assignments[at]
+    found = Revision.find(state, access.writer_for(tx), employee, id)
+    held = found.held()
     place = find_leave(held, leave)
     last = form.day_in(held.leaves[place].period, of: "the leave's")
 
     var leaves = held.leaves
     leaves[place].period.last = last
-    spec was = row
-    row.schedule.set_leaves(at, leaves)
-    proof revising_narrows(was, row, at)
-    state.save_ending(employee, row, Ending.of_leave(held, leave, last))
+    state.save_ending(employee, found.row_with(leaves), Ending.of_leave(held, leave, last))
     http.json_of(200, reply_for_leave(leaves[place]))
   })
 }
@@ -143,19 +127,15 @@ fn extend(
   form: LastDayForm,
 ) -> Response {
   database.write(request, caller, (state, tx) => {
-    var row = state.employee(employee)
-    at = find_assignment(state, access.writer_for(tx), row.schedule, id)
-    held = row.schedule.assignments[at]
+    found = Revision.find(state, access.writer_for(tx), employee, id)
+    held = found.held()
     place = find_leave(held, leave)
     (away, last) = (held.leaves[place], form.last_day.day_number())
     leaves = with_extended(held, place, last)
     if last > away.period.last {
       // The covers have the held post's role and fund, and get new dates.
       if not state.is_eligible(held) { panic("an assignment stays eligible for its funding") }
-      spec was = row
-      row.schedule.set_leaves(at, leaves)
-      proof revising_narrows(was, row, at)
-      state.save_extension(employee, row, Extension.of(held, away, last))
+      state.save_extension(employee, found.row_with(leaves), Extension.of(held, away, last))
     }
 
     http.json_of(200, reply_for_leave(leaves[place]))
@@ -201,9 +181,8 @@ fn cancel(
   leave: Str,
 ) -> Response {
   database.write(request, caller, (state, tx) => {
-    var row = state.employee(employee)
-    at = find_assignment(state, access.writer_for(tx), row.schedule, id)
-    held = row.schedule.assignments[at]
+    found = Revision.find(state, access.writer_for(tx), employee, id)
+    held = found.held()
 
     var leaves = held.leaves
     _ = leaves.remove(find_leave(held, leave))
@@ -211,10 +190,7 @@ fn cancel(
       other == leave or time_of(leaves, other, day) == time_of(held.leaves, other, day)
     }
 
-    spec was = row
-    row.schedule.set_leaves(at, leaves)
-    proof revising_narrows(was, row, at)
-    state.save_ending(employee, row, Ending.of_leave(held, leave, none))
+    state.save_ending(employee, found.row_with(leaves), Ending.of_leave(held, leave, none))
     http.empty(204)
   })
 }

@@ -5,7 +5,7 @@ import ./access
 import ./assignment_replies { reply_for }
 import ./ending { Ending }
 import ./names { Code }
-import ./revision { LastDayForm, find_assignment }
+import ./revision { LastDayForm, Revision }
 import ./state { database, revising_narrows }
 
 pub fn add_routes(edit router: http.Router<Text>) {
@@ -22,8 +22,7 @@ fn end(
   form: LastDayForm,
 ) -> Response {
   database.write(request, caller, (state, tx) => {
-    var row = state.employee(employee)
-    at = find_assignment(state, access.writer_for(tx), row.schedule, id)
+    var Revision { row, at } = Revision.find(state, access.writer_for(tx), employee, id)
     last = form.day_in(row.schedule.assignments[at].period, of: "the assignment's")
     ending = Ending.of_all_leaves(row.schedule.assignments[at], last)
     spec was = row
@@ -36,8 +35,7 @@ fn end(
 
 fn cancel(caller: SignedIn<Text>, request: Request, employee: Code, id: Str) -> Response {
   database.write(request, caller, (state, tx) => {
-    var row = state.employee(employee)
-    at = find_assignment(state, access.writer_for(tx), row.schedule, id)
+    var Revision { row, at } = Revision.find(state, access.writer_for(tx), employee, id)
     ending = Ending.of_all_leaves(row.schedule.assignments[at], none)
     row.schedule.cancel(at)
     state.save_ending(employee, row, ending)
