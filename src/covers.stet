@@ -6,14 +6,18 @@ import ./names { Code }
 // A leave, with the role and fund of the post that it holds.
 pub data Opening { leave: Leave, role: Code, fund: Code? }
 
+pub spec fn Opening.is_among(self, assignments: [Assignment]) -> Bool {
+  any held in assignments {
+    held.leaves.has(@leave) and held.role == @role and held.fund == @fund
+  }
+}
+
 pub fn find_opening(assignments: [Assignment], id: Str) -> Opening? {
   claim match result {
     none => every held in assignments {
       every away in held.leaves { away.id != id }
     }
-    some(found) => found.leave.id == id and any held in assignments {
-      held.leaves.has(found.leave) and held.role == found.role and held.fund == found.fund
-    }
+    some(found) => found.leave.id == id and found.is_among(assignments)
   }
 
   for held in assignments {

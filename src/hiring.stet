@@ -41,9 +41,10 @@ data HireForm is Json { year: Code, parts: Parts }
 fn hire(caller: SignedIn<Text>, request: Request, employee: Code, form: HireForm) -> Response {
   database.write(request, caller, (state, tx) => {
     ids = form.parts.map(_ => tx.new_id())
-    parts = assignments_for(state, access.writer_for(tx), form, ids)
+    var gathered = Gathered()
+    (parts, openings) = assignments_for(state, edit gathered, access.writer_for(tx), form, ids)
     var row = state.employee(employee)
-    assign(state, edit row.schedule, parts)
+    assign(state, edit gathered, edit row.schedule, parts, openings)
     spec before = state
     state.employees.put(employee, row)
     proof totals_follow_row(before, state, employee)
@@ -52,10 +53,48 @@ fn hire(caller: SignedIn<Text>, request: Request, employee: Code, form: HireForm
   })
 }
 
-fn assignments_for(state: State, writer: Viewer, form: HireForm, ids: [Text]) -> List<Assignment> {
+// The staffing that a hire has needed so far, by year and school. Gathering it is the costly step,
+// so that's done once for each school.
+type Gathered = Map<(Code, Code), Staffing>
+
+spec fn is_gathered_from(state: State, gathered: Gathered) -> Bool {
+  every key, found in gathered {
+    state.has_staffing(key.0, key.1, found) and state.has_leaves(key.0, key.1, found.assignments)
+  }
+}
+
+// This fails if the school has no allotment, so calling it sooner would change a hire's refusal.
+fn gather(state: State, edit gathered: Gathered, year: Code, school: Code) {
+  if not gathered.has((year, school)) { gathered[(year, school)] = state.staffing(year, school) }
+}
+
+// Whether each of the parts that's a cover has its leave at the same place in `openings`.
+spec fn have_openings(gathered: Gathered, parts: [Assignment], openings: [Opening?]) -> Bool {
+  openings.size == parts.size and every at, new in parts {
+    new.covers == openings[at]?.leave.id
+      and if openings[at] is some(opening) {
+        gathered.get((new.year, new.school)) is some(school)
+          and opening.is_among(school.assignments)
+      }
+  }
+}
+
+// Returns each part's assignment, and for a cover its leave. Whether they fit is left to `assign`.
+fn assignments_for(
+  state: State,
+  edit gathered: Gathered,
+  writer: Viewer,
+  form: HireForm,
+  ids: [Text],
+) -> (List<Assignment>, List<Opening?>) {
   require ids.size == form.parts.size
+  proved require is_gathered_from(state, gathered)
   claim if succeeds {
-    every new in result {
+    is_gathered_from(state, gathered) and have_openings(gathered, result.0, result.1)
+  }
+
+  claim if succeeds {
+    every new in result.0 {
       writer.manages_code(state, new.school)
         and new.leaves.is_empty()
         and (new.covers is not none or state.is_in_its_year(new))
@@ -65,19 +104,24 @@ fn assignments_for(state: State, writer: Viewer, form: HireForm, ids: [Text]) ->
   for part in form.parts { writer.check_school(state, part.school) }
 
   terms = state.policy(form.year)
-  var parts = List<Assignment>(), gathered = Map<Code, Staffing>()
+  var parts = List<Assignment>(), openings = List<Opening?>()
   for at, part in form.parts {
-    dates = if part.covers is some(id) {
-      if not gathered.has(part.school) {
-        gathered[part.school] = state.staffing(form.year, part.school)
-      }
+    invariant is_gathered_from(state, gathered) and have_openings(gathered, parts, openings)
 
-      away = opening_at(gathered[part.school], id).leave
-      away.period.part(part.first_day, part.last_day, of: "the leave's")
+    opening: Opening? = if part.covers is some(id) {
+      gather(state, edit gathered, form.year, part.school)
+      covers.find_opening(gathered[(form.year, part.school)].assignments, id)
+        else fail error.not_found("there's no such leave")
     } else {
-      terms.period.part(part.first_day, part.last_day)
+      none
     }
 
+    dates = match opening {
+      some(it) => it.leave.period.part(part.first_day, part.last_day, of: "the leave's")
+      none => terms.period.part(part.first_day, part.last_day)
+    }
+
+    openings.push(opening)
     parts.push(Assignment {
       id: ids[at],
       year: form.year,
@@ -90,14 +134,17 @@ fn assignments_for(state: State, writer: Viewer, form: HireForm, ids: [Text]) ->
     })
   }
 
-  parts
+  (parts, openings)
 }
 
-fn opening_at(school: Staffing, id: Str) -> Opening {
-  covers.find_opening(school.assignments, id) else fail error.not_found("there's no such leave")
-}
-
-fn assign(state: State, edit to: Schedule, parts: [Assignment]) {
+fn assign(
+  state: State,
+  edit gathered: Gathered,
+  edit to: Schedule,
+  parts: [Assignment],
+  openings: [Opening?],
+) {
+  proved require is_gathered_from(state, gathered) and have_openings(gathered, parts, openings)
   proved require every new in parts { new.covers is not none or state.is_in_its_year(new) }
   proved require every new in parts { new.leaves.is_empty() }
   claim if succeeds { to.assignments == old to.assignments + parts }
@@ -106,17 +153,14 @@ fn assign(state: State, edit to: Schedule, parts: [Assignment]) {
     state.has_room_for(parts) and state.has_posts_for_aides(parts) and state.has_leave_for(parts)
   }
 
-  // Gathering a school's staff is the costly step, so it's done once for each school.
-  var gathered = Map<(Code, Code), Staffing>()
   for at, new in parts {
     invariant state.has_room_for(parts[..at])
     invariant state.has_posts_for_aides(parts[..at])
-    invariant every key, found in gathered { state.has_leaves(key.0, key.1, found.assignments) }
-    invariant every key, found in gathered { state.has_staffing(key.0, key.1, found) }
+    invariant state.has_leave_for(parts[..at])
+    invariant is_gathered_from(state, gathered) and have_openings(gathered, parts, openings)
 
-    key = (new.year, new.school)
-    if not gathered.has(key) { gathered[key] = state.staffing(new.year, new.school) }
-    var staffing = copy gathered[key]
+    gather(state, edit gathered, new.year, new.school)
+    var staffing = copy gathered[(new.year, new.school)]
     earlier = parts[..at].filter(part => part.year == new.year and part.school == new.school)
     staffing.assignments.append(earlier)
 
@@ -138,7 +182,7 @@ fn assign(state: State, edit to: Schedule, parts: [Assignment]) {
       fail too_many(state, parts)
     }
 
-    if new.covers is some(id) { check_cover(staffing, to, new, id) }
+    if openings[at] is some(opening) { check_cover(staffing, to, new, opening) }
     if not state.is_eligible(new) {
       fail error.conflict("those funds don't pay for that role", code: "ineligible_role")
     }
@@ -151,8 +195,8 @@ fn assign(state: State, edit to: Schedule, parts: [Assignment]) {
   }
 }
 
-fn check_cover(school: Staffing, substitute: Schedule, new: Assignment, id: Str) {
-  proved require new.covers == id
+fn check_cover(school: Staffing, substitute: Schedule, new: Assignment, opening: Opening) {
+  proved require new.covers == opening.leave.id and opening.is_among(school.assignments)
   proved require every held in school.assignments {
     held.year == new.year and held.school == new.school
   }
@@ -165,7 +209,6 @@ fn check_cover(school: Staffing, substitute: Schedule, new: Assignment, id: Str)
     }
   }
 
-  opening = opening_at(school, id)
   prove every slot: LeaveDay {
     if slot.cover_by(new) != 0 and new.role == opening.role and new.fund == opening.fund {
       covers.uncovered(school.assignments, opening.leave, slot.day)
@@ -179,7 +222,7 @@ fn check_cover(school: Staffing, substitute: Schedule, new: Assignment, id: Str)
     fail error.conflict("a cover needs the held assignment's role and fund", code: "wrong_cover")
   }
 
-  if covers.find_opening(substitute.assignments, id) is not none {
+  if covers.find_opening(substitute.assignments, opening.leave.id) is not none {
     fail error.conflict("nobody can cover their own leave", code: "wrong_cover")
   }
 
