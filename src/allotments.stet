@@ -56,7 +56,7 @@ fn project(
     former = state.allotments.get((year, school))
 
     // Otherwise a new projection would be a way around the protected limit.
-    if former is some(given) and given.allowance.counts.size > 1 {
+    if former is some(given) and given.allowance.has_recount() {
       fail refusals.allotment_in_use("the allotment is in use, so only a recount can change it")
     }
 

@@ -58,6 +58,13 @@ pub fn Allowance.posts_on(self, day: Day) -> Posts {
 
 pub fn Allowance.latest(self) -> Count { @counts[@counts.size - 1] }
 
+pub fn Allowance.has_recount(self) -> Bool {
+  // The routes share this with a rule in safeguards.stet, so one slip would get past both.
+  claim result == (@counts.size != 1)
+
+  @counts.size > 1
+}
+
 pub fn Allowance.most_posts(self) -> Posts {
   claim every count in @counts { count.posts <= result }
   claim any count in @counts { count.posts == result }
@@ -91,7 +98,7 @@ pub fn Allowance.recount(edit self, from: Day, bands: Bands) {
 
 // Leaves the allowance as it was before its latest recount.
 pub fn Allowance.withdraw_recount(edit self) {
-  require @counts.size > 1
+  require @has_recount()
   claim @counts == (old @counts)[..old @counts.size - 1]
 
   @counts.truncate(@counts.size - 1)

@@ -112,6 +112,11 @@ fn end(
 
     var leaves = held.leaves
     leaves[place].period.last = last
+    prove every other: Text, day: Day {
+      (other == leave and day > last)
+        or time_of(leaves, other, day) == time_of(held.leaves, other, day)
+    }
+
     state.save_ending(employee, found.row_with(leaves), Ending.of_leave(held, leave, last))
     http.json_of(200, reply_for_leave(leaves[place]))
   })

@@ -78,7 +78,7 @@ fn report_for(school: Code, allowance: Allowance) -> Report {
   earned_posts = formula.earned_posts(latest.bands, allowance.minimum_posts)
   Report {
     school,
-    is_recounted: allowance.counts.size > 1,
+    is_recounted: allowance.has_recount(),
     first_day: period.date_of(latest.from),
     projected_posts: projected.posts,
     earned_posts,

@@ -14,6 +14,13 @@ pub data Revision { row: Employee, at: Size } where at < row.schedule.assignment
 
 // An assignment at another principal's school gets 404, as if it didn't exist.
 pub fn Revision.find(state: State, viewer: Viewer, employee: Code, id: Str) -> Revision {
+  claim if succeeds {
+    held = result.row.schedule.assignments[result.at]
+    identical(state.employees.row(employee), some(result.row))
+      and held.id == id
+      and viewer.manages_code(state, held.school)
+  }
+
   row = state.employee(employee)
   at = row.schedule.assignments.find_where(
     held => held.id == id and viewer.manages_code(state, held.school)

@@ -1,138 +1,36 @@
 // The rules that every change to the stored data has to pass, whichever route makes it. Routes
 // refuse a bad request themselves, so a change that breaks one of these is a bug, and gets 500.
+//
+// Most rules are both checked as a change is saved and proved of every route, in one of two ways:
+// - `keeps_rule` is for a check that says the rule plainly. The `proved require` on its result has
+//   that same check proved.
+// - `guard_rule` only checks. It's for a check that uses the routes' own helpers, where one slip
+//   would get past both. The `proved require` after it says the rule again, without those helpers.
+//
+// `skips_proof` marks a change that's left out of the proofs, as in a test that breaks a rule on
+// purpose. package.stet lets no route set it. `keeps_rule` allows for it, and any other
+// `proved require` needs the `if`.
 part of state
 
 pub State is saved_state.Stored {
   keeps_members = true
 
   fn rules(before: State, after: State, edit tx: Tx) {
-    // A new table has to be listed here.
-    State { schools, years, funds, allotments, employees, admins_removed: _, invitations: _ } =
-      after
+    schools_stay(before, after, edit tx)
+    policies_stay(before, after, edit tx)
+    recounts_stay(before, after, edit tx)
+    remaining_counts_fit(before, after, edit tx)
+    hires_fit(before, after, edit tx)
+    conversions_and_grants_fit(before, after, edit tx)
+    covers_fit(before, after, edit tx)
+    roles_are_eligible(before, after, edit tx)
+    principals_keep_to_their_schools(before, after, edit tx)
 
-    schools_stay = schools.all_changes(before.schools, (_, _, school) => school is not none)
-    tx.guard_rule("a school is never removed", schools_stay)
-
-    policy_stays =
-      years.all_changes(before.years, (year, _, _) => allotments.count_under(year) == 0)
-    kept_policy =
-      tx.keeps_rule("a year's policy is fixed while a school has an allotment", policy_stays)
-    proved require kept_policy
+    // These two are only proved. Keep at least one `proved require` here, because that's what has
+    // the prover pass those in the functions above on to the routes.
     if not tx.skips_proof {
       proved require if years_are_apart(before) { years_are_apart(after) }
-    }
-
-    // An Allowance limits its own cuts, so what's left is to keep its recounts.
-    counts_are_kept = allotments.all_changes(before.allotments, ((year, school), was, now) => {
-      earlier = was?.allowance else return true
-      later = now?.allowance else return is_unused(before, year, school)
-      continues(earlier, later)
-        or is_withdrawal(earlier, later)
-        or (earlier.counts.size == 1 and later.counts.size == 1)
-    })
-
-    kept_counts = tx.keeps_rule(
-      "an allowance in use is kept, and only a recount or its withdrawal changes a recounted one",
-      counts_are_kept,
-    )
-    proved require kept_counts
-    if not tx.skips_proof {
       proved require if allowances_follow_policy(before) { allowances_follow_policy(after) }
-    }
-
-    remaining_counts_fit = allotments.all_changes(before.allotments, ((year, school), was, now) => {
-      earlier = was?.allowance else return true
-      later = now?.allowance else return true
-      continues(earlier, later) or is_within_counts(after, year, school)
-    })
-
-    tx.guard_rule(
-      "no count is withdrawn or replaced while its posts are in use",
-      remaining_counts_fit,
-    )
-
-    hires_fit = employees.all_changes(before.employees, (_, was, now) => {
-      all_fit(after, added(was, now).filter(new => new.covers is none and not was_held(was, new)))
-    })
-
-    tx.guard_rule("no hire takes a school over its allowance", hires_fit)
-
-    staff_stay_paid = allotments.all_changes(before.allotments, ((year, school), was, now) => {
-      changed = now else return true  // One that's withdrawn is unused, by the rule on counts.
-
-      // The rules above judge the counts, and a recount or its withdrawal may cut posts that are
-      // filled. So the rest of the change is judged with the new counts.
-      recounted = Allotment {
-        allowance: changed.allowance,
-        grants: was?.grants else Map(),
-        conversions: was?.conversions else Conversions {},
-      }
-
-      changed == recounted or is_no_further_over(recounted, after, year, school)
-    })
-
-    tx.guard_rule("no conversion or grant takes a school over its allowance", staff_stay_paid)
-
-    // The three checks above use the routes' own helpers, so they're also proved without them.
-    if not tx.skips_proof {
-      proved require lost_counts_are_unused(before, after)
-      proved require hires_stay_within(before, after)
-      proved require new_aides_are_backed(before, after)
-      proved require only_recounts_cut_staff(before, after)
-    }
-
-    // An extension changes many substitutes' rows, and their school is checked just once.
-    var to_check = List<Assignment>()
-    _ = employees.all_changes(before.employees, (_, was, now) => {
-      hired = added(was, now).filter(new => new.covers is not none and not was_held(was, new))
-      lost = added(now, was).filter(earlier => not keeps_leaves(now, earlier))
-      to_check.append(hired + lost)
-      true
-    })
-
-    tx.guard_rule("a leave's covers stay within it", all_covers_fit(after, to_check))
-    if not tx.skips_proof {
-      proved require if covers_stay_within(before) { covers_stay_within(after) }
-    }
-
-    roles_are_eligible = employees.all_changes(before.employees, (_, was, now) => {
-      added(was, now).all(held => after.is_eligible(held) or was_held(was, held))
-    })
-
-    kept_roles = tx.keeps_rule(
-      "nobody is assigned to funds that their role isn't eligible for",
-      roles_are_eligible,
-    )
-    proved require kept_roles
-
-    funds_cover_staff = funds.all_changes(before.funds, ((year, fund), was, now) => {
-      dropped_roles(was, now).all(role => not after.pays_for(year, fund, role))
-    })
-
-    tx.guard_rule("a role stays eligible for the fund that pays it", funds_cover_staff)
-    if not tx.skips_proof {
-      proved require if funds_pay_only_listed_roles(before) { funds_pay_only_listed_roles(after) }
-    }
-
-    writer = access.writer_for(tx)
-    if not writer.is_office() {
-      kept_to_own_schools = tx.keeps_rule(
-        "a principal changes only their own schools' staffing",
-        is_own_staffing(before, after, writer),
-      )
-      proved require kept_to_own_schools
-    }
-  }
-}
-
-spec fn funds_pay_only_listed_roles(state: State) -> Bool {
-  every code: Code {
-    if state.employees.row(code) is some(employee) {
-      every held in employee.schedule.assignments {
-        if held.fund is some(fund) {
-          state.funds.row((held.year, fund)) is some(row) and row.eligible_roles.has(held.role)
-        }
-      }
     }
   }
 }
@@ -157,10 +55,44 @@ spec fn allowances_follow_policy(state: State) -> Bool {
   }
 }
 
-// `State.rules` shows that every change keeps these true.
+// The rules show that every change keeps these true.
 pub proof fn new_district_is_valid() {
   claim funds_pay_only_listed_roles(State {}) and allowances_follow_policy(State {})
   claim years_are_apart(State {}) and covers_stay_within(State {})
+}
+
+// This one is only checked.
+fn schools_stay(before: State, after: State, edit tx: Tx) {
+  holds = after.schools.all_changes(before.schools, (_, _, now) => now is not none)
+  tx.guard_rule("a school is never removed", holds)
+}
+
+fn policies_stay(before: State, after: State, edit tx: Tx) {
+  holds =
+    after.years.all_changes(before.years, (year, _, _) => after.allotments.count_under(year) == 0)
+  kept = tx.keeps_rule("a year's policy is fixed while a school has an allotment", holds)
+  proved require kept
+}
+
+// An Allowance limits its own cuts, so what's left is to keep its recounts.
+fn recounts_stay(before: State, after: State, edit tx: Tx) {
+  holds = after.allotments.all_changes(before.allotments, ((year, school), was, now) => {
+    earlier = was?.allowance else return true
+    later = now?.allowance else return is_unused(before, year, school)
+    continues(earlier, later)
+      or is_withdrawal(earlier, later)
+      or not (earlier.has_recount() or later.has_recount())
+  })
+
+  kept = tx.keeps_rule(
+    "an allowance in use is kept, and only a recount or its withdrawal changes a recounted one",
+    holds,
+  )
+  proved require kept
+}
+
+fn is_unused(state: State, year: Code, school: Code) -> Bool {
+  state.staffing(year, school).is_unused() catch _ { false }
 }
 
 fn continues(earlier: Allowance, later: Allowance) -> Bool {
@@ -172,41 +104,33 @@ fn is_withdrawal(earlier: Allowance, later: Allowance) -> Bool {
   later.counts.size == earlier.counts.size - 1 and continues(later, earlier)
 }
 
+fn remaining_counts_fit(before: State, after: State, edit tx: Tx) {
+  holds = after.allotments.all_changes(before.allotments, ((year, school), was, now) => {
+    earlier = was?.allowance else return true
+    later = now?.allowance else return true
+    continues(earlier, later) or is_within_counts(after, year, school)
+  })
+
+  tx.guard_rule("no count is withdrawn or replaced while its posts are in use", holds)
+  if not tx.skips_proof {
+    proved require remaining_counts_suffice(before, after)
+  }
+}
+
 fn is_within_counts(state: State, year: Code, school: Code) -> Bool {
   (state.staffing(year, school).first_day_beyond_counts() is none) catch _ { false }
 }
 
-fn is_unused(state: State, year: Code, school: Code) -> Bool {
-  state.staffing(year, school).is_unused() catch _ { false }
-}
-
-fn assignments_of(employee: Employee?) -> [Assignment] {
-  if employee is some(row) { row.schedule.assignments } else { [] }
-}
-
-// The assignments that `now` has and `was` doesn't.
-fn added(was: Employee?, now: Employee?) -> List<Assignment> {
-  assignment.difference(assignments_of(now), assignments_of(was))
-}
-
-// Whether the employee already had this assignment, for these dates or more, whatever its leaves.
-fn was_held(was: Employee?, held: Assignment) -> Bool {
-  assignments_of(was)
-    .any(earlier => earlier.period.contains(held.period) and held.is_version_of(earlier))
-}
-
-// Whether the employee still has all of this assignment's leaves, from the same post.
-fn keeps_leaves(now: Employee?, earlier: Assignment) -> Bool {
-  earlier.leaves.is_empty() or assignments_of(now).any(later => {
-    later.is_version_of(earlier) and earlier.leaves.all(away => later.leaves.has(away))
+fn hires_fit(before: State, after: State, edit tx: Tx) {
+  holds = after.employees.all_changes(before.employees, (_, was, now) => {
+    all_fit(after, added(was, now).filter(new => new.covers is none and not was_held(was, new)))
   })
-}
 
-// Checks each school that has one of the `changed` assignments.
-fn all_covers_fit(state: State, changed: [Assignment]) -> Bool {
-  Set.of(changed.map(held => (held.year, held.school))).all(((year, school)) => {
-    covers.are_within_leaves(state.roster(year, school).map(((_, held)) => held))
-  })
+  tx.guard_rule("no hire takes a school over its allowance", holds)
+  if not tx.skips_proof {
+    proved require hires_stay_within(before, after)
+    proved require new_aides_are_backed(before, after)
+  }
 }
 
 fn all_fit(state: State, hires: [Assignment]) -> Bool {
@@ -219,7 +143,28 @@ fn all_fit(state: State, hires: [Assignment]) -> Bool {
   })
 }
 
-fn is_no_further_over(earlier: Allotment, after: State, year: Code, school: Code) -> Bool {
+fn conversions_and_grants_fit(before: State, after: State, edit tx: Tx) {
+  holds = after.allotments.all_changes(before.allotments, ((year, school), was, now) => {
+    changed = now else return true  // One that's withdrawn is unused, by `recounts_stay`.
+
+    // Other rules judge the counts, and a recount or its withdrawal may cut posts that are filled.
+    // So the rest of the change is judged with the new counts.
+    recounted = Allotment {
+      allowance: changed.allowance,
+      grants: was?.grants else Map(),
+      conversions: was?.conversions else Conversions {},
+    }
+
+    changed == recounted or loses_only_vacant_time(recounted, after, year, school)
+  })
+
+  tx.guard_rule("no conversion or grant takes a school over its allowance", holds)
+  if not tx.skips_proof {
+    proved require only_recounts_cut_staff(before, after)
+  }
+}
+
+fn loses_only_vacant_time(earlier: Allotment, after: State, year: Code, school: Code) -> Bool {
   now = after.staffing(year, school) catch _ { return false }
   was = Staffing { terms: now.terms, allotment: earlier, assignments: [] }
 
@@ -236,19 +181,114 @@ fn is_no_further_over(earlier: Allotment, after: State, year: Code, school: Code
   })
 }
 
+fn covers_fit(before: State, after: State, edit tx: Tx) {
+  // An extension changes many substitutes' rows, and their school is checked just once.
+  var to_check = List<Assignment>()
+  _ = after.employees.all_changes(before.employees, (_, was, now) => {
+    hired = added(was, now).filter(new => new.covers is not none and not was_held(was, new))
+    lost = removed(was, now).filter(earlier => not keeps_leaves(now, earlier))
+    to_check.append(hired + lost)
+    true
+  })
+
+  tx.guard_rule("a leave's covers stay within it", all_covers_fit(after, to_check))
+  if not tx.skips_proof {
+    proved require if covers_stay_within(before) { covers_stay_within(after) }
+  }
+}
+
+// Whether the employee still has all of this assignment's leaves, from the same post.
+fn keeps_leaves(now: Employee?, earlier: Assignment) -> Bool {
+  earlier.leaves.is_empty() or assignments_of(now).any(later => {
+    later.is_version_of(earlier) and earlier.leaves.all(away => later.leaves.has(away))
+  })
+}
+
+// Checks each school that has one of the `changed` assignments.
+fn all_covers_fit(state: State, changed: [Assignment]) -> Bool {
+  Set.of(changed.map(held => (held.year, held.school))).all(((year, school)) => {
+    covers.are_within_leaves(state.roster(year, school).map(((_, held)) => held))
+  })
+}
+
+// Either an assignment or its fund may change, so this takes two checks.
+fn roles_are_eligible(before: State, after: State, edit tx: Tx) {
+  hires_are_eligible = after.employees.all_changes(before.employees, (_, was, now) => {
+    added(was, now).all(held => after.is_eligible(held) or was_held(was, held))
+  })
+
+  kept = tx.keeps_rule(
+    "nobody is assigned to funds that their role isn't eligible for",
+    hires_are_eligible,
+  )
+  proved require kept
+
+  funds_keep_roles = after.funds.all_changes(before.funds, ((year, fund), was, now) => {
+    dropped_roles(was, now).all(role => not after.pays_for(year, fund, role))
+  })
+
+  tx.guard_rule("a role stays eligible for the fund that pays it", funds_keep_roles)
+  if not tx.skips_proof {
+    proved require if funds_pay_only_listed_roles(before) { funds_pay_only_listed_roles(after) }
+  }
+}
+
+spec fn funds_pay_only_listed_roles(state: State) -> Bool {
+  every code: Code {
+    if state.employees.row(code) is some(employee) {
+      every held in employee.schedule.assignments {
+        if held.fund is some(fund) {
+          state.funds.row((held.year, fund)) is some(row) and row.eligible_roles.has(held.role)
+        }
+      }
+    }
+  }
+}
+
+fn principals_keep_to_their_schools(before: State, after: State, edit tx: Tx) {
+  writer = access.writer_for(tx)
+  if not writer.is_office() {
+    holds = is_own_staffing(before, after, writer)
+    kept = tx.keeps_rule("a principal changes only their own schools' staffing", holds)
+    proved require kept
+  }
+}
+
 fn is_own_staffing(before: State, after: State, writer: Viewer) -> Bool {
-  after.schools.all_changes(before.schools, (_, _, _) => false)
-    and after.years.all_changes(before.years, (_, _, _) => false)
-    and after.funds.all_changes(before.funds, (_, _, _) => false)
-    and after.admins_removed == before.admins_removed
-    and after.invitations.all_changes(before.invitations, (_, _, _) => false)
-    and after.allotments.all_changes(before.allotments, ((_, school), was, now) => {
+  // A new table has to be listed here, so say below whether a principal may change it.
+  State { schools, years, funds, allotments, employees, admins_removed, invitations } = after
+  schools.all_changes(before.schools, (_, _, _) => false)
+    and years.all_changes(before.years, (_, _, _) => false)
+    and funds.all_changes(before.funds, (_, _, _) => false)
+    and admins_removed == before.admins_removed
+    and invitations.all_changes(before.invitations, (_, _, _) => false)
+    and allotments.all_changes(before.allotments, ((_, school), was, now) => {
       writer.manages_code(before, school)
         and was?.allowance == now?.allowance
         and was?.grants == now?.grants
     })
-    and after.employees.all_changes(before.employees, (_, was, now) => {
-      changed = added(was, now) + added(now, was)
+    and employees.all_changes(before.employees, (_, was, now) => {
+      changed = added(was, now) + removed(was, now)
       was?.name == now?.name and changed.all(held => writer.manages_code(before, held.school))
     })
+}
+
+fn assignments_of(employee: Employee?) -> [Assignment] {
+  if employee is some(row) { row.schedule.assignments } else { [] }
+}
+
+// The assignments that `now` has and `was` doesn't. One that has changed is both added and
+// removed.
+fn added(was: Employee?, now: Employee?) -> List<Assignment> {
+  assignment.difference(assignments_of(now), assignments_of(was))
+}
+
+fn removed(was: Employee?, now: Employee?) -> List<Assignment> {
+  assignment.difference(assignments_of(was), assignments_of(now))
+}
+
+// Whether the employee already had this assignment, for these dates or more, whatever its leaves.
+fn was_held(was: Employee?, held: Assignment) -> Bool {
+  assignments_of(was)
+    .any(earlier => earlier.period.contains(held.period) and held.is_version_of(earlier))
 }

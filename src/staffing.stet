@@ -210,5 +210,5 @@ pub fn Staffing.is_unused(self) -> Bool {
 
   @assignments.is_empty()
     and @allotment.conversions.is_empty()
-    and @allotment.allowance.counts.size == 1
+    and not @allotment.allowance.has_recount()
 }

@@ -64,7 +64,7 @@ spec fn cut_by_recount(before: State, after: State, slot: Slot) -> Int {
 
 // A school whose recount is withdrawn, or whose projection is replaced, uses on each date no more
 // posts than one of the counts that it's left with gave.
-spec fn lost_counts_are_unused(before: State, after: State) -> Bool {
+spec fn remaining_counts_suffice(before: State, after: State) -> Bool {
   every year: Code, school: Code, day: Day {
     if before.allotments.row((year, school)) is some(was)
         and after.allotments.row((year, school)) is some(now)
