@@ -3,7 +3,6 @@
 import error
 import json { Json }
 import settings
-import sha256
 import server/account
 import server/auth
 import server/http { Anyone, NoLimit, Request, Response, SignedIn, Staff }
@@ -12,7 +11,7 @@ import server/password_reset
 import server/verbs { Verbs }
 import ./access { NamedAdmin, Rank }
 import ./replies { Page, Wanted }
-import ./state { database, State }
+import ./state { database }
 
 pub fn add_routes(edit router: http.Router<Text>) {
   router.write("POST /logout", log_out)
@@ -37,18 +36,11 @@ data JoinForm is Json { code: Text, password: account.Password }
 
 fn join(_: Anyone<NoLimit>, request: Request, form: JoinForm) -> Response {
   // Trying a void code mustn't use up its account's tries, so it's also refused before those count.
-  check_not_void(database.state(), form.code)
+  database.state().check_not_void(form.code)
   password_reset.finish(request, form.code, form.password, database, (draft, _) => {
-    check_not_void(draft.state, form.code)
+    draft.state.check_not_void(form.code)
     http.empty(204)
   })
-}
-
-// A removed admin may hold any code from before then. The removal doesn't void them one by one,
-// or that admin could make it too large to save, by inviting enough names.
-fn check_not_void(state: State, code: Str) {
-  removed_before_it = state.invitations.get(sha256.sha256(code)) else 0
-  if removed_before_it != state.admins_removed { fail error.forbidden(code: "bad_code") }
 }
 
 fn log_out(caller: SignedIn<Text>, request: Request) -> Response {
@@ -87,7 +79,7 @@ fn invite(caller: Staff<Text>, request: Request, form: Invitation) -> Response {
   response = database.write(request, caller, (state, tx) => {
     member = password_reset.invite_by_hand(edit tx, form.name, code, permission, database)
     members.set_role(edit tx, member.id, Int(form.rank), permission, database)
-    state.invitations.put(code.hash, state.admins_removed)
+    state.record_invitation(code)
     reply = AccountReply { id: member.id, name: member.name, rank: form.rank, has_joined: false }
     http.json_of(201, reply)
   })
@@ -100,7 +92,7 @@ fn remove(caller: Staff<Text>, request: Request, id: Str) -> Response {
   database.write(request, caller, (state, tx) => {
     named = settings.Given<NamedAdmin>.get()
     permission = access.permission_to_remove(caller, id, named, tx.members)
-    if tx.members.get(id)?.role == Int(Rank.admin) { state.admins_removed += 1 }
+    if tx.members.get(id)?.role == Int(Rank.admin) { state.void_invitations() }
     members.remove_account(edit tx, id, permission, database)
     for school in state.schools.all_with_key(it => it.principal, id).keys() {
       _ = state.schools.update(school, row => row.principals.retain(principal => principal != id))

@@ -1,7 +1,10 @@
 // The stored data. safeguards.stet has the rules that every change to it has to pass.
-part ending_covers, extending_covers, narrowing, rosters, safeguards, within_allowance, within_leave
+part ending_covers, extending_covers, invitations, narrowing, rosters
+part safeguards, within_allowance, within_leave
 
 import error
+import sha256
+import client/new_token { NewToken }
 import server/saved_state { Tx }
 import server/store
 import ./access { Viewer }
@@ -85,10 +88,10 @@ pub type State {
   pub funds: store.Table<(Code, Code), Fund> = store.Table(),            // by year and fund
   pub allotments: store.Table<(Code, Code), Allotment> = store.Table(),  // by year and school
   pub employees: Employees = store.Table(),
-  pub admins_removed: Int = 0,
 
-  // What `admins_removed` was as each code was made, by its hash. A code that's older than this
-  // table has no row.
+  // The library keeps the invitations themselves, and invitations.stet voids them with these two.
+  // The table has, by each code's SHA-256, how many admins had been removed when it was made.
+  pub admins_removed: Int = 0,
   pub invitations: store.Table<[u8; 32], Int> = store.Table(),
 }
 
