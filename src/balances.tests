@@ -1,5 +1,5 @@
 import server/scenarios
-import ./district { District, add_leave, cover, figures, hire, with_full_oak }
+import ./district { District, add_leave, cover, figures, hire, starting, with_full_oak }
 
 with scenarios
 
@@ -18,9 +18,9 @@ test "a leave and its cover change only `on_leave` and `uncovered`" {
 
 test "a new stretch starts where more of a part-time leave is covered" {
   with_full_oak((District { pat, .. }) => {
-    away = add_leave(pat, "t1", `,"fte":0.6`)
+    away = add_leave(pat, "t1", fte: "0.6")
     _ = hire(pat, "s1", [cover(away, "0.4")])
-    _ = hire(pat, "s2", [cover(away, "0.2", `,"first_day":"2028-02-01"`)])
+    _ = hire(pat, "s2", [cover(away, "0.2", starting("2028-02-01"))])
     expect figures(pat, ["on_leave", "uncovered"]) == [
       "2027-08-16 2028-01-09 0.00 0.00",
       "2028-01-10 2028-01-31 0.60 0.20",

@@ -1,8 +1,8 @@
 import tasks
 import server/scenarios
 import ./district {
-  District, add_leave, cover, covering, dates, elm, figures, first_assignment, hire, oak, part,
-  refusal, winter, with_full_oak,
+  District, add_leave, cover, dates, elm, figures, first_assignment, hire, oak, part, refusal,
+  starting, until, winter, with_full_oak,
 }
 
 with scenarios
@@ -11,7 +11,8 @@ test "a full school covers a leave, which takes the substitute's time" {
   with_full_oak((District { pat, eli, .. }) => {
     away = add_leave(pat, "t1")
     hired = hire(pat, "s1", [cover(away, "1")])
-    expect hired.status() == 201 and hired.body.contains(winter)
+    expect hired.status() == 201
+    expect hired.body.contains(`"first_day":"2028-01-10","last_day":"2028-03-31"`)
     expect hired.text_at("assignments.0.covers") == away
     expect pat.get("/employees/s1/assignments").body == hired.body
     expect pat.get("{oak}/assignments").json_at("assignments.0") == hired.json_at("assignments.0")
@@ -27,10 +28,10 @@ test "a full school covers a leave, which takes the substitute's time" {
 
 test "covers add up to no more than their leave, even within one hire" {
   with_full_oak((District { office, .. }) => {
-    away = add_leave(office, "t1", `,"fte":0.6`)
+    away = add_leave(office, "t1", fte: "0.6")
     expect hire(office, "s1", [cover(away, "0.4")]).status() == 201
 
-    from_february = `,"first_day":"2028-02-01"`
+    from_february = starting("2028-02-01")
     refused = hire(office, "s2", [cover(away, "0.3", from_february)])
     expect refusal(refused) == "409 over_leave"
     expect refused.text_at("message") == "the leave has only 0.20 free on 2028-02-01"
@@ -55,8 +56,7 @@ test "a school that's over its allowance covers a teacher's or an aide's leave" 
     for school in [oak, elm] { _ = office.post("{school}/recounts", fall_count) }
 
     expect hire(pat, "s1", [cover(add_leave(pat, "t1"), "1")]).status() == 201
-    expect hire(eli, "s2", [part("elm", "aide", "1", covering(add_leave(eli, "e1")))]).status()
-      == 201
+    expect hire(eli, "s2", [part("elm", "aide", "1", covers: add_leave(eli, "e1"))]).status() == 201
     for school in [oak, elm] {
       balance = office.get("{school}/balance")
       expect balance.text_at("teaching.1.first_day") == "2027-10-01"
@@ -78,15 +78,15 @@ test "a cover has the held post's role and fund, and takes nothing from its gran
   with_full_oak((District { office, pat, .. }) => {
     _ = office.put("/years/2027/funds/title-1", `{"eligible_roles":["reading-coach","teacher"]}`)
     _ = office.put("{oak}/grants/title-1", `{"fte":2}`)
-    funded = `,"fund":"title-1"`
-    _ = hire(pat, "c1", [part("oak", "reading-coach", "1", funded)])
-    for_coach = covering(add_leave(pat, "c1"))
-    for (role, fund) in [("teacher", funded), ("reading-coach", "")] {
-      expect refusal(hire(pat, "s1", [part("oak", role, "1", for_coach + fund)]))
+    _ = hire(pat, "c1", [part("oak", "reading-coach", "1", fund: "title-1")])
+    away = add_leave(pat, "c1")
+    for (role, fund) in [("teacher", some("title-1")), ("reading-coach", none)] {
+      expect refusal(hire(pat, "s1", [part("oak", role, "1", fund: fund, covers: away)]))
         == "409 wrong_cover"
     }
 
-    expect hire(pat, "s1", [part("oak", "reading-coach", "1", for_coach + funded)]).status() == 201
+    coach = part("oak", "reading-coach", "1", fund: "title-1", covers: away)
+    expect hire(pat, "s1", [coach]).status() == 201
     expect figures(pat, ["assigned", "vacant", "on_leave", "uncovered"], "funds.title-1") == [
       "2027-08-16 2028-01-09 1.00 1.00 0.00 0.00",
       "2028-01-10 2028-03-31 1.00 1.00 1.00 0.00",
@@ -102,7 +102,7 @@ test "a cover has the held post's role and fund, and takes nothing from its gran
 test "a cover's leave has to be at its school, in its year, and someone else's" {
   with_full_oak((District { office, pat, eli }) => {
     away = add_leave(pat, "t1")
-    at_elm = part("elm", "teacher", "1", covering(away))
+    at_elm = part("elm", "teacher", "1", covers: away)
     expect hire(eli, "s1", [cover(away, "1")]).status() == 404
     for client in [eli, office] { expect hire(client, "s1", [at_elm]).status() == 404 }
 
@@ -111,28 +111,27 @@ test "a cover's leave has to be at its school, in its year, and someone else's" 
     expect hire(pat, "s1", [cover(away, "1")], "2028").status() == 404
 
     _ = hire(eli, "h1", [part("elm", "teacher", "0.5")])
-    own = part("elm", "teacher", "0.5", covering(add_leave(eli, "h1", `,"fte":0.5`)))
+    own = part("elm", "teacher", "0.5", covers: add_leave(eli, "h1", fte: "0.5"))
     expect refusal(hire(eli, "h1", [own])) == "409 wrong_cover"
   })
 }
 
 test "a cover is refused for the first reason that applies" {
   with_full_oak((District { pat, .. }) => {
-    away = add_leave(pat, "t1", `,"fte":0.5`)
+    away = add_leave(pat, "t1", fte: "0.5")
     bad = each(
       dates("2028-02-02", "2028-02-01"),
-      `,"first_day":"2028-01-09"`,
-      `,"first_day":"2028-04-01"`,
-      `,"last_day":"2028-04-01"`,
-      `,"last_day":"9999-12-31"`,
+      starting("2028-01-09"),
+      starting("2028-04-01"),
+      until("2028-04-01"),
+      until("9999-12-31"),
     )
 
     // t2 has no free time, and each part mends one more of the first's faults.
-    expect hire(pat, "t2", [part("oak", "nurse", "1", covering("none") + bad)]).status() == 404
-    expect refusal(hire(pat, "t2", [part("oak", "nurse", "1", covering(away) + bad)]))
+    expect hire(pat, "t2", [part("oak", "nurse", "1", bad, covers: "none")]).status() == 404
+    expect refusal(hire(pat, "t2", [part("oak", "nurse", "1", bad, covers: away)]))
       == "400 bad_dates"
-    expect refusal(hire(pat, "t2", [part("oak", "nurse", "1", covering(away))]))
-      == "409 wrong_cover"
+    expect refusal(hire(pat, "t2", [part("oak", "nurse", "1", covers: away)])) == "409 wrong_cover"
     expect refusal(hire(pat, "t2", [cover(away, "1")])) == "409 over_leave"
     expect refusal(hire(pat, "t2", [cover(away, "0.5")])) == "409 over_full_time"
   })

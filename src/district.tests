@@ -57,13 +57,33 @@ pub fn with_district(scene: fn(District)) {
   })
 }
 
-// One part of a hire, as JSON. `more` has any other fields, each after a comma.
-pub fn part(school: Str, role: Str, fte: Str, more: Str = "") -> Text {
-  "\{\"school\":\"{school}\",\"role\":\"{role}\",\"fte\":{fte}{more}}"
+// The dates in a request. One that's none is left out.
+pub data Dates { first_day: Text? = none, last_day: Text? = none }
+
+pub fn dates(first_day: Str, last_day: Str) -> Dates { Dates { first_day, last_day } }
+pub fn starting(first_day: Str) -> Dates { Dates { first_day } }
+pub fn until(last_day: Str) -> Dates { Dates { last_day } }
+
+// Finishes the form with those of the dates and the optional fields that aren't none.
+fn finish(take form: json.Writer, when: Dates, optional: [(Str, Text?)] = []) -> Text {
+  for (name, value) in [("first_day", when.first_day), ("last_day", when.last_day)] + optional {
+    if value is some(text) { form = form.put(name, text) }
+  }
+
+  form.finish()
 }
 
-pub fn dates(first_day: Str, last_day: Str) -> Text {
-  ",\"first_day\":\"{first_day}\",\"last_day\":\"{last_day}\""
+// One part of a hire, as JSON. Amounts are text, so that a test can send one that isn't valid.
+pub fn part(
+  school: Str,
+  role: Str,
+  fte: Str,
+  when: Dates = Dates {},
+  fund: Text? = none,
+  covers: Text? = none,
+) -> Text {
+  form = json.object().put("school", school).put("role", role).raw("fte", fte)
+  finish(form, when, [("fund", fund), ("covers", covers)])
 }
 
 pub fn hire(client: TestClient, employee: Str, parts: List<Text>, year: Str = "2027") -> Reply {
@@ -86,10 +106,19 @@ pub fn first_assignment(client: TestClient, employee: Str) -> Text {
   "{path}/{client.get(path).text_at("assignments.0.id")}"
 }
 
-// Converts posts at Oak. `more` is as for `part`.
-pub fn convert(client: TestClient, direction: Str, role: Str, posts: Str, more: Str = "") -> Reply {
-  form = "\{\"direction\":\"{direction}\",\"role\":\"{role}\",\"posts\":{posts}{more}}"
-  client.post("{oak}/conversions", form)
+pub fn conversion_form(direction: Str, role: Str, posts: Str, when: Dates = Dates {}) -> Text {
+  finish(json.object().put("direction", direction).put("role", role).raw("posts", posts), when)
+}
+
+// Converts posts at Oak.
+pub fn convert(
+  client: TestClient,
+  direction: Str,
+  role: Str,
+  posts: Str,
+  when: Dates = Dates {},
+) -> Reply {
+  client.post("{oak}/conversions", conversion_form(direction, role, posts, when))
 }
 
 // A recount for Oak, whose upper band keeps its two classes.
@@ -119,20 +148,18 @@ pub fn with_full_oak(scene: fn(District)) {
 
 pub const winter = dates("2028-01-10", "2028-03-31")
 
-// `fields` is as for `part`.
-pub fn leave_form(fields: Str) -> Text { "\{{fields.trim_prefix(",")}}" }
-
-// Gives the employee's first assignment a leave for the winter, and returns its id.
-pub fn add_leave(client: TestClient, employee: Str, more: Str = "") -> Text {
-  client.post("{first_assignment(client, employee)}/leaves", leave_form(winter + more))
-    .text_at("id")
+pub fn leave_form(when: Dates, fte: Text? = none) -> Text {
+  finish(if fte is some(amount) { json.object().raw("fte", amount) } else { json.object() }, when)
 }
 
-pub fn covering(leave: Str) -> Text { ",\"covers\":\"{leave}\"" }
+// Gives the employee's first assignment a leave for the winter, and returns its id.
+pub fn add_leave(client: TestClient, employee: Str, fte: Text? = none) -> Text {
+  client.post("{first_assignment(client, employee)}/leaves", leave_form(winter, fte)).text_at("id")
+}
 
 // A part that covers the leave of a teacher at Oak.
-pub fn cover(leave: Str, fte: Str, more: Str = "") -> Text {
-  part("oak", "teacher", fte, covering(leave) + more)
+pub fn cover(leave: Str, fte: Str, when: Dates = Dates {}) -> Text {
+  part("oak", "teacher", fte, when, covers: leave)
 }
 
 // Each of the stretches of one of Oak's pools, as its dates and then the named figures.
@@ -149,8 +176,8 @@ pub fn figures(client: TestClient, names: [Str], pool: Str = "teaching") -> List
 pub fn with_two_covers(scene: fn(District, Str)) {
   with_full_oak(people => {
     away = add_leave(people.pat, "t1")
-    expect hire(people.pat, "s1", [cover(away, "1", `,"last_day":"2028-02-29"`)]).status() == 201
-    expect hire(people.pat, "s2", [cover(away, "1", `,"first_day":"2028-03-01"`)]).status() == 201
+    expect hire(people.pat, "s1", [cover(away, "1", until("2028-02-29"))]).status() == 201
+    expect hire(people.pat, "s2", [cover(away, "1", starting("2028-03-01"))]).status() == 201
     scene(people, "{first_assignment(people.pat, "t1")}/leaves/{away}")
   })
 }

@@ -3,7 +3,7 @@ import tasks
 import server/scenarios { Reply, TestClient, kill, start }
 import ./district {
   District, add_leave, cover, dates, end, figures, first_assignment, hire, last_days, leave_form,
-  oak, part, refusal, with_full_oak, with_two_covers,
+  oak, part, refusal, starting, until, with_full_oak, with_two_covers,
 }
 
 with scenarios
@@ -19,11 +19,11 @@ fn extend(client: TestClient, path: Str, last_day: Str) -> Reply {
 
 test "a leave with no cover is extended to its assignment's end, and can then be covered" {
   with_full_oak((District { pat, .. }) => {
-    away = add_leave(pat, "t1", `,"fte":0.6`)
-    longer = dates("2028-01-10", "2028-06-09")
+    away = add_leave(pat, "t1", fte: "0.6")
+    longer = `"first_day":"2028-01-10","last_day":"2028-06-09"`
     extended = extend(pat, path_of(pat, away), "2028-06-09")
     expect extended.status() == 200
-    expect extended.body == "\{\"id\":\"{away}\",\"fte\":0.60{longer}}"
+    expect extended.body == "\{\"id\":\"{away}\",\"fte\":0.60,{longer}}"
     expect figures(pat, ["uncovered"])
       == ["2027-08-16 2028-01-09 0.00", "2028-01-10 2028-06-09 0.60"]
     expect hire(pat, "s1", [cover(away, "0.6")]).body.contains(longer)
@@ -66,7 +66,8 @@ test "a cover is extended with its leave, and both outlast a restart" {
     hired = hire(pat, "s1", [cover(away, "1")])
     extended = extend(pat, path_of(pat, away), "2028-04-28")
     expect extended.status() == 200
-    expect extended.body == "\{\"id\":\"{away}\",\"fte\":1.00{dates("2028-01-10", "2028-04-28")}}"
+    expect extended.body
+      == "\{\"id\":\"{away}\",\"fte\":1.00," + `"first_day":"2028-01-10","last_day":"2028-04-28"}`
     if each(false, true) {
       kill()
       start([])
@@ -87,8 +88,8 @@ test "a cover is extended with its leave, and both outlast a restart" {
 test "a cover that ended before the leave did stays as it is" {
   with_full_oak((District { pat, .. }) => {
     away = add_leave(pat, "t1")
-    _ = hire(pat, "s1", [cover(away, "1", `,"last_day":"2028-02-29"`)])
-    _ = hire(pat, "s2", [cover(away, "0.6", `,"first_day":"2028-03-01"`)])
+    _ = hire(pat, "s1", [cover(away, "1", until("2028-02-29"))])
+    _ = hire(pat, "s2", [cover(away, "0.6", starting("2028-03-01"))])
     _ = hire(pat, "s3", [cover(away, "0.4", dates("2028-03-01", "2028-03-30"))])
     expect extend(pat, path_of(pat, away), "2028-04-28").status() == 200
     expect ["s1", "s2", "s3"].flat_map(code => last_days(pat, code))
@@ -148,7 +149,7 @@ test "an extension that would take a substitute over full time is refused whole"
 
     // Either of s2's covers would fit by itself, and both do until April 16.
     _ = hire(pat, "s2", [cover(away, "0.3"), cover(away, "0.3")])
-    _ = hire(eli, "s2", [part("elm", "teacher", "0.4", `,"first_day":"2028-04-01"`)])
+    _ = hire(eli, "s2", [part("elm", "teacher", "0.4", starting("2028-04-01"))])
     _ = hire(eli, "s2", [part("elm", "teacher", "0.01", dates("2028-04-17", "2028-04-17"))])
     before = office.get("{oak}/assignments").body
     for last in ["2028-04-17", "2028-04-28"] {
@@ -198,8 +199,8 @@ test "a refusal is for the first date that anyone lacks, and the first in the li
     (away, codes) = (add_leave(pat, "t1"), ["s_", "s2", "s10", "s-"])
     for at, code in codes {
       _ = office.put("/employees/{code}", `{"name":"Sam"}`)
-      until = if stays_on[at] { "2028-03-31" } else { "2028-03-30" }
-      expect hire(pat, code, [cover(away, "0.25", dates("2028-01-10", until))]).status() == 201
+      last = if stays_on[at] { "2028-03-31" } else { "2028-03-30" }
+      expect hire(pat, code, [cover(away, "0.25", dates("2028-01-10", last))]).status() == 201
       (date, fte) = ("2028-04-0{elsewhere[at].day}", "0.{elsewhere[at].tenths}")
       expect hire(eli, code, [part("elm", "teacher", fte, dates(date, date))]).status() == 201
     }
@@ -223,7 +224,7 @@ test "a refusal is for the first date that anyone lacks, and the first in the li
 
 test "when a substitute's cover is extended as another school hires them, only one gets them" {
   with_two_covers((District { office, pat, eli }, away) => {
-    at_elm = part("elm", "teacher", "1", `,"first_day":"2028-04-01"`)
+    at_elm = part("elm", "teacher", "1", starting("2028-04-01"))
     replies = simulate(only: [], () => tasks.map_index(2, i => {
       if i == 0 { extend(pat, away, "2028-04-28") } else { hire(eli, "s2", [at_elm]) }
     }))
@@ -265,7 +266,7 @@ test "a substitute's cover follows its leave after an earlier one is canceled, a
     away = add_leave(office, "t1")
     expect hire(office, "s1", [cover(away, "0.4")]).status() == 201
     at_elm = hire(office, "s1", [part("elm", "teacher", "0.5")]).json_at("assignments.0")
-    expect hire(office, "s1", [cover(away, "0.1", `,"first_day":"2028-03-01"`)]).status() == 201
+    expect hire(office, "s1", [cover(away, "0.1", starting("2028-03-01"))]).status() == 201
     expect office.delete(first_assignment(office, "s1")).status() == 204
     kill()
     start([])

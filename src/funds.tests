@@ -6,7 +6,6 @@ import ./district {
 with scenarios
 
 const title_one = "/years/2027/funds/title-1"
-const paid_by_title_one = `,"fund":"title-1"`
 
 fn grant_to_oak(office: TestClient) {
   expect office.put(title_one, `{"eligible_roles":["reading-coach","teacher"]}`).status() == 201
@@ -17,14 +16,14 @@ test "a restricted position pays only for an eligible role" {
   with_district((District { office, pat, .. }) => {
     grant_to_oak(office)
     for wrong in [
-      part("oak", "nurse", "1", paid_by_title_one),
+      part("oak", "nurse", "1", fund: "title-1"),
       part("oak", "reading-coach", "1"),
-      part("oak", "reading-coach", "1", `,"fund":"title-2"`),
+      part("oak", "reading-coach", "1", fund: "title-2"),
     ] {
       expect hire(pat, "e1", [wrong]).text_at("error") == "ineligible_role"
     }
 
-    hired = hire(pat, "e1", [part("oak", "reading-coach", "1", paid_by_title_one)])
+    hired = hire(pat, "e1", [part("oak", "reading-coach", "1", fund: "title-1")])
     expect hired.text_at("assignments.0.fund") == "title-1"
     expect pat.get("/years/2027/funds").text_at("items.0.eligible_roles.0") == "reading-coach"
   })
@@ -35,11 +34,11 @@ test "a grant is one school's, and is counted apart from its teaching posts" {
     grant_to_oak(office)
     fill_oak(pat, 5)
     expect hire(pat, "e6", [part("oak", "teacher", "1")]).text_at("error") == "over_allowance"
-    expect hire(pat, "e6", [part("oak", "teacher", "1", paid_by_title_one)]).status() == 201
+    expect hire(pat, "e6", [part("oak", "teacher", "1", fund: "title-1")]).status() == 201
     expect pat.get("{oak}/balance").json_at("funds.title-1.0.vacant") == "0.50"
 
     for (client, school) in [(pat, "oak"), (eli, "elm")] {
-      refused = hire(client, "e7", [part(school, "teacher", "0.51", paid_by_title_one)])
+      refused = hire(client, "e7", [part(school, "teacher", "0.51", fund: "title-1")])
       expect refused.text_at("error") == "over_allowance"
     }
   })
@@ -48,7 +47,7 @@ test "a grant is one school's, and is counted apart from its teaching posts" {
 test "a role or a grant that's in use can't be taken away" {
   with_district((District { office, pat, .. }) => {
     grant_to_oak(office)
-    _ = hire(pat, "e1", [part("oak", "reading-coach", "1", paid_by_title_one)])
+    _ = hire(pat, "e1", [part("oak", "reading-coach", "1", fund: "title-1")])
     expect office.put(title_one, `{"eligible_roles":["teacher"]}`).text_at("error") == "role_in_use"
     expect office.put(title_one, `{"eligible_roles":["reading-coach"]}`).status() == 200
     expect office.put("{oak}/grants/title-1", `{"fte":0.99}`).text_at("error") == "grant_in_use"

@@ -1,7 +1,7 @@
 import tasks
 import server/scenarios
 import ./district {
-  District, cover, covering, dates, fill_oak, oak, part, refusal, with_district, with_full_oak,
+  District, cover, dates, fill_oak, oak, part, refusal, until, with_district, with_full_oak,
 }
 
 with scenarios
@@ -102,7 +102,7 @@ test "every part's leave and dates are checked before any part gets a 409" {
   with_full_oak((District { office, .. }) => {
     no_room = part("oak", "teacher", "1")
     for (second, expected) in [
-      (part("oak", "teacher", "1", `,"last_day":"2028-06-10"`), "400 bad_dates"),
+      (part("oak", "teacher", "1", until("2028-06-10")), "400 bad_dates"),
       (cover("none", "1"), "404 not_found"),
       (part("elm", "teacher", "1"), "409 over_allowance"),
     ] {
@@ -120,7 +120,7 @@ test "a school with no allotment refuses a cover at once, and an ordinary part i
     expect district.hire(office, "nobody", [at_ash]).text_at("message")
       == "there's no such employee"
 
-    cover_at_ash = part("ash", "teacher", "1", covering("none"))
+    cover_at_ash = part("ash", "teacher", "1", covers: "none")
     for refused in [
       district.hire(office, "s1", [at_ash, no_room]),
       district.hire(office, "nobody", [no_room, cover_at_ash]),

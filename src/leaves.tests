@@ -9,7 +9,9 @@ test "a leave holds the post, for both the school and the employee" {
   with_full_oak((District { pat, eli, .. }) => {
     added = pat.post("{first_assignment(pat, "t1")}/leaves", leave_form(winter))
     expect added.status() == 201
-    expect added.body == "\{\"id\":{added.json_at("id")},\"fte\":1.00{winter}}"
+    expect added.body
+      == "\{\"id\":{added.json_at("id")},\"fte\":1.00,"
+        + `"first_day":"2028-01-10","last_day":"2028-03-31"}`
     for list in ["/employees/t1/assignments", "{oak}/assignments"] {
       expect pat.get(list).json_at("assignments.0.leaves") == "[{added.body}]"
     }
@@ -61,7 +63,8 @@ test "a leave is at most its assignment, and by default all of it" {
     }
 
     expect pat.post(path, `{}`).status() == 404
-    expect eli.post(path, `{}`).body.ends_with("\"fte\":0.50{winter}}")
+    expect eli.post(path, `{}`).body
+      .ends_with(`"fte":0.50,"first_day":"2028-01-10","last_day":"2028-03-31"}`)
   })
 }
 

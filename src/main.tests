@@ -71,12 +71,12 @@ fn set_up_school(name: Str) -> Customer {
   // Every principal can list the employees, so this one's code mustn't have the school's name.
   employee = "e{admin.get("/employees").int_at("items.size")}"
   _ = admin.put("/employees/{employee}", `{"name":"Sam"}`)
-  parts = [part(name, "teacher", "0.1"), part(name, "coach", "0.1", `,"fund":"title-1"`)]
+  parts = [part(name, "teacher", "0.1"), part(name, "coach", "0.1", fund: "title-1")]
   id = hire(principal, employee, parts).text_at("assignments.0.id")
   held = "/employees/{employee}/assignments/{id}"
-  away = district.add_leave(principal, employee, `,"fte":0.1`)
+  away = district.add_leave(principal, employee, fte: "0.1")
   _ = admin.put("/employees/{employee}-sub", `{"name":"Sam"}`)
-  _ = hire(principal, "{employee}-sub", [part(name, "teacher", "0.01", district.covering(away))])
+  _ = hire(principal, "{employee}-sub", [part(name, "teacher", "0.01", covers: away)])
   _ = principal.post("{held}/leaves/{away}/extend", `{"last_day":"2028-04-28"}`)
   _ = principal.post("{held}/leaves/{away}/end", `{"last_day":"2028-01-14"}`)
   _ = principal.post("{held}/end", `{"last_day":"2028-01-14"}`)

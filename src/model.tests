@@ -3,7 +3,9 @@
 import json
 import server/scenarios { Reply, TestClient }
 import ./assignment_replies { AssignmentsReply }
-import ./district { District, dates, hire, oak, part, with_district }
+import ./district {
+  District, convert, cover, dates, end, hire, leave_form, oak, part, with_district,
+}
 
 type Day = Int where 1 <= it <= 5
 type Worker = Int where 1 <= it <= 6
@@ -93,6 +95,11 @@ fn Model.free(self, job: Job, day: Int) -> Int {
 
 fn date(day: Day) -> Text { "2027-10-0{day}" }
 
+fn Job.part(self, fte: Str, first: Day, last: Day, covers: Text? = none) -> Text {
+  fund: Text? = if self is :coach { "title-1" } else { none }
+  part(@school, @role, fte, dates(date(first), date(last)), fund, covers)
+}
+
 fn Model.hire(edit self, office: TestClient, take new: Held) {
   fits = every day in new.first..=new.last {
     @load(day, held => held.worker == new.worker) + new.units <= 100
@@ -100,10 +107,8 @@ fn Model.hire(edit self, office: TestClient, take new: Held) {
       and (new.job is not :aide | :tutor or @free(:teacher, day) >= 0)
   }
 
-  more = dates(date(new.first), date(new.last))
-    + if new.job is :coach { `,"fund":"title-1"` } else { "" }
   fte = "{new.units / 100}.{(new.units % 100).zero_pad(2)}"
-  reply = hire(office, "e{new.worker}", [part(new.job.school, new.job.role, fte, more)])
+  reply = hire(office, "e{new.worker}", [new.job.part(fte, new.first, new.last)])
   expect reply.status() == if fits { 201 } else { 409 }
   if fits {
     @held.push(Held { ..new, id: reply.text_at("assignments.0.id") })
@@ -143,8 +148,7 @@ fn Model.convert(
   }
 
   direction = if is_back { "to_teaching" } else { "to_aide" }
-  reply =
-    district.convert(office, direction, job.role, portion.text, dates(date(first), date(last)))
+  reply = convert(office, direction, job.role, portion.text, dates(date(first), date(last)))
   expect reply.status() == if fits { 200 } else { 409 }
   if fits { self = next }
 }
@@ -237,8 +241,7 @@ fn Model.leave(edit self, office: TestClient, held: Held, portion: Portion, firs
     "added"
   }
 
-  reply =
-    office.post(leaves_path(held), "\{\"fte\":{portion.text}{dates(date(first), date(last))}}")
+  reply = office.post(leaves_path(held), leave_form(dates(date(first), date(last)), portion.text))
   expect outcome(reply) == expected
   if expected == "added" {
     @leaves.push(Away { id: reply.text_at("id"), held: held.id, units: portion.units, first, last })
@@ -268,10 +271,7 @@ fn Model.cover(
   }
 
   job = holder.job
-  more = district.covering(away.id)
-    + dates(date(first), date(last))
-    + if job is :coach { `,"fund":"title-1"` } else { "" }
-  reply = hire(office, "e{worker}", [part(job.school, job.role, portion.text, more)])
+  reply = hire(office, "e{worker}", [job.part(portion.text, first, last, away.id)])
   expect outcome(reply) == expected
   if expected == "added" {
     id = reply.text_at("assignments.0.id")

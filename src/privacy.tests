@@ -3,13 +3,10 @@
 import server/scenarios { Reply, TestClient, anonymous }
 import server/two_worlds
 import ./district {
-  add_leave, cover, covering, dates, elm, hire, log_in, oak, part, put_school, recount_form,
-  with_district,
+  add_leave, cover, elm, hire, log_in, oak, part, put_school, recount_form, starting, with_district,
 }
 
 with scenarios
-
-const paid_by_title_one = `,"fund":"title-1"`
 
 const hire_route = "POST /employees/:employee/assignments"
 
@@ -55,7 +52,7 @@ fn staff_oak(office: TestClient) -> Reply {
   expect office.put(oak, `{"students":{"lower":99,"upper":50}}`).status() == 200
   expect office.put("{oak}/grants/title-1", `{"fte":1}`).status() == 200
   expect district.convert(office, "to_aide", "aide", "1").status() == 200
-  expect hire(office, "e2", [part("oak", "coach", "1", paid_by_title_one)]).status() == 201
+  expect hire(office, "e2", [part("oak", "coach", "1", fund: "title-1")]).status() == 201
   hired = hire(office, "e1", [part("oak", "teacher", "0.3"), part("oak", "aide", "0.2")])
   path = "/employees/e1/assignments/{hired.text_at("assignments.0.id")}"
   expect hire(office, "e3", [cover(add_leave(office, "e1"), "0.3")]).status() == 201
@@ -70,7 +67,7 @@ fn staff_elm(eli: TestClient) {
   expect eli.post("{elm}/conversions", to_aide).status() == 200
   expect eli.post("{elm}/conversions", to_aide).status() == 409
 
-  coach = part("elm", "coach", "0.2", paid_by_title_one)
+  coach = part("elm", "coach", "0.2", fund: "title-1")
   hired = hire(eli, "e1", [part("elm", "teacher", "0.2"), part("elm", "aide", "0.1"), coach])
   expect hire(eli, "e1", [coach]).text_at("error") == "over_allowance"
   expect hire(eli, "e1", [part("elm", "nurse", "0.1")]).text_at("error") == "ineligible_role"
@@ -79,7 +76,7 @@ fn staff_elm(eli: TestClient) {
   path = "/employees/e1/assignments/{hired.text_at("assignments.0.id")}"
   away = eli.post("{path}/leaves", `{}`).text_at("id")
   expect eli.post("{path}/leaves", `{}`).text_at("error") == "leave_overlaps"
-  substitute = part("elm", "teacher", "0.2", covering(away))
+  substitute = part("elm", "teacher", "0.2", covers: away)
   expect hire(eli, "e3", [substitute]).status() == 201
   expect hire(eli, "e3", [substitute]).text_at("error") == "over_leave"
   expect eli.post("{path}/leaves/{away}/end", `{"last_day":"2028-01-11"}`).status() == 200
@@ -120,7 +117,7 @@ test "a principal's replies don't depend on other schools, or on whether they ex
     expect eli.post("{hidden}/leaves/{away}/extend", `{"last_day":"2028-01-14"}`).status() == 404
     expect eli.delete("{hidden}/leaves/{away}").status() == 404
     for school in ["oak", "elm"] {
-      expect hire(eli, "e3", [part(school, "teacher", "0.1", covering(away))]).status() == 404
+      expect hire(eli, "e3", [part(school, "teacher", "0.1", covers: away)]).status() == 404
     }
 
     expect district.convert(eli, "to_teaching", "aide", "1").status() == 404
@@ -144,7 +141,7 @@ test "a hire tells how much of an employee's time is free, and not what fills th
   two_worlds.run(with_fund, except: skipped_writes[..] + sent_by_hand + tried_above, worlds => {
     (office, pat, eli) = (log_in("olga"), log_in("pat"), log_in("eli"))
     _ = office.put("{oak}/grants/title-1", `{"fte":1}`)
-    coach = part("oak", "coach", "0.4", paid_by_title_one)
+    coach = part("oak", "coach", "0.4", fund: "title-1")
     _ = worlds.secretly_either(
       owner: pat,
       outsiders: [eli],
@@ -158,8 +155,8 @@ test "a hire tells how much of an employee's time is free, and not what fills th
     // So does the extension of a leave that they cover.
     _ = hire(eli, "e2", [part("elm", "teacher", "1")])
     away = add_leave(eli, "e2")
-    from_april = part("elm", "teacher", "0.1", `,"first_day":"2028-04-01"`)
-    _ = hire(eli, "e1", [part("elm", "teacher", "0.21", covering(away)), from_april])
+    from_april = part("elm", "teacher", "0.1", starting("2028-04-01"))
+    _ = hire(eli, "e1", [part("elm", "teacher", "0.21", covers: away), from_april])
     extend = "{district.first_assignment(eli, "e2")}/leaves/{away}/extend"
     expect eli.post(extend, `{"last_day":"2028-04-28"}`).text_at("error") == "over_full_time"
   })

@@ -2,7 +2,8 @@
 import tasks
 import server/scenarios { Reply, TestClient, kill, start }
 import ./district {
-  District, add_leave, convert, cover, figures, fill_oak, hire, oak, part, refusal, with_district,
+  District, add_leave, convert, cover, figures, fill_oak, hire, oak, part, refusal, starting,
+  with_district,
 }
 
 with scenarios
@@ -56,7 +57,7 @@ test "a new projection has to pay for the teachers and the converted time, which
   with_59_posts((District { office, pat, .. }) => {
     fill_oak(pat, 9)
     expect convert(pat, "to_aide", "aide", "1").status() == 200
-    from_january = part("oak", "teacher", "0.5", `,"first_day":"2028-01-10"`)
+    from_january = part("oak", "teacher", "0.5", starting("2028-01-10"))
     expect hire(pat, "e10", [from_january]).status() == 201
     expect is_in_use_on(project(office, 110), "2028-01-10")
     expect pat.get(oak).int_at("counts.0.posts") == 59
@@ -73,7 +74,7 @@ test "a held post counts against a new projection, and a cover and a grant's tea
     expect hire(pat, "e11", [cover(add_leave(pat, "e1"), "1")]).status() == 201
     _ = office.put("/years/2027/funds/title-1", `{"eligible_roles":["teacher"]}`)
     _ = office.put("{oak}/grants/title-1", `{"fte":1}`)
-    expect hire(pat, "e12", [part("oak", "teacher", "1", `,"fund":"title-1"`)]).status() == 201
+    expect hire(pat, "e12", [part("oak", "teacher", "1", fund: "title-1")]).status() == 201
     staff = pat.get("{oak}/assignments").body
 
     replaced = project(office, 110)

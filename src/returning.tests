@@ -2,7 +2,7 @@
 import tasks
 import server/scenarios
 import ./district {
-  District, add_leave, cover, end, figures, first_assignment, hire, last_days, oak, part,
+  District, add_leave, cover, end, first_assignment, hire, last_days, oak, part, starting,
   with_full_oak, with_two_covers,
 }
 
@@ -15,7 +15,7 @@ test "ending or canceling a leave does the same to its covers, and frees the sub
     expect pat.get("/employees/t1/assignments").json_at("assignments.0.leaves") == "[{ended.body}]"
     expect last_days(office, "s1") == ["2028-02-15"] and last_days(office, "s2").is_empty()
     expect last_days(office, "t1") == ["2028-06-09"]
-    at_elm = hire(eli, "s1", [part("elm", "teacher", "1", `,"first_day":"2028-02-16"`)])
+    at_elm = hire(eli, "s1", [part("elm", "teacher", "1", starting("2028-02-16"))])
     expect at_elm.status() == 201
 
     expect pat.delete(away).status() == 204

@@ -2,13 +2,13 @@
 // share their schools, their employees and the codes of their funds, roles and bands.
 import server/scenarios { Reply, TestClient, kill, start }
 import ./district {
-  District, dates, fill_oak, hire, next_policy, oak, part, recount_form, with_district,
+  District, conversion_form, dates, fill_oak, hire, next_policy, oak, part, recount_form,
+  with_district,
 }
 
 with scenarios
 
 const next_oak = "/years/2028/schools/oak"
-const paid_by_title_one = `,"fund":"title-1"`
 const one_post_to_aide = `{"direction":"to_aide","role":"aide","posts":1}`
 
 // 2028 starts on the day after 2027 ends. Oak's students earn 5 posts in 2027, and 7 in 2028's
@@ -50,7 +50,7 @@ test "one year's vacancies can't be used on the other's dates" {
       path = "/years/{year}/schools/oak"
       for reply in [
         hire(office, "e1", [part("oak", "teacher", "1", both)], year),
-        office.post("{path}/conversions", one_post_to_aide.replace("}", "{both}}")),
+        office.post("{path}/conversions", conversion_form("to_aide", "aide", "1", both)),
         office.post("{path}/recounts", recount_form(outside, 55)),
       ] {
         expect reply.text_at("error") == "bad_dates"
@@ -61,7 +61,7 @@ test "one year's vacancies can't be used on the other's dates" {
 
 test "a fund's roles and grants are one year's" {
   with_two_years((District { office, pat, .. }) => {
-    coach = part("oak", "coach", "1", paid_by_title_one)
+    coach = part("oak", "coach", "1", fund: "title-1")
     _ = office.put("/years/2027/funds/title-1", `{"eligible_roles":["coach"]}`)
     _ = office.put("{oak}/grants/title-1", `{"fte":2}`)
     expect hire(pat, "e1", [coach]).status() == 201
@@ -72,7 +72,7 @@ test "a fund's roles and grants are one year's" {
 
     // This year's coach doesn't keep next year's fund from leaving out coaches.
     expect office.put("/years/2028/funds/title-1", `{"eligible_roles":["nurse"]}`).status() == 201
-    nurse = part("oak", "nurse", "0.5", paid_by_title_one)
+    nurse = part("oak", "nurse", "0.5", fund: "title-1")
     expect hire(pat, "e1", [nurse], "2028").text_at("error") == "over_allowance"
     expect office.put("{next_oak}/grants/title-1", `{"fte":0.5}`).status() == 200
     expect hire(pat, "e1", [coach], "2028").text_at("error") == "ineligible_role"
@@ -88,7 +88,7 @@ test "each year converts at its own ratios" {
       expect balance.json_at("aides.aide.0.allowed") == aides
     }
 
-    to_tutor = one_post_to_aide.replace(`"aide"`, `"tutor"`)
+    to_tutor = conversion_form("to_aide", "tutor", "1")
     expect pat.post("{oak}/conversions", to_tutor).status() == 200
     expect pat.post("{next_oak}/conversions", to_tutor).text_at("error") == "unknown_role"
     expect hire(pat, "e1", [part("oak", "tutor", "1")], "2028").text_at("error")
@@ -158,7 +158,7 @@ fn make_each_change(office: TestClient, year: Str, check: fn(Reply)) {
   parts: List<Text> = [
     part("oak", "teacher", "0.5"),
     part("oak", "aide", "0.3"),
-    part("oak", "coach-{year}", "0.2", paid_by_title_one),
+    part("oak", "coach-{year}", "0.2", fund: "title-1"),
   ]
 
   hired = hire(office, "e1", parts, year)

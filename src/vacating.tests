@@ -1,7 +1,7 @@
 import server/scenarios
 import ./district {
   District, dates, figures, fill_oak, first_assignment, hire, last_days, leave_form, oak, part,
-  winter, with_district, with_full_oak, with_two_covers,
+  starting, winter, with_district, with_full_oak, with_two_covers,
 }
 
 with scenarios
@@ -74,7 +74,7 @@ test "ending or canceling the held assignment does the same to its leaves and th
     expect district.end(pat, held, "2028-03-10").text_at("leaves.0.last_day") == "2028-03-10"
     expect last_days(pat, "s1") == ["2028-01-31"] and last_days(pat, "s2") == ["2028-03-10"]
     expect figures(pat, ["vacant"]).last() == "2028-03-11 2028-06-09 1.00"
-    hired = hire(pat, "s2", [part("oak", "teacher", "1", `,"first_day":"2028-03-11"`)])
+    hired = hire(pat, "s2", [part("oak", "teacher", "1", starting("2028-03-11"))])
     expect hired.status() == 201
 
     expect pat.delete(held).status() == 204

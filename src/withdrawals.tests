@@ -1,7 +1,7 @@
 // Withdrawing a mistaken recount.
 import tasks
 import server/scenarios { Reply, TestClient, kill, start }
-import ./district { District, convert, dates, fill_oak, hire, oak, part, with_district }
+import ./district { District, convert, dates, elm, fill_oak, hire, oak, part, with_district }
 
 with scenarios
 
@@ -86,7 +86,7 @@ test "teachers on teaching posts hold a recount even on the last day, and other 
     _ = convert(pat, "to_aide", "aide", "1")
     _ = recount(office, "2027-10-01", 1100, 95)
     expect hire(pat, "e10", [part("oak", "aide", "1")]).status() == 201
-    expect hire(pat, "e11", [part("oak", "teacher", "1", `,"fund":"title-1"`)]).status() == 201
+    expect hire(pat, "e11", [part("oak", "teacher", "1", fund: "title-1")]).status() == 201
     last_day = part("oak", "teacher", "0.01", dates("2028-06-09", "2028-06-09"))
     expect hire(pat, "e12", [last_day]).status() == 201
     expect is_in_use_on(withdraw(office, 1), "2028-06-09")
@@ -146,7 +146,7 @@ test "a mistyped recount is mended by canceling the hire from its posts, and mak
 
 test "a withdrawn recount doesn't count for bands, the limit of counts or the projection" {
   with_district((District { office, .. }) => {
-    (elm, admin) = (district.elm, district.log_in("admin"))
+    admin = district.log_in("admin")
     lower_only = `{"first_day":"2027-10-01","students":{"lower":12}}`
     for _ in 1..99 {
       expect office.post("{elm}/recounts", lower_only).status() == 201
