@@ -1,19 +1,21 @@
 import json
 import tasks
 import server/scenarios { Reply, TestClient, anonymous, kill, start }
-import ./district { District, add_account, put_school, refusal, with_district, with_server }
+import ./district {
+  District, add_account, invite_as, join_as, put_school, refusal, send_login, with_district,
+  with_server,
+}
 
 with scenarios
 
 test "an invitation works once" {
   with_server(() => {
     admin = district.log_in("admin")
-    code = admin.post("/accounts", `{"name":"olga","rank":"office"}`).text_at("code")
+    code = invite_as(admin, "olga", "office").code
     expect admin.get("/accounts").json_at("items.1.has_joined") == "false"
 
-    form = (json.object().put("code", code).put("password", "olga password")).finish()
-    expect anonymous().post("/join", form).status() == 204
-    expect anonymous().post("/join", form.replace("olga", "thief")).status() == 403
+    expect join_as("olga", code).status() == 204
+    expect join_as("thief", code).status() == 403
     expect district.log_in("olga").get("/accounts").text_at("items.1.rank") == "office"
     expect admin.post("/accounts", `{"name":"olga","rank":"office"}`).status() == 409
   })
@@ -22,14 +24,13 @@ test "an invitation works once" {
 test "removing an account withdraws its invitation" {
   with_server(() => {
     admin = district.log_in("admin")
-    invited = admin.post("/accounts", `{"name":"olga","rank":"office"}`)
-    expect admin.delete("/accounts/{invited.text_at("id")}").status() == 204
-    form = json.object().put("code", invited.text_at("code")).put("password", "olga password")
-    expect anonymous().post("/join", form.finish()).status() == 403
+    invited = invite_as(admin, "olga", "office")
+    expect admin.delete("/accounts/{invited.id}").status() == 204
+    expect join_as("olga", invited.code).status() == 403
   })
 }
 
-test "only the admin manages accounts, and can't be removed" {
+test "only an admin manages accounts, and can't invite an admin or remove their own account" {
   with_server(() => {
     admin = district.log_in("admin")
     _ = add_account(admin, "olga", "office")
@@ -46,7 +47,7 @@ test "only the admin manages accounts, and can't be removed" {
 // Restarts the server with that name in its settings, and returns the admin and their account's id.
 fn name_admin(name: Str) -> (TestClient, Text) {
   start(["ADMIN_NAME={name}", "ADMIN_PASSWORD={name} password"])
-  login = anonymous().post("/login", "name={name}&password={name}+password", :form)
+  login = send_login(name)
   (scenarios.as_user(name).with_login(login), login.text_at("id"))
 }
 
@@ -59,26 +60,14 @@ test "the admin whom the settings name removes one who has left" {
     expect second.delete("/accounts/{second_id}").status() == 403
     expect second.delete("/accounts/{admin_id}").status() == 204
     expect admin.get("/accounts").status() == 401
-    expect anonymous().post("/login", "name=admin&password=admin+password", :form).status() == 401
+    expect send_login("admin").status() == 401
     expect second.get("/schools").int_at("items.0.principals.size") == 0
     expect second.delete("/accounts/{admin_id}").status() == 404
 
     // The old settings don't bring them back.
     start(["ADMIN_NAME=admin", "ADMIN_PASSWORD=admin password"])
-    expect anonymous().post("/login", "name=admin&password=admin+password", :form).status() == 401
+    expect send_login("admin").status() == 401
   })
-}
-
-data Invited { id: Text, code: Text }
-
-fn invite_as(admin: TestClient, name: Str, rank: Str) -> Invited {
-  reply = admin.post("/accounts", json.object().put("name", name).put("rank", rank).finish())
-  Invited { id: reply.text_at("id"), code: reply.text_at("code") }
-}
-
-fn join_as(name: Str, code: Str) -> Reply {
-  form = json.object().put("code", code).put("password", "{name} password")
-  anonymous().post("/join", form.finish())
 }
 
 test "removing an admin voids every unused code, and keeps those accounts" {
@@ -96,8 +85,7 @@ test "removing an admin voids every unused code, and keeps those accounts" {
 
     for (name, invited, rank) in [("kim", kim, "office"), ("lee", lee, "principal")] {
       expect refusal(join_as(name, invited.code)) == "403 bad_code"
-      expect anonymous().post("/login", "name={name}&password={name}+password", :form).status()
-        == 401
+      expect send_login(name).status() == 401
       expect second.get("/accounts").body
         .contains("\"{invited.id}\",\"name\":\"{name}\",\"rank\":\"{rank}\",\"has_joined\":false")
     }

@@ -1,8 +1,8 @@
 import tasks
 import server/scenarios
 import ./district {
-  District, add_leave, cover, dates, elm, figures, first_assignment, hire, oak, part, refusal,
-  starting, until, winter, with_full_oak,
+  District, add_leave, cover, dates, elm, fall_count, figures, first_assignment, hire, oak, part,
+  refusal, starting, until, winter, with_full_oak,
 }
 
 with scenarios
@@ -52,7 +52,6 @@ test "a school that's over its allowance covers a teacher's or an aide's leave" 
         == 201
     }
 
-    fall_count = `{"first_day":"2027-10-01","students":{"lower":78,"upper":70}}`
     for school in [oak, elm] { _ = office.post("{school}/recounts", fall_count) }
 
     expect hire(pat, "s1", [cover(add_leave(pat, "t1"), "1")]).status() == 201

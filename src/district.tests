@@ -7,17 +7,30 @@ pub fn with_server(scene: fn()) {
   scenarios.run(main.main, settings: ["ADMIN_NAME=admin", "ADMIN_PASSWORD=admin password"], scene)
 }
 
-pub fn log_in(name: Str) -> TestClient {
-  as_user(name)
-    .with_login(anonymous().post("/login", "name={name}&password={name}+password", :form))
+// Everyone's password is their name and then " password".
+pub fn send_login(name: Str) -> Reply {
+  anonymous().post("/login", "name={name}&password={name}+password", :form)
+}
+
+pub fn log_in(name: Str) -> TestClient { as_user(name).with_login(send_login(name)) }
+
+pub data Invited { id: Text, code: Text }
+
+pub fn invite_as(admin: TestClient, name: Str, rank: Str) -> Invited {
+  reply = admin.post("/accounts", json.object().put("name", name).put("rank", rank).finish())
+  Invited { id: reply.text_at("id"), code: reply.text_at("code") }
+}
+
+pub fn join_as(name: Str, code: Str) -> Reply {
+  form = json.object().put("code", code).put("password", "{name} password")
+  anonymous().post("/join", form.finish())
 }
 
 // Invites someone, who then chooses a password. Returns their account's id.
 pub fn add_account(admin: TestClient, name: Str, rank: Str) -> Text {
-  invited = admin.post("/accounts", json.object().put("name", name).put("rank", rank).finish())
-  form = json.object().put("code", invited.text_at("code")).put("password", "{name} password")
-  expect anonymous().post("/join", form.finish()).status() == 204
-  invited.text_at("id")
+  invited = invite_as(admin, name, rank)
+  expect join_as(name, invited.code).status() == 204
+  invited.id
 }
 
 pub fn put_school(office: TestClient, school: Str, principals: List<Text>) -> Reply {
@@ -121,18 +134,48 @@ pub fn convert(
   client.post("{oak}/conversions", conversion_form(direction, role, posts, when))
 }
 
-// A recount for Oak, whose upper band keeps its two classes.
-pub fn recount_form(first_day: Str, lower: Int) -> Text {
-  "\{\"first_day\":\"{first_day}\",\"students\":\{\"lower\":{lower},\"upper\":50}}"
+fn with_students(take form: json.Writer, lower: Int, upper: Int) -> Text {
+  form.object("students", json.object().put("lower", lower).put("upper", upper)).finish()
+}
+
+// Replaces Oak's projection.
+pub fn project(client: TestClient, lower: Int, upper: Int) -> Reply {
+  client.put(oak, with_students(json.object(), lower, upper))
+}
+
+// By default, the upper band keeps the two classes that Oak has in `with_district`.
+pub fn recount_form(first_day: Str, lower: Int, upper: Int = 50) -> Text {
+  with_students(json.object().put("first_day", first_day), lower, upper)
+}
+
+// Recounts Oak.
+pub fn recount(client: TestClient, first_day: Str, lower: Int, upper: Int = 50) -> Reply {
+  client.post("{oak}/recounts", recount_form(first_day, lower, upper))
+}
+
+// It earns 7 posts, so it cuts a school of 10 to 9.
+pub const fall_count = `{"first_day":"2027-10-01","students":{"lower":78,"upper":70}}`
+
+// The upper band has 95 students in both.
+pub table Projected | lower: Int | posts: Int {
+  ten_posts         | 110        | 10
+  mistyped          | 1100       | 59
+}
+
+// Oak has a larger projection, and the employees go up to e12.
+pub fn with_oak(projected: Projected, scene: fn(District)) {
+  with_district(people => {
+    replaced = project(people.office, projected.lower, 95)
+    expect replaced.status() == 200 and replaced.int_at("counts.0.posts") == projected.posts
+    for n in 9..=12 { _ = people.office.put("/employees/e{n}", `{"name":"Sam"}`) }
+    scene(people)
+  })
 }
 
 // Oak and Elm have 10 posts each. t1 to t10 fill Oak's for the year, and Elm has no staff.
 pub fn with_full_oak(scene: fn(District)) {
-  with_district(people => {
-    for school in [oak, elm] {
-      expect people.office.put(school, `{"students":{"lower":110,"upper":95}}`).status() == 200
-    }
-
+  with_oak(:ten_posts, people => {
+    expect people.office.put(elm, `{"students":{"lower":110,"upper":95}}`).status() == 200
     for code in ["s1", "s2", "s3", "c1", "h1"] {
       _ = people.office.put("/employees/{code}", `{"name":"Sam"}`)
     }
@@ -195,3 +238,8 @@ pub fn last_days(client: TestClient, employee: Str) -> List<Text> {
 }
 
 pub fn refusal(reply: Reply) -> Text { "{reply.status()} {reply.text_at("error")}" }
+
+// Whether it's a 409 with that code, whose message has the date.
+pub fn is_conflict_on(reply: Reply, code: Str, date: Str) -> Bool {
+  refusal(reply) == "409 {code}" and reply.text_at("message").contains(date)
+}

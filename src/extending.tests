@@ -2,8 +2,8 @@
 import tasks
 import server/scenarios { Reply, TestClient, kill, start }
 import ./district {
-  District, add_leave, cover, dates, end, figures, first_assignment, hire, last_days, leave_form,
-  oak, part, refusal, starting, until, with_full_oak, with_two_covers,
+  District, add_leave, cover, dates, end, fall_count, figures, first_assignment, hire, last_days,
+  leave_form, oak, part, refusal, starting, until, with_full_oak, with_two_covers,
 }
 
 with scenarios
@@ -101,7 +101,6 @@ test "a cover that ended before the leave did stays as it is" {
 
 test "a school that's over its allowance extends a leave, and is no further over" {
   with_full_oak((District { office, pat, .. }) => {
-    fall_count = `{"first_day":"2027-10-01","students":{"lower":78,"upper":70}}`
     expect office.post("{oak}/recounts", fall_count).status() == 201
     away = add_leave(pat, "t1")
     for code in ["s1", "s2"] { _ = hire(pat, code, [cover(away, "0.5")]) }

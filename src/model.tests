@@ -4,7 +4,8 @@ import json
 import server/scenarios { Reply, TestClient }
 import ./assignment_replies { AssignmentsReply }
 import ./district {
-  District, convert, cover, dates, end, hire, leave_form, oak, part, with_district,
+  District, convert, cover, dates, end, hire, leave_form, oak, part, project, recount,
+  with_district,
 }
 
 type Day = Int where 1 <= it <= 5
@@ -157,7 +158,7 @@ fn Model.convert(
 fn earned(lower: Lower) -> Int { max((lower + 19) / 20 + 2, 3) * 100 }
 
 fn Model.recount(edit self, office: TestClient, from: Day, lower: Lower) {
-  reply = office.post("{oak}/recounts", district.recount_form(date(from), lower))
+  reply = recount(office, date(from), lower)
   fits = @counts.all(count => count.from <= from) and @counts.size < 100
   expect reply.status() == if fits { 201 } else { 409 }
   if not fits { return }
@@ -196,7 +197,7 @@ fn Model.withdraw(edit self, office: TestClient, number: Int) {
 }
 
 fn Model.project(edit self, office: TestClient, lower: Lower) {
-  reply = office.put(oak, "\{\"students\":\{\"lower\":{lower},\"upper\":50}}")
+  reply = project(office, lower, 50)
   if @counts.size > 1 {
     expect district.refusal(reply) == "409 allotment_in_use"
     return

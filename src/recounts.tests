@@ -1,14 +1,10 @@
-import server/scenarios { Reply, TestClient }
+import server/scenarios { Reply }
 import ./district {
-  District, convert, dates, fill_oak, first_assignment, hire, oak, part, recount_form,
+  District, convert, dates, fill_oak, first_assignment, hire, oak, part, recount, recount_form,
   with_district,
 }
 
 with scenarios
-
-fn recount(client: TestClient, first_day: Str, lower: Int) -> Reply {
-  client.post("{oak}/recounts", recount_form(first_day, lower))
-}
 
 fn outcome(report: Reply) -> List<Int> {
   ["earned_posts", "posts", "gain", "cut", "protected"].map(name => report.int_at(name))

@@ -1,37 +1,17 @@
 // Withdrawing a mistaken recount.
 import tasks
 import server/scenarios { Reply, TestClient, kill, start }
-import ./district { District, convert, dates, elm, fill_oak, hire, oak, part, with_district }
+import ./district {
+  District, convert, dates, elm, fill_oak, hire, is_conflict_on, oak, part, recount, with_district,
+  with_oak,
+}
 
 with scenarios
 
-fn students(lower: Int, upper: Int) -> Text {
-  "\"students\":\{\"lower\":{lower},\"upper\":{upper}}"
-}
-
-// Oak is projected at 110 and 95 students, which is 10 posts.
-fn with_ten_posts(scene: fn(District)) {
-  with_district(people => {
-    expect people.office.put(oak, "\{{students(110, 95)}}").status() == 200
-    for n in 9..=12 { _ = people.office.put("/employees/e{n}", `{"name":"Sam"}`) }
-    scene(people)
-  })
-}
-
-fn recount(office: TestClient, first_day: Str, lower: Int, upper: Int) -> Reply {
-  office.post("{oak}/recounts", "\{\"first_day\":\"{first_day}\",{students(lower, upper)}}")
-}
-
 fn withdraw(client: TestClient, number: Int) -> Reply { client.delete("{oak}/recounts/{number}") }
 
-fn is_in_use_on(reply: Reply, date: Str) -> Bool {
-  reply.status() == 409
-    and reply.text_at("error") == "recount_in_use"
-    and reply.text_at("message").contains(date)
-}
-
 test "a mistyped recount that's withdrawn protects no posts" {
-  with_ten_posts((District { office, .. }) => {
+  with_oak(:ten_posts, (District { office, .. }) => {
     expect recount(office, "2027-10-01", 1100, 95).int_at("posts") == 59
     report = withdraw(office, 1)
     expect report.status() == 200 and report.int_at("posts") == 10
@@ -47,7 +27,7 @@ test "a mistyped recount that's withdrawn protects no posts" {
 }
 
 test "the office withdraws only the latest recount, which then blocks no earlier date" {
-  with_ten_posts((District { office, pat, .. }) => {
+  with_oak(:ten_posts, (District { office, pat, .. }) => {
     for day in ["2027-09-15", "2028-01-10"] { expect recount(office, day, 110, 95).status() == 201 }
     expect recount(office, "2027-10-01", 110, 95).text_at("error") == "out_of_order"
 
@@ -65,12 +45,12 @@ test "the office withdraws only the latest recount, which then blocks no earlier
 }
 
 test "a recount isn't withdrawn while its posts are converted" {
-  with_ten_posts((District { office, pat, .. }) => {
+  with_oak(:ten_posts, (District { office, pat, .. }) => {
     fill_oak(pat, 10)
     _ = recount(office, "2027-10-01", 1100, 95)
     from_november = dates("2027-11-01", "2028-06-09")
     expect convert(pat, "to_aide", "aide", "0.5", from_november).status() == 200
-    expect is_in_use_on(withdraw(office, 1), "2027-11-01")
+    expect is_conflict_on(withdraw(office, 1), "recount_in_use", "2027-11-01")
     expect office.get("{oak}/head-count").int_at("posts") == 59
 
     expect convert(pat, "to_teaching", "aide", "0.5", from_november).status() == 200
@@ -79,7 +59,7 @@ test "a recount isn't withdrawn while its posts are converted" {
 }
 
 test "teachers on teaching posts hold a recount even on the last day, and other staff don't" {
-  with_ten_posts((District { office, pat, .. }) => {
+  with_oak(:ten_posts, (District { office, pat, .. }) => {
     _ = office.put("/years/2027/funds/title-1", `{"eligible_roles":["teacher"]}`)
     _ = office.put("{oak}/grants/title-1", `{"fte":1}`)
     fill_oak(pat, 9)
@@ -89,7 +69,7 @@ test "teachers on teaching posts hold a recount even on the last day, and other 
     expect hire(pat, "e11", [part("oak", "teacher", "1", fund: "title-1")]).status() == 201
     last_day = part("oak", "teacher", "0.01", dates("2028-06-09", "2028-06-09"))
     expect hire(pat, "e12", [last_day]).status() == 201
-    expect is_in_use_on(withdraw(office, 1), "2028-06-09")
+    expect is_conflict_on(withdraw(office, 1), "recount_in_use", "2028-06-09")
 
     expect pat.delete(district.first_assignment(pat, "e12")).status() == 204
     expect withdraw(office, 1).status() == 200
@@ -97,7 +77,7 @@ test "teachers on teaching posts hold a recount even on the last day, and other 
 }
 
 test "a withdrawal may leave a school over, as a cut does" {
-  with_ten_posts((District { office, pat, .. }) => {
+  with_oak(:ten_posts, (District { office, pat, .. }) => {
     fill_oak(pat, 10)
     _ = recount(office, "2027-10-01", 78, 70)
     _ = recount(office, "2027-10-01", 1100, 95)
@@ -115,7 +95,7 @@ test "a withdrawal may leave a school over, as a cut does" {
 }
 
 test "a wrong ending at a school that's over is mended by withdrawing the recount for a moment" {
-  with_ten_posts((District { office, pat, .. }) => {
+  with_oak(:ten_posts, (District { office, pat, .. }) => {
     fill_oak(pat, 10)
     report = recount(office, "2027-10-01", 78, 70)
     balance = pat.get("{oak}/balance").body
@@ -130,12 +110,12 @@ test "a wrong ending at a school that's over is mended by withdrawing the recoun
 }
 
 test "a mistyped recount is mended by canceling the hire from its posts, and making it again" {
-  with_ten_posts((District { office, pat, .. }) => {
+  with_oak(:ten_posts, (District { office, pat, .. }) => {
     fill_oak(pat, 10)
     _ = recount(office, "2027-10-01", 1100, 95)
     extra = part("oak", "teacher", "1", dates("2027-10-01", "2028-06-09"))
     expect hire(pat, "e11", [extra]).status() == 201
-    expect is_in_use_on(withdraw(office, 1), "2027-10-01")
+    expect is_conflict_on(withdraw(office, 1), "recount_in_use", "2027-10-01")
 
     expect pat.delete(district.first_assignment(pat, "e11")).status() == 204
     expect withdraw(office, 1).status() == 200
@@ -166,7 +146,7 @@ test "a withdrawn recount doesn't count for bands, the limit of counts or the pr
 }
 
 test "when a withdrawal races with a hire from its posts, or with itself, only one is made" {
-  with_ten_posts((District { office, pat, .. }) => {
+  with_oak(:ten_posts, (District { office, pat, .. }) => {
     fill_oak(pat, 10)
     _ = recount(office, "2027-09-01", 110, 95)
     _ = recount(office, "2027-10-01", 1100, 95)
