@@ -4,33 +4,25 @@
 #
 #     stet build && PROGRAM=tmp/main PORT=8099 slow/leaves.py
 from concurrent.futures import ThreadPoolExecutor
-from history import OAK, add_school, add_substitute, add_year, call, one_day, with_server
-import history
+import district
+from district import (
+    OAK, add_employee, add_leave, add_past_and_new_years, add_school, add_substitute, add_year,
+    become_oaks_principal, call, hire, one_day, teacher, with_new_server,
+)
 
 FIRST_DAY, LAST_DAY = "2030-01-01", "2032-01-01"
 
 
 # The store stops a change after about a second.
 def timed(*request, **options):
-    return history.timed(*request, limit_ms=500, **options)
-
-
-def hire(send, employee, parts, year="long"):
-    call("PUT", f"/employees/{employee}", {"name": "Sam"})
-    path = f"/employees/{employee}/assignments"
-    hired = send("POST", path, {"year": year, "parts": parts})["assignments"]
-    return [f"{path}/{held['id']}" for held in hired]
-
-
-def teacher(school, fte=0.01, **more):
-    return {"school": school, "role": "teacher", "fte": fte, **more}
+    return district.timed(*request, limit_ms=500, **options)
 
 
 def hire_with_50_leaves(employee):
-    for held in hire(call, employee, [teacher("away")] * 10):
+    for held in hire(add_employee(employee), "long", [teacher("away", 0.01)] * 10):
         for start in range(0, 700, 14):
             last_day = one_day(FIRST_DAY, start + 13)["last_day"]
-            away = call("POST", f"{held}/leaves", one_day(FIRST_DAY, start) | {"last_day": last_day})
+            away = add_leave(held, one_day(FIRST_DAY, start) | {"last_day": last_day})
     return held, away
 
 
@@ -43,29 +35,30 @@ def most_leaves():
         held, away = hire_with_50_leaves("often")
 
     school = "/years/long/schools/away"
-    for extra in hire(timed, "extra", [teacher("away")] * 10):
-        call("DELETE", extra, statuses=[204])
-    hire(timed, "sub", [teacher("away"), teacher("away", covers=away["id"])])
+    for extra in hire(add_employee("extra"), "long", [teacher("away", 0.01)] * 10, timed):
+        call("DELETE", extra, status=204)
+    split = [teacher("away", 0.01), teacher("away", 0.01, covers=away["id"])]
+    hire(add_employee("sub"), "long", split, timed)
     timed("POST", f"{school}/conversions", {"direction": "to_aide", "role": "aide", "posts": 1})
     assert timed("GET", f"{school}/balance")["teaching"][0]["uncovered"] == 49.9
     roster = call("GET", f"{school}/assignments")["assignments"]
     assert sum(len(listed["leaves"]) for listed in roster) == 4_990 * 50
     timed("POST", f"{held}/leaves/{away['id']}/extend", {"last_day": LAST_DAY})
     timed("POST", f"{held}/leaves/{away['id']}/end", {"last_day": away["first_day"]})
-    timed("DELETE", f"{held}/leaves/{away['id']}", statuses=[204])
-    timed("POST", f"{held}/leaves", one_day(FIRST_DAY, 730))
-    timed("DELETE", held, statuses=[204])
+    timed("DELETE", f"{held}/leaves/{away['id']}", status=204)
+    timed("POST", f"{held}/leaves", one_day(FIRST_DAY, 730), 201)
+    timed("DELETE", held, status=204)
 
 
 # At that school, 100 assignments give way to a leave's 100 substitutes, which is the most that can
 # run to its last day.
 def most_extended():
     for listed in call("GET", "/years/long/schools/away/assignments")["assignments"][:100]:
-        call("DELETE", f"/employees/{listed['employee']}/assignments/{listed['id']}", statuses=[204])
-    [held] = hire(call, "late", [teacher("away", 1)])
-    away = call("POST", f"{held}/leaves", {"last_day": FIRST_DAY})["id"]
+        call("DELETE", f"/employees/{listed['employee']}/assignments/{listed['id']}", status=204)
+    [held] = hire(add_employee("late"), "long", [teacher("away")])
+    away = add_leave(held, {"last_day": FIRST_DAY})["id"]
     for n in range(100):
-        hire(call, f"c{n}", [teacher("away", covers=away)])
+        hire(add_employee(f"c{n}"), "long", [teacher("away", 0.01, covers=away)])
     timed("POST", f"{held}/leaves/{away}/extend", {"last_day": LAST_DAY})
     last = call("GET", "/years/long/schools/away/balance")["teaching"][-1]
     assert last["on_leave"] == 1 and last["uncovered"] == 0
@@ -74,37 +67,35 @@ def most_extended():
 # Each of a school's other 4,999 assignments is a different substitute's cover of one leave.
 def most_substitutes():
     add_school("long", "busy")
-    [held] = hire(call, "holder", [teacher("busy", 1)])
-    away = call("POST", f"{held}/leaves", {})["id"]
+    [held] = hire(add_employee("holder"), "long", [teacher("busy")])
+    away = add_leave(held, {})["id"]
     for n in range(4_999):
-        hire(call, f"b{n}", [teacher("busy", covers=away) | one_day(FIRST_DAY, n % 731)])
-    timed("DELETE", held, statuses=[204])
+        cover = teacher("busy", 0.01, covers=away) | one_day(FIRST_DAY, n % 731)
+        hire(add_employee(f"b{n}"), "long", [cover])
+    timed("DELETE", held, status=204)
     assert call("GET", "/years/long/schools/busy/assignments")["assignments"] == []
 
 
 # Each of a leave's substitutes has nearly 1,000 earlier assignments, which are saved again.
 def longest_histories(substitutes):
-    add_year("past", "2025-01-01", "2026-12-31")
-    add_year("new", "2027-08-16", "2028-06-09")
-    add_school("new", "oak")
-    call("PUT", "/years/past/funds/title-1", {"eligible_roles": history.ROLES})
-    [held] = hire(call, "fay", [teacher("oak", 1)], "new")
-    away = call("POST", f"{held}/leaves", {})["id"]
+    add_past_and_new_years()
+    [held] = hire(add_employee("fay"), "new", [teacher("oak")])
+    away = add_leave(held, {})["id"]
     for n in range(substitutes):
         add_substitute(n)
-        hire(call, f"e{n}", [teacher("oak", 1, covers=away) | one_day("2027-08-16", n)], "new")
+        hire(f"e{n}", "new", [teacher("oak", covers=away) | one_day("2027-08-16", n)])
 
     # The first 100 also cover Tom's leave, to its last day.
-    [other] = hire(call, "tom", [teacher("oak", 1)], "new")
-    short = call("POST", f"{other}/leaves", one_day("2028-03-01", 0))["id"]
+    [other] = hire(add_employee("tom"), "new", [teacher("oak")])
+    short = add_leave(other, one_day("2028-03-01", 0))["id"]
     for n in range(100):
-        hire(call, f"e{n}", [teacher("oak", covers=short)], "new")
+        hire(f"e{n}", "new", [teacher("oak", 0.01, covers=short)])
 
-    history.become_oaks_principal()
+    become_oaks_principal()
     timed("POST", f"{other}/leaves/{short}/extend", {"last_day": "2028-06-09"})
     assert call("GET", f"{OAK}/balance")["teaching"][-1]["uncovered"] == 1  # only Fay's leave
-    call("DELETE", other, statuses=[204])
-    timed("DELETE", f"{held}/leaves/{away}", statuses=[204])
+    call("DELETE", other, status=204)
+    timed("DELETE", f"{held}/leaves/{away}", status=204)
     assert not any("covers" in listed for listed in call("GET", f"{OAK}/assignments")["assignments"])
 
 
@@ -116,5 +107,4 @@ def main():
     longest_histories(180)
 
 
-if __name__ == "__main__":
-    with_server(main)
+with_new_server(main)

@@ -2,74 +2,41 @@
 # Starts the built server on data from before an employee's limit was for each year, and so from
 # before there were leaves.
 #
-# old_data.tar.xz has that data, and the old server's replies. To write it again, build the commit
-# before the ticket on recounts, limits and admins, and run this in an empty folder, with --save.
-import datetime, http.client, json, os, subprocess, sys, tarfile
+# old_data.tar.xz has that data, and the old server's replies. Commit 631288a wrote it. To write it
+# again, build that commit, and run this in an empty folder, with --save.
+import json, os, sys, tarfile
+from harness import call, log_in, one_day, running_server, stop_cleanly, teacher, usual_policy
 
 ARCHIVE = os.path.join(os.path.dirname(os.path.abspath(__file__)), "old_data.tar.xz")
-ADMIN = {"name": "admin", "password": "a long password"}
 OAK, SUB = "/years/2027/schools/oak", "/employees/sub/assignments"
 SCHOOLS = [OAK, "/years/2027/schools/elm", "/years/2028/schools/elm"]
 VIEWS = [SUB] + [school + view for school in SCHOOLS for view in ("", "/balance", "/assignments")]
 
-token = None
-
-
-def call(method, path, body=None, status=200):
-    headers = {"content-type": "application/json"}
-    if token:
-        headers["authorization"] = f"Bearer {token}"
-    connection = http.client.HTTPConnection("127.0.0.1", int(os.environ["PORT"]), timeout=60)
-    connection.request(method, path, None if body is None else json.dumps(body), headers)
-    reply = connection.getresponse()
-    text = reply.read()
-    connection.close()
-    assert reply.status == status, (method, path, reply.status, text[:300])
-    return json.loads(text) if text else None
-
 
 # Runs the steps on a newly started server, and returns what it shows after them.
 def with_server(steps):
-    global token
-    env = dict(os.environ, ADMIN_NAME=ADMIN["name"], ADMIN_PASSWORD=ADMIN["password"], DATA="data")
-    log = open("server.log", "a")
-    server = subprocess.Popen([env["PROGRAM"]], env=env, stdout=subprocess.PIPE, stderr=log)
-    try:
-        assert server.stdout.readline(), "the server didn't start"
-        token = call("POST", "/login", ADMIN)["token"]
+    with running_server() as server:
+        log_in()
         steps()
         shown = [call("GET", view) for view in VIEWS]
-        server.terminate()
-        assert server.wait(20) == 0, "the server didn't stop cleanly"
+        stop_cleanly(server)
         return shown
-    finally:
-        server.kill()
 
 
 def hire_sub(year, days, status=201):
-    dates = [str(datetime.date(year, 9, 1) + datetime.timedelta(day)) for day in days]
-    half = {"school": "elm", "role": "teacher", "fte": 0.5}
-    parts = [half | {"first_day": date, "last_day": date} for date in dates]
+    parts = [teacher("elm", 0.5) | one_day(f"{year}-09-01", day) for day in days]
     return call("POST", SUB, {"year": str(year), "parts": parts}, status)
 
 
 def fill_old_server():
     for year in (2027, 2028):
-        policy = {
-            "first_day": f"{year}-08-16",
-            "last_day": f"{year + 1}-06-09",
-            "class_sizes": {"k-2": 20, "3-5": 25},
-            "minimum_posts": 3,
-            "protected_limit": 1,
-            "aide_ratios": {"aide": 2.5},
-        }
-        call("PUT", f"/years/{year}", policy, 201)
+        call("PUT", f"/years/{year}", usual_policy(year), 201)
     for school in ("oak", "elm"):
         call("PUT", f"/schools/{school}", {"name": school, "principals": []}, 201)
     for school in SCHOOLS:
         call("PUT", school, {"students": {"k-2": 110, "3-5": 95}}, 201)
 
-    full_time = {"year": "2027", "parts": [{"school": "oak", "role": "teacher", "fte": 1}]}
+    full_time = {"year": "2027", "parts": [teacher("oak")]}
     for n in range(10):
         call("PUT", f"/employees/e{n}", {"name": "Sam"}, 201)
         call("POST", f"/employees/e{n}/assignments", full_time, 201)
@@ -102,7 +69,7 @@ def cover_an_old_assignment():
     [held] = call("GET", "/employees/e1/assignments")["assignments"]
     path = f"/employees/e1/assignments/{held['id']}/leaves"
     leave = call("POST", path, {"first_day": "2028-06-01"}, 201)
-    part = {"school": "oak", "role": "teacher", "fte": 1, "covers": leave["id"]}
+    part = teacher("oak", covers=leave["id"])
     [cover] = call("POST", SUB, {"year": "2027", "parts": [part]}, 201)["assignments"]
     roster = call("GET", f"{OAK}/assignments")["assignments"]
     assert held | {"leaves": [leave]} in roster and cover in roster
