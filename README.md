@@ -1,13 +1,27 @@
 # School staffing allotments
 
-An HTTP service for one school district. It turns enrollment into each school's allowance of staff positions, and checks hires, split assignments, conversions, leaves and midyear vacancies against it. After the fall head count, it shows gains, protected losses and how many more students would earn another post. NOTES.md has the finer rules.
+This is an HTTP service with which a school district decides how many staff each school may have, and keeps its hiring within that. The district office enters each school's enrollment, and the service turns it into an allowance of positions. Principals then hire against that allowance, and a change that doesn't fit is refused. After the fall head count, the service shows each school's gains, its protected losses, and how many more students would earn it another position. NOTES.md has the finer rules.
+
+## The words that it uses
+
+- A **post** is one full-time position. Amounts such as `fte` are in posts, so 0.50 is half time.
+- A year's **policy** sets its dates, the class size of each grade **band**, and the fewest posts that a school gets.
+- A **count** is a school's students in each band, and earns a teaching post for each class. The first count is the **projection**, and any later one is a **recount**.
+- A school's **allowance** is the teaching posts that its counts give it. Recounts can cut it by no more than the policy's **protected limit**. A cut removes nobody, so it may leave the school **over** its allowance.
+- A restricted **fund** pays only for the roles that it lists, and a **grant** gives a school posts from one.
+- A **conversion** trades teaching time for aide time, or back, at the policy's ratio.
+- A school's **allotment** is its allowance, grants and conversions for one year.
+- An **assignment** puts an employee in all or part of a post, for a range of dates. A **hire** makes one assignment for each of its **parts**.
+- A **leave** is time away from an assignment. Meanwhile the post is **held**, which means that it still counts as filled. A **cover** is a substitute's assignment to a held post.
 
 ## Running it
 
     stet build
     ADMIN_NAME=admin ADMIN_PASSWORD='a long password' tmp/main
 
-It listens on `HOST` and `PORT` (127.0.0.1:8080), and saves its data in the folder `DATA` (data/). Set `STET_MEMORY`, as in `2G`, since the replies that are kept for idempotency keys can take half of that, and as much disk. In another terminal:
+The server listens on `HOST` and `PORT` (127.0.0.1:8080), and saves its data in the folder `DATA` (data/). Set `STET_MEMORY`, as in `2G`, since the replies that are kept for idempotency keys can take half of that, and as much disk.
+
+In another terminal, this takes one school through its year:
 
 ```sh
 TOKEN=$(curl -s 127.0.0.1:8080/login --json '{"name":"admin","password":"a long password"}' | sed 's/.*"token":"\([^"]*\)".*/\1/')
@@ -41,6 +55,12 @@ api POST $OAK/recounts '{"first_day":"2027-10-01","students":{"k-2":78,"3-5":70}
 api GET $OAK/balance
 ```
 
+The last reply is Oak's balance. From October 1, it's `allowed` 8.00 teaching posts, of which 1.60 are `assigned` and 6.40 are `vacant`.
+
+### Upgrading
+
+A new release opens an earlier one's data. An earlier release won't open data that this one has changed, so take a backup before upgrading: stop the server, and copy its `DATA` folder.
+
 ### Replacing an admin
 
 1. Restart the server on the same `DATA`, with the new admin's `ADMIN_NAME` and `ADMIN_PASSWORD`. Use a name that no account has and no admin has had, since the settings never promote an account or bring back one that was removed. Or name another current admin, who keeps their own password.
@@ -55,6 +75,7 @@ An account is a `principal`, `office` staff or an `admin`, and each may do all t
 
 | Route | Who | Body, or what it shows |
 |-|-|-|
+| `GET /healthz` | anyone | Gets 200 while the server is up |
 | `POST /login` | anyone | `name`, `password`. Returns a bearer `token` |
 | `POST /join` | anyone | An invitation's `code`, and the `password` to set |
 | `POST /password`, `POST /logout` | principal | `old_password` and `password`, for the first |
@@ -62,12 +83,12 @@ An account is a `principal`, `office` staff or an `admin`, and each may do all t
 | `DELETE /accounts/:id` | admin | Removes an account, and ends its sessions. Removing an admin also voids every unused code. Only the admin whom `ADMIN_NAME` names can remove another admin, and nobody can remove themselves |
 | `GET /accounts` | office | Everyone's id and rank |
 | `PUT /schools/:school` | office | `name`, and `principals`, which is a list of account ids |
-| `PUT /employees/:employee` | office | `name` |
+| `PUT /employees/:employee` | office | `name`. Gets 201 for a new code. For one that's in use, even by mistake, it renames that employee and gets 200 |
 | `PUT /years/:year` | office | The policy, as above. `class_sizes` is by grade band, and `aide_ratios` by role |
 | `PUT /years/:year/funds/:fund` | office | A restricted fund's `eligible_roles` |
 | `GET /schools`, `/employees`, `/years`, `/years/:year/funds` | principal | Lists of those |
 | `PUT …`, `DELETE …` | office | Gives a school its allotment, from the projected `students` by band, replaces that projection, or withdraws the allotment |
-| `PUT …/grants/:fund` | office | `fte`, the school's positions from that fund |
+| `PUT …/grants/:fund` | office | `fte`, the school's posts from that fund. A grant is for the whole year, so it can't be stopped midyear. A grant of 0 removes it |
 | `GET …` | principal | The school's counts and grants |
 | `POST /employees/:employee/assignments` | principal | `year` and `parts`, each with `school`, `role`, `fte`, `fund?`, `first_day?`, `last_day?` and `covers?`. All are saved, or none |
 | `POST /employees/:employee/assignments/:id/end` | principal | `last_day`. The post is vacant from the next day, and its leaves and their covers end too |
@@ -85,17 +106,9 @@ An account is a `principal`, `office` staff or an `admin`, and each may do all t
 
 Dates include both ends, and default to the year's. Amounts have two decimal places. The district's lists take `?limit=` and `?from=`, and return `items` and the `next` page's `from`. A write that repeats an `Idempotency-Key` header is done once. A change that doesn't fit gets 409, as in `{"error":"over_full_time","message":"the employee has only 0.40 free on 2027-12-17"}`.
 
-### Mending a mistake
-
-**A mistyped projection.** While a school has no recount, send `PUT …` again, and it's as if those figures had been entered first. The protected limit doesn't apply, and later cuts are measured from the new projection. Assignments, leaves, conversions and grants stay as they are. It gets 409 `allotment_in_use` if the school has a recount, or if on any date the teachers paid from its teaching posts and its converted time add up to more than the new projection gives. The message then has the first such date. Held posts count, and covers don't.
-
-**A mistyped recount whose posts are in use.** Withdrawing it gets 409 `recount_in_use`. Cancel those hires first, withdraw it and enter the right recount, and make the hires again afterwards. Canceling a hire also cancels its leaves and their covers, so enter those again too.
-
-**A wrong ending at a school that's over.** The school can't hire the person back while it's over. The office can mend that by withdrawing the recount, hiring them again from the next day, and entering the recount again.
-
 ### Leave and cover
 
-During a leave, the post is held: the assignment still counts in full toward the school's allowance and the employee's full time. A leave has to be within its assignment's dates (`bad_dates`) and time (`over_assignment`), and share no date with another (`leave_overlaps`). An assignment has at most 50 (`too_many`), and a cover has none (`is_cover`). A leave is from one assignment, so it doesn't stop its employee from working or covering elsewhere, within their full time.
+During a leave, the assignment still counts in full toward the school's allowance and the employee's full time. A leave has to be within its assignment's dates (`bad_dates`) and time (`over_assignment`), and share no date with another (`leave_overlaps`). An assignment has at most 50 (`too_many`), and a cover has none (`is_cover`). A leave is from one assignment, so it doesn't stop its employee from working or covering elsewhere, within their full time.
 
 A part whose `covers` is a leave's id makes a cover, whose dates default to the leave's. It uses the held post, so `assigned` leaves it out, and even a school that's full or over can hire it. It counts toward the substitute's full time and both yearly limits. It's refused for the first of these that applies:
 
@@ -112,59 +125,72 @@ A leave that runs over can be extended, even at a school that's full, over or at
 3. 409 `leave_overlaps`, if it would reach another of the assignment's leaves.
 4. 409 `over_full_time`, if a substitute isn't free on the added dates, as in "the substitute s2 has only 0.00 free on 2028-04-10". If several aren't, it's for the earliest date, and on a tie for the code that's first in the list of employees. To extend the leave without them, first end their cover a day early, or cancel it.
 
-## What's proved, checked and tested
+### Mending a mistake
+
+**A mistyped projection.** While a school has no recount, send `PUT …` again, and it's as if those figures had been entered first. The protected limit doesn't apply, and later cuts are measured from the new projection. Assignments, leaves, conversions and grants stay as they are. It gets 409 `allotment_in_use` if the school has a recount, or if on any date the teachers paid from its teaching posts and its converted time add up to more than the new projection gives. The message then has the first such date. Held posts count, and covers don't.
+
+So the office can lower a school by more than the protected limit, by withdrawing its recounts and replacing its projection, but never below what's in use.
+
+**A mistyped recount whose posts are in use.** Withdrawing it gets 409 `recount_in_use`. Cancel those hires first, withdraw it and enter the right recount, and make the hires again afterwards. Canceling a hire also cancels its leaves and their covers, so enter those again too.
+
+**A wrong ending at a school that's over.** The school can't hire the person back while it's over. The office can mend that by withdrawing the recount, hiring them again from the next day, and entering the recount again.
+
+## Limits
+
+- Each year, a school has at most 5,000 assignments, 100 grants and 100 counts. Covers count as assignments, so a large school that hires 27 one-day substitutes a day can run out before the year ends.
+- An employee has at most 1,000 assignments in each year. That's across all schools, so one principal can use them all up.
+- A year's policy can't change while any school has an allotment for it. Set its `last_day` late enough for snow days, and list every aide role that it may need.
+- A refused hire or extension tells a principal how much of an employee's time is free on a date. That shows when they work elsewhere, though not where.
+- One change may take about a second, use 256 MiB of memory and save 64 MiB. Ending or canceling a leave saves the whole history of each substitute whose cover changes. With over 1,000 long-serving substitutes, it may be refused whole, with 413 or 422, and some of the covers then have to be canceled first.
+
+## What's proved, and what's only tested
 
 The proofs assume that the store's library works as it says and never gives two leaves the same id, and that signing in finds the right account and rank.
 
-**Proved of every route,** including any that's added later (src/safeguards.stet, and the claims on `Schedule` and `Allowance`)
-- No employee's assignments add up to more than full time on any date, across all schools and years. That counts held posts and covers.
-- On every date, a leave's covers add up to no more than the leave, so none outlasts it. A cover has the held assignment's year, school, role and fund (src/within_leave.stet). For an extension, the proof rests on a check on every call that the extended covers fit the leave.
-- No hire, conversion, grant or new projection takes a school over its allowance on any date, or further over. Only a recount or its withdrawal can. While a school is over its teaching posts, no more of its aide time is filled. Held posts count in full, and covers don't count (src/within_allowance.stet).
-- A restricted fund only pays for the roles that it lists for that year, whether it's an assignment or the fund that changes. For an extension, this too rests on a check on every call.
-- A recount lowers no date's posts by more than the year's protected limit, and neither do several together. That's also so among the counts that remain after a withdrawal.
-- When a recount is withdrawn or a projection is replaced, the teachers paid from the school's teaching posts and its converted time add up, on every date, to no more than the most posts that a remaining count gave. So a new projection leaves the school within its teaching posts.
-- An allowance that has a recount only gains recounts or loses its latest, and one that's in use isn't withdrawn. A year's policy doesn't change while a school has an allotment.
-- No two years share a date.
+**These are proved of every route,** including any that's added later.
+- No employee is assigned more than full time on any date, across all schools and years, counting held posts and covers.
+- No hire, conversion, grant or new projection takes a school over its allowance on any date, or further over. While it's over its teaching posts, no more of its aide time is filled.
+- A restricted fund pays only for the roles that it lists for that year.
+- Recounts, singly or together, lower no date's posts by more than the protected limit. That's also so of those that remain after a withdrawal.
+- Once a recount is withdrawn or a projection replaced, the school's teachers and converted time take, on every date, no more teaching posts than some remaining count gave.
+- A leave's covers never add up to more than the leave, or outlast it, and they have the held assignment's year, school, role and fund.
+- An allowance that has a recount only gains recounts or loses its latest, and one that's in use isn't withdrawn. A policy is fixed while a school has an allotment, and no two years share a date.
 - A principal changes only their own schools' assignments and conversions, and no allowance, grant, fund, year or school.
 
-Each change is also checked against these rules as it's saved, apart from full time, the size of a cut and the years' dates, and isn't saved if it fails. That a school is never removed is only checked in that way. Whenever an assignment is made, changed or loaded, its leaves are checked to be within its dates and time, and to share no date. From that, it's proved that they never add up to more than the assignment.
+For an extension, the proofs about funds and covers rest on a check on every call. Two more rules are checked on every change, and aren't proved: a school is never removed, and an assignment's leaves lie within its dates and time, and share no date.
 
-**Proved of one step in a request**
+**These are proved of the function that does one step** of a request. That a route takes the right steps, with the values that were sent, is only tested.
+- A count earns the fewest classes that seat each band, or the minimum, and the school gets exactly that unless the limit protects more. Its report has the right `gain`, `cut` and `protected`.
+- `students_for_next_post` is the fewest that would raise the allowance, for each band and for all together. It ignores a band's limit of 100,000 students.
+- A hire, a cover, a conversion or an extension is found to have room exactly when the time that it needs is free on each date. An aide's hire also needs the school not to be over.
+- A new leave is accepted exactly when it meets the conditions in "Leave and cover". So is an extension's last day.
+- Converting creates nothing. Teaching time and converted time add up to the allowance, and aide time is at most the converted time at the year's ratio.
+- Ending or canceling an assignment frees just its time. Ending, canceling or extending a leave's covers changes just those covers. Neither that nor setting an assignment's leaves changes what's `assigned`.
+- A conversion moves just the time that it's given, a recount adds just its count, and a withdrawal removes just the latest.
+- A school's assignments are all found, once each, and its balance has the right figures for each date.
+- When a principal reads about one school or employee, neither the reply nor a refusal depends on another school's allotment or assignments.
+- The permission to remove an admin goes only to the admin whom the settings name, and never for their own account. That the library refuses the removal without it is only tested.
 
-Each of these is proved of the function that does that step. That a route takes all of the right steps, with the values that were sent, and refuses nothing else, is only tested.
-- A school's assignments for a year are all found, once each, and no other school's or year's are.
-- A school has room for an ordinary hire exactly when that much of its funding is vacant on each date, and, for aide time, its teaching posts aren't over. An employee has room exactly when it keeps them within full time.
-- Ending an assignment frees just its time, from the next day. Canceling one frees all of its time. The employee's other assignments stay as they are.
-- A leave is accepted exactly when it meets the conditions in "Leave and cover", and has the dates and time that were sent, or else the assignment's. Changing an assignment's leaves changes nothing else about it, so no post is created or given up.
-- A leave has room for a cover exactly when that much of it is uncovered on each date. A refusal is for the first date with too little, and has what's free on it.
-- When a leave's covers are ended on a day, those that ran past it are shortened, and those that would start later are removed. When they're canceled, all are removed. Neither changes another assignment, or what's `assigned`.
-- An extension's last day is accepted exactly when it's no earlier than the leave's, no later than the assignment's, and reaches no other leave. Nothing else about the assignment's leaves changes.
-- When a leave's covers are extended, just those that ran to its old last day move to the new one. A substitute has room for that exactly when it keeps them within full time.
-- Saving an extension changes no school's `allowed`, `assigned`, `vacant` or `over`.
-- A conversion moves exactly the teaching time that it's given, on just its dates, in either direction. It's refused exactly when that time isn't vacant, or, going back, wasn't converted or pays an aide.
-- Whatever has been converted, a school's teaching time and its converted time add up to its allowance, and its aide time is at most the converted time at the year's ratio.
-- A count earns the fewest classes that seat each band at the year's class size, or the minimum. A school holds exactly that, unless the limit protects more. A recount adds the students and the date that it's given.
-- A withdrawal removes just the recount that it names, which is the latest, and leaves the conversions and grants as they were. The date for `recount_in_use`, or for a projection that's too small, is the first on which the remaining counts fall short.
-- In a head-count report, `gain` or `cut` is the difference between the posts held and those projected, and `protected` is the posts held beyond those earned.
-- `students_for_next_post` would raise the allowance, and no fewer students would. That's so for each band, and for the count's bands together. It ignores a band's limit of 100,000 students.
-- A balance has a list for teaching, for each aide role and for each grant. Each covers just the year's dates, with the right `allowed`, `assigned`, `vacant`, `over`, `on_leave` and `uncovered` for each date.
-- When a principal reads an allotment, a balance, a head count, or a school's or an employee's assignments, neither the reply nor a refusal depends on another school's allotment or assignments (src/privacy.stet).
-- The permission that can remove an admin goes only to an admin whose account has the name in the settings, and never for their own account. That the library refuses the removal without it is only tested.
+**These are only tested.**
+- Requests are read, saved and answered as they were sent, a valid one is accepted, and a refusal has the right reason, date and substitute. The staffing requests are also compared with a plain model.
+- A leave ends on the day that was sent, its covers stay up to that day, and an extension takes them along. The proofs rule out too much cover, but not too little.
+- Nobody covers their own leave, the yearly limits hold, and no change to one year shows in another.
+- A principal's paged lists, and the replies to their writes, tell nothing of other schools beyond what NOTES.md allows. A reply's timing isn't hidden, and can show roughly how many assignments an employee has elsewhere.
+- Accounts and invitations work as described, and removing an admin voids every earlier code.
+- Requests that race keep the rules. A crash or a disk fault during a hire, or the ending or extension of a leave, saves all of it or none.
+- An earlier release's data still opens, and one school works at all of its limits at once.
 
-**Only tested**
-- Reading requests, and saving and sending the answers. That includes that a hire is saved with the school, role, fund, time and dates that were sent.
-- That extending a leave takes its covers along, and that ending a leave or an assignment keeps the covers up to that day. The proofs rule out too much cover, but not too little.
-- That a valid request is accepted. Hires, leaves, covers, extensions, endings, cancellations, conversions, new projections, recounts, withdrawals and balances are compared with a plain model.
-- That nobody covers their own leave, which reason a refused leave, cover or extension is given, which substitute and date a refused extension names, that it saves nothing, and that a leave is ended on the day that was sent.
-- The yearly limits on a school's and an employee's assignments, and which of them a refusal names.
-- That data from before the employee's limit was yearly still opens, and can be changed and given leaves and covers (test/upgrade.py).
-- That with two years at once, no change to one shows in the other (src/two_years.tests).
-- That a principal's lists, and the replies to their writes, don't depend on other schools, beyond what NOTES.md says a refused hire or extension tells (src/privacy.tests). A reply's timing isn't hidden, and can show roughly how many assignments an employee has elsewhere.
-- That no code from before an admin's removal works after it, and that nothing else voids another account's code.
-- Accounts, races, and crashes and disk faults during a hire, or the ending or extension of a leave.
-- One school at all of its limits at once (test/largest.py), where the slowest request takes about 0.1 s.
-- That hires, balances and funds stay quick with 600,000 assignments from an earlier year (slow/history.py, which the gate doesn't run).
-- That other employees' earlier years add little to a school's requests (slow/split_hires.py, which the gate doesn't run either). Where ten schools share 2,400 substitutes, a hire with a cover or an ordinary part at each takes 0.05 to 0.2 s, and a request about one of the schools at most about 0.02 s. With 4.3 million earlier assignments among those substitutes, that's less than twice as long as with none. The time grows with the staff that each of a hire's schools has that year.
-- That for an employee with 30 earlier years of 1,000 assignments, a hire or an ending takes 0.1 to 0.2 s, and their school's balance about 0.01 s (also slow/history.py). A change saves the employee's whole history, so its time grows in step with that. By estimate, the store's 64 MiB for a change would be reached after some 300 such years.
-- That a hire takes about 0.3 s at a school whose 5,000 assignments nearly all have 50 leaves, and that removing 4,999 substitutes' covers takes about 0.03 s (slow/leaves.py, also outside the gate). Ending or canceling a leave saves the whole history of each substitute whose cover changes, which takes about 0.25 s for 180 with 1,000 assignments each. By hand, 600 of those took 0.6 s. The store allows a change about a second and 64 MiB, so it would refuse a much larger one whole, and some of the covers would have to be canceled first.
-- That an extension with the most covers, 100, takes about as long as ending them (both slow scripts). On a machine about half as fast as the one above, that's 0.04 s at the school with the most leaves, 0.3 s for substitutes with 1,000 assignments each, and 0.5 s for one with 30,000.
+To check all of this, run `stet prove --thorough`, and then `stet test --thorough --scripts`.
+
+## Speed
+
+The scripts in slow/ time the largest cases, and each says how to run it. These figures are for a machine with four cores, and vary from run to run.
+
+| Request | Seconds |
+|-|-|
+| A hire or a balance, where the school's staff have 600,000 earlier assignments | up to 0.02 |
+| A hire at ten schools, whose 2,400 substitutes have 4.3 million earlier assignments | 0.05 to 0.2 |
+| A hire or an ending, for an employee with 30,000 assignments | 0.1 to 0.2 |
+| A hire at a school whose 5,000 assignments nearly all have 50 leaves | 0.15 to 0.35 |
+| Extending a leave with 100 substitutes, who have 1,000 assignments each | about 0.3 |
+| Canceling a leave with 180 such substitutes | 0.35 to 0.53 |
