@@ -15,7 +15,7 @@ pub spec fn is_narrowed(was: Employee?, now: Employee?, school: Code) -> Bool {
   changes_only_at(was, now, school) and every held in assignments_of(now) { was_held(was, held) }
 }
 
-// What follows when one assignment is shortened, or its leaves are changed.
+// What follows when one assignment is shortened, along with its leaves.
 pub proof fn revising_narrows(was: Employee, now: Employee, at: Size) {
   spec earlier = was.schedule.assignments
   spec later = now.schedule.assignments

@@ -7,7 +7,7 @@ import ./assignment { Assignment }
 import ./leave { Leaves }
 import ./names { Code }
 import ./period { Day, Period }
-import ./state { Employee, LeaveDay, Slot, State, is_narrowed, revising_narrows }
+import ./state { Employee, LeaveDay, Slot, State, is_narrowed }
 
 // A copy of an employee's row, with the place of the assignment that a request is to change.
 pub data Revision { row: Employee, at: Size } where at < row.schedule.assignments.size
@@ -48,7 +48,6 @@ pub fn Revision.row_with(take self, leaves: Leaves) -> Employee {
   at = @at
   var row = take @row
   row.schedule.set_leaves(at, leaves)
-  proof revising_narrows(old @row, row, at)
   row
 }
 

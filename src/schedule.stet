@@ -139,7 +139,7 @@ pub fn Schedule.end(edit self, at: Size, last: Day) {
   }
 
   @assignments[at] = @assignments[at].until(last)
-  proof places.stay_put(old @assignments, @assignments)
+  proof places.stay_put(old @assignments, @assignments)  // So `places` is still right.
 }
 
 pub fn Schedule.set_leaves(edit self, at: Size, take leaves: Leaves) {
@@ -151,7 +151,7 @@ pub fn Schedule.set_leaves(edit self, at: Size, take leaves: Leaves) {
 
   // allow(slow-guard): there are at most 50 leaves.
   @assignments[at].leaves = leaves
-  proof places.stay_put(old @assignments, @assignments)
+  proof places.stay_put(old @assignments, @assignments)  // So `places` is still right.
 }
 
 pub fn Schedule.cancel(edit self, at: Size) {
@@ -201,5 +201,5 @@ pub fn Schedule.extend_covers(edit self, extension: Extension) {
     if extension.reaches(held) { held.period.last = extension.added.last }
   }
 
-  proof places.stay_put(old @assignments, @assignments)
+  proof places.stay_put(old @assignments, @assignments)  // So `places` is still right.
 }
