@@ -191,6 +191,6 @@ The scripts in slow/ time the largest cases, and each says how to run it. These 
 | A hire or a balance, where the school's staff have 600,000 earlier assignments | up to 0.02 |
 | A hire at ten schools, whose 2,400 substitutes have 4.3 million earlier assignments | 0.05 to 0.2 |
 | A hire or an ending, for an employee with 30,000 assignments | 0.1 to 0.2 |
-| A hire at a school whose 5,000 assignments nearly all have 50 leaves | 0.15 to 0.35 |
-| Extending a leave with 100 substitutes, who have 1,000 assignments each | about 0.3 |
-| Canceling a leave with 180 such substitutes | 0.35 to 0.53 |
+| A hire at a school whose 5,000 assignments nearly all have 50 leaves | 0.1 to 0.35 |
+| Extending a leave with 100 substitutes, who have 1,000 assignments each | 0.2 to 0.3 |
+| Canceling a leave with 180 such substitutes | 0.3 to 0.55 |
